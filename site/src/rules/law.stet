@@ -47,6 +47,23 @@ pub fn offside_line(defenders: [Int], ball: Int) -> Line {
   }
 }
 
+// Things may move about on either side of the line. As long as none crosses it, it stays put.
+pub proof fn line_stays(defenders: [Int], ball: Int, moved: [Int], moved_ball: Int, x: Int) {
+  require moved.size == defenders.size >= 2 and offside_line(defenders, ball).x == x
+  require keeps_side(ball, moved_ball, x)
+  require every i in 0..defenders.size { keeps_side(defenders[i], moved[i], x) }
+  claim offside_line(moved, moved_ball).x == x
+
+  prove not is_offside_position(x, defenders, ball)
+  prove not is_offside_position(x, moved, moved_ball)
+  prove is_offside_position(x + 1, defenders, ball)
+  prove is_offside_position(x + 1, moved, moved_ball)
+}
+
+spec fn keeps_side(from: Int, to: Int, x: Int) -> Bool {
+  (from < x or to >= x) and (from > x or to <= x)
+}
+
 // Finds the last defender and the second-last. The goalkeeper counts like any other.
 fn last_two(defenders: [Int]) -> (Size, Size) {
   require defenders.size >= 2

@@ -1,0 +1,68 @@
+// A scene is a play, and an assistant referee who watches it. The truth is worked out from the play
+// alone, which doesn't know that there is an assistant.
+import ./law { Line, Verdict }
+import ./pitch { Speed, Spot, Time, distance_run, goal_line, grid }
+
+pub const most_attackers = 4
+pub const most_defenders = 6
+pub const longest_delay = 600
+
+// The assistant stands in one of a few lanes outside the touchline.
+pub const lane_width = 50
+pub const last_lane = 300
+
+pub type Shirt = Int where 1 <= it <= 11
+pub type Delay = Int where 0 <= it <= longest_delay
+pub type PassSpeed = Int where 1000 <= it <= 3000
+pub type Setback = Int where lane_width <= it <= last_lane and it % lane_width == 0
+
+// An assistant patrols from the halfway line to the goal line.
+pub type Patrol = Int where 0 <= it <= goal_line
+
+// Where the assistant looks from: how far along the touchline, and how far back from it.
+pub data Eye { x: Patrol, back: Setback = 100 }
+
+// A player is at `spot` when the ball is played, and runs in a straight line.
+pub data Player { shirt: Shirt, spot: Spot, along: Speed = 0, across: Speed = 0 }
+  where spot.is_on_grid()
+
+pub data Assistant { eye: Eye, speed: Speed = 0, delay: Delay = 0 } where eye.x % grid == 0
+
+pub data Play {
+  attackers: List<Player>,
+  receiver: Size = 0,
+  defenders: List<Player>,
+  ball: Spot,
+  pass_speed: PassSpeed = 1800,
+}
+  where receiver < attackers.size <= most_attackers
+    and 2 <= defenders.size <= most_defenders
+    and ball.is_on_grid()
+
+pub data Scene { play: Play, assistant: Assistant }
+
+// A player pulls up at the edge of the pitch.
+pub fn Player.at(self, time: Time) -> Spot {
+  Spot.nearest(@spot.x + distance_run(@along, time), @spot.y + distance_run(@across, time))
+}
+
+pub fn Assistant.at(self, time: Time) -> Eye {
+  Eye { x: (@eye.x + distance_run(@speed, time)).clamp(0, goal_line), back: @eye.back }
+}
+
+// The attacker whom the pass is for, and who is being judged.
+pub fn Play.attacker(self) -> Player { @attackers[@receiver] }
+
+pub fn Play.line(self) -> Line { law.offside_line(@defenders.map(it => it.spot.x), @ball.x) }
+
+pub fn Play.margin(self) -> Int { @attacker().spot.x - @line().x }
+
+pub fn Play.verdict(self) -> Verdict {
+  claim (result == :offside) == law.is_offside_position(
+    @attackers[@receiver].spot.x,
+    @defenders.map(it => it.spot.x),
+    @ball.x,
+  )
+
+  law.verdict(@margin())
+}
