@@ -1,0 +1,48 @@
+// Everywhere that the assistant could stand and still make the right call, with the same running
+// speed and the same delay.
+import ./pitch { goal_line, grid }
+import ./scene { Assistant, Eye, Scene, Setback }
+import ./working { work_out }
+
+// The places in a lane are numbered from the halfway line, a grid step apart.
+const last_place = goal_line / grid
+
+pub type Place = Int where 0 <= it <= last_place
+
+// A run of neighbouring places, with both ends included.
+pub data Stretch { first: Place, last: Place }
+
+pub fn Stretch.has(self, place: Int) -> Bool { @first <= place <= @last }
+
+pub fn is_right_from(scene: Scene, place: Place, back: Setback) -> Bool {
+  assistant = Assistant { ..scene.assistant, eye: Eye { x: place * grid, back } }
+  work_out(Scene { play: scene.play, assistant }).is_right()
+}
+
+// Tries every place in one lane, since the safe ones needn't be all together.
+pub fn safe_stretches(scene: Scene, back: Setback) -> List<Stretch> {
+  claim every place in 0..=last_place {
+    result.any(it => it.has(place)) == is_right_from(scene, place, back)
+  }
+
+  gather(List.filled_by(last_place + 1, place => is_right_from(scene, place, back)))
+}
+
+fn gather(is_safe: [Bool]) -> List<Stretch> {
+  require is_safe.size == last_place + 1
+  claim every place in 0..=last_place { result.any(it => it.has(place)) == is_safe[place] }
+
+  var stretches = List<Stretch>(), first = 0
+  for place in 0..=last_place {
+    invariant 0 <= first <= place and every open in first..place { is_safe[open] }
+    invariant every stretch in stretches { stretch.last < first }
+    invariant every done in 0..first { stretches.any(it => it.has(done)) == is_safe[done] }
+
+    if is_safe[place] { continue }
+    if first < place { stretches.push(Stretch { first, last: place - 1 }) }
+    first = place + 1
+  }
+
+  if first <= last_place { stretches.push(Stretch { first, last: last_place }) }
+  stretches
+}
