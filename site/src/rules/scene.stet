@@ -66,3 +66,27 @@ pub fn Play.verdict(self) -> Verdict {
 
   law.verdict(@margin())
 }
+
+pub type Piece = attacker(Size) | defender(Size) | ball | assistant
+
+// The assistant is outside the touchline, where y is negative.
+pub fn Scene.position(self, piece: Piece) -> (Int, Int) {
+  spot = match piece {
+    :attacker(index) => @play.attackers[index].spot
+    :defender(index) => @play.defenders[index].spot
+    :ball => @play.ball
+    :assistant => return (@assistant.eye.x, -@assistant.eye.back)
+  }
+
+  (spot.x, spot.y)
+}
+
+// A piece's speed along the pitch and across it. The ball lies still until it's played.
+pub fn Scene.run(self, piece: Piece) -> (Int, Int) {
+  match piece {
+    :attacker(index) => (@play.attackers[index].along, @play.attackers[index].across)
+    :defender(index) => (@play.defenders[index].along, @play.defenders[index].across)
+    :ball => (0, 0)
+    :assistant => (@assistant.speed, 0)
+  }
+}

@@ -1,0 +1,53 @@
+// Everything that someone can do to a scene. A change asks for any number, and gets the nearest
+// one that's allowed.
+import ./pitch { Speed, Spot, Time, divide_rounding, goal_line, grid, top_speed }
+import ./scene { Delay, Eye, PassSpeed, Piece, Player, Scene, lane_width, last_lane }
+
+pub type Change =
+  | place(piece: Piece, x: Int, y: Int)
+  | run(piece: Piece, along: Int, across: Int)
+  | delay(Delay)
+  | pass_speed(PassSpeed)
+  | pass_to(Size)
+
+pub fn apply(edit scene: Scene, change: Change) {
+  // Nothing that's done to the assistant touches the play, or the verdict on it.
+  spec is_to_assistant = change is :place(:assistant, _, _) | :run(:assistant, _, _) | :delay(_)
+  claim if is_to_assistant { identical(scene.play, old scene.play) }
+  claim if is_to_assistant { scene.play.verdict() == (old scene.play).verdict() }
+
+  match change {
+    :place(:attacker(index), x, y) => scene.play.attackers[index].spot = grid_spot(x, y)
+    :place(:defender(index), x, y) => scene.play.defenders[index].spot = grid_spot(x, y)
+    :place(:ball, x, y) => scene.play.ball = grid_spot(x, y)
+    :place(:assistant, x, y) => scene.assistant.eye = grid_eye(x, y)
+    :run(:attacker(index), along, across) =>
+      set_run(edit scene.play.attackers[index], along, across)
+    :run(:defender(index), along, across) =>
+      set_run(edit scene.play.defenders[index], along, across)
+    :run(:ball, _, _) => {}
+    :run(:assistant, along, _) => scene.assistant.speed = allowed_speed(along)
+    :delay(delay) => scene.assistant.delay = delay
+    :pass_speed(speed) => scene.play.pass_speed = speed
+    :pass_to(index) => scene.play.receiver = index
+  }
+}
+
+fn set_run(edit player: Player, along: Int, across: Int) {
+  player.along = allowed_speed(along)
+  player.across = allowed_speed(across)
+}
+
+fn snap(amount: Int, step: Int) -> Int { divide_rounding(amount, step) * step }
+
+fn grid_spot(x: Int, y: Int) -> Spot { Spot.nearest(snap(x, grid), snap(y, grid)) }
+
+fn grid_eye(x: Int, y: Int) -> Eye {
+  Eye {
+    x: snap(x, grid).clamp(0, goal_line),
+    back: snap(-y, lane_width).clamp(lane_width, last_lane),
+  }
+}
+
+// Speeds are shown to a tenth of a metre a second, so they're kept to that.
+fn allowed_speed(speed: Int) -> Speed { snap(speed, 10).clamp(-top_speed, top_speed) }
