@@ -1,0 +1,49 @@
+// The overhead camera.
+import vectors { vec2 }
+import ./points { Point, eye_point, picture_width, point, spot_point }
+import ../rules/pitch { far_touchline, goal_line, rear_edge }
+import ../rules/scene { Scene, last_lane }
+
+// `middle` is the x that's in the middle of the picture, and `scale` is in picture units to the
+// centimetre. The assistant's lanes are always along the bottom.
+pub data Plan { middle: F64, scale: F64, height: F64 }
+
+const bottom_edge = -F64(last_lane + 130)
+
+pub fn Plan.to_screen(self, at: Point) -> Point {
+  vec2(picture_width / 2.0 + (at.x - @middle) * @scale, @height - (at.y - bottom_edge) * @scale)
+}
+
+// How far a move across the picture goes on the grass.
+pub fn Plan.to_grass(self, move: Point) -> Point { vec2(move.x / @scale, -move.y / @scale) }
+
+pub fn Plan.close_up(scene: Scene, height: F64) -> Plan { fit(pieces(scene), height) }
+
+pub fn Plan.wide(height: F64) -> Plan {
+  fit([point(rear_edge, 0), point(goal_line, far_touchline)], height)
+}
+
+// Whether every piece is far enough inside the picture to be picked up.
+pub fn Plan.shows_all(self, scene: Scene) -> Bool {
+  border = 14.0
+  pieces(scene)
+    .map(it => @to_screen(it))
+    .all(it => border <= it.x <= picture_width - border and it.y >= border)
+}
+
+fn pieces(scene: Scene) -> List<Point> {
+  players = scene.play.attackers + scene.play.defenders
+  players.map(it => spot_point(it.spot))
+    + [spot_point(scene.play.ball), eye_point(scene.assistant.eye)]
+}
+
+fn fit(wanted: [Point], height: F64) -> Plan {
+  padding = 400.0
+  least_width = 3000.0
+  var low = wanted[0], high = wanted[0]
+  for at in wanted { (low, high) = (low.min(at), high.max(at)) }
+
+  width = max(high.x - low.x + 2.0 * padding, least_width)
+  depth = high.y + padding - bottom_edge
+  Plan { middle: (low.x + high.x) / 2.0, scale: min(picture_width / width, height / depth), height }
+}
