@@ -2,7 +2,7 @@
 import vectors { vec2 }
 import ./points { Point, eye_point, picture_width, point, spot_point }
 import ../rules/pitch { far_touchline, goal_line, rear_edge }
-import ../rules/scene { Scene, last_lane }
+import ../rules/scene { Piece, Scene, last_lane }
 
 // `middle` is the x that's in the middle of the picture, and `scale` is in picture units to the
 // centimetre. The assistant's lanes are always along the bottom.
@@ -12,6 +12,11 @@ const bottom_edge = -F64(last_lane + 130)
 
 pub fn Plan.to_screen(self, at: Point) -> Point {
   vec2(picture_width / 2.0 + (at.x - @middle) * @scale, @height - (at.y - bottom_edge) * @scale)
+}
+
+pub fn Plan.locate(self, scene: Scene, piece: Piece) -> Point {
+  (x, y) = scene.position(piece)
+  @to_screen(point(x, y))
 }
 
 // How far a move across the picture goes on the grass.

@@ -22,3 +22,10 @@ pub fn translate(to: Point) -> Text { "translate({coordinates(to)})" }
 pub fn path(points: [Point]) -> Text {
   if points.is_empty() { "" } else { "M" + points.map(coordinates).join("L") }
 }
+
+// An SVG path for a straight arrow, whose head shrinks to suit a short one.
+pub fn arrow(from: Point, to: Point) -> Text {
+  back = (from - to).normalize_or_zero() * min((from - to).length(), 7.0)
+  side = back.perpendicular() * 0.7
+  path([from, to]) + path([to + back + side, to, to + back - side])
+}

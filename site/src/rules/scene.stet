@@ -90,3 +90,9 @@ pub fn Scene.run(self, piece: Piece) -> (Int, Int) {
     :assistant => (@assistant.speed, 0)
   }
 }
+
+pub fn Scene.pieces(self) -> List<Piece> {
+  defenders = List.filled_by(@play.defenders.size, index => Piece.defender(index))
+  attackers = List.filled_by(@play.attackers.size, index => Piece.attacker(index))
+  defenders + attackers + [Piece.ball, Piece.assistant]
+}

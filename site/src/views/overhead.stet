@@ -1,29 +1,92 @@
-// The pitch from above.
+// The pitch from above, where the pieces are dragged.
+import icons { Icon }
+import vectors { vec2 }
 import ./ground { Ground }
-import ./pieces { Ball, Counter, FlagCounter, defender_kit }
+import ./movable { Movable, RunArrow, RunHandle }
+import ../drawing/dragging { Drag, Handle }
 import ../drawing/plan { Plan }
-import ../drawing/points { eye_point, picture_width, spot_point, translate }
-import ../rules/scene { Scene }
+import ../drawing/points { Point, picture_width, point }
+import ../rules/scene { Piece }
+import ../state/board
 
-pub view Overhead(scene: Scene, height: F64) {
-  live plan = Plan.close_up(scene, height)
+pub view Overhead(height: F64) {
+  live scene = board.setup.scene
+  live selected = board.setup.selected
+  var close_up = Plan.close_up(board.setup.scene, height)
+  var is_wide = false
+  var drag: Drag? = none
+  live plan = if @is_wide { Plan.wide(height) } else { @close_up }
+
+  // The camera holds still under a drag, and afterwards moves only if it has lost a piece.
+  task keep_pieces_in_view {
+    run while @drag is none
+    restart on @scene
+
+    if not @close_up.shows_all(@scene) { @close_up = Plan.close_up(@scene, height) }
+  }
+
+  fn toggle_zoom() {
+    @is_wide = not @is_wide
+    @close_up = Plan.close_up(@scene, height)
+  }
+
+  fn pick_up(piece: Piece, handle: Handle, press: PointerEvent) {
+    if press.button != 0 or @drag is not none { return }
+    board.select(piece)
+    pressed_at = vec2(press.client_x, press.client_y)
+    @drag = Drag { pointer: press.id, pressed_at, piece, handle, scene: @scene }
+  }
+
+  fn follow(move: PointerEvent) {
+    held = @drag else return
+    if move.id != held.pointer { return }
+    pixels = vec2(move.client_x, move.client_y) - held.pressed_at
+    board.apply(held.change(pixels * (picture_width / move.width), @plan))
+  }
+
+  fn put_back() {
+    held = @drag.take() else return
+    board.apply(held.change(vec2(0.0, 0.0), @plan))
+  }
 
   <figure class="picture overhead">
-    <figcaption><h2>"From above"</h2></figcaption>
-    <svg viewBox="0 0 {picture_width} {height}" role="group" aria-label="The pitch from above">
+    <figcaption>
+      <h2>"From above"</h2>
+      <button class="small" aria-pressed={@is_wide} on.click={toggle_zoom()}>
+        <Icon name={icons.zoom_out}/>"Wide"
+      </button>
+    </figcaption>
+    <svg
+      viewBox="0 0 {picture_width} {height}"
+      role="group"
+      aria-label="The pitch from above"
+      style.touch-action="none"
+      on.pointermove={follow(event)}
+      on.pointerup={if @drag?.pointer == event.id { @drag = none }}
+      on.pointercancel={if @drag?.pointer == event.id { put_back() }}
+      on.keydown.escape={put_back()}
+    >
       <Ground camera={:overhead(@plan)}/>
-      for player in scene.play.defenders key player.shirt {
-        <g transform={translate(@plan.to_screen(spot_point(player.spot)))}>
-          <Counter shirt={player.shirt} kit={defender_kit(player.shirt)}/>
-        </g>
+      for piece in @scene.pieces() key piece {
+        <RunArrow scene={@scene} piece={piece} at={@plan.locate(@scene, piece)}/>
       }
-      for player in scene.play.attackers key player.shirt {
-        <g transform={translate(@plan.to_screen(spot_point(player.spot)))}>
-          <Counter shirt={player.shirt} kit={:attacker}/>
-        </g>
+      <RunHandle
+        scene={@scene}
+        piece={@selected}
+        at={@plan.locate(@scene, @selected)}
+        on.press={pick_up(@selected, :arrow, value)}
+      />
+      for piece in @scene.pieces() key piece {
+        <Movable
+          scene={@scene}
+          piece={piece}
+          at={@plan.locate(@scene, piece)}
+          is_selected={piece == @selected}
+          on.press={pick_up(piece, :body, value)}
+          on.select={board.select(piece)}
+          on.change={board.apply(value)}
+        />
       }
-      <g transform={translate(@plan.to_screen(spot_point(scene.play.ball)))}><Ball/></g>
-      <g transform={translate(@plan.to_screen(eye_point(scene.assistant.eye)))}><FlagCounter/></g>
     </svg>
   </figure>
 }

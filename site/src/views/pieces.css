@@ -4,3 +4,4 @@
 .patches { fill: var(--ink); stroke: var(--ink); stroke-width: 0.8; }
 .assistant { fill: var(--sun); stroke: var(--ink); stroke-width: 2; }
 .flag { fill: var(--attack); stroke: var(--ink); stroke-width: 1.5; stroke-linejoin: round; }
+.receiver { fill: var(--attack); }

@@ -1,4 +1,5 @@
 // The pieces as they look from above. Each is drawn around the origin.
+import ../rules/scene { Piece, Scene }
 
 pub type Kit = attacker | defender | keeper
 
@@ -6,7 +7,22 @@ pub fn defender_kit(shirt: Int) -> Kit {
   if shirt == 1 { :keeper } else { :defender }
 }
 
-pub view Counter(shirt: Int, kit: Kit) {
+pub view PieceShape(scene: Scene, piece: Piece) {
+  match piece {
+    :attacker(index) => {
+      if index == scene.play.receiver { <circle class="receiver" r="14"/> }
+      <Counter shirt={scene.play.attackers[index].shirt} kit={:attacker}/>
+    }
+    :defender(index) => {
+      shirt = scene.play.defenders[index].shirt
+      <Counter shirt={shirt} kit={defender_kit(shirt)}/>
+    }
+    :ball => <Ball/>
+    :assistant => <FlagCounter/>
+  }
+}
+
+view Counter(shirt: Int, kit: Kit) {
   <g class="counter kit-{kit.name}">
     <circle r="11"/>
     <text y="4.5">"{shirt}"</text>
@@ -21,7 +37,7 @@ pub view Ball() {
   />
 }
 
-pub view FlagCounter() {
+view FlagCounter() {
   <circle class="assistant" r="13"/>
   <path class="flag" d="M-4 7V-7H6V1H-4"/>
 }

@@ -1,0 +1,47 @@
+// Reads the pictures back, for the page tests.
+import test_tabs { BrowserTab, css }
+import vectors { vec2 }
+import ./drawing/points { Point }
+
+pub fn overhead() -> Text { css(".overhead > svg") }
+
+fn read_point(text: Str) -> Point {
+  [x, y] = text.words().list().filter_map(it => it.to_float()) else panic("expected two numbers")
+  vec2(x, y)
+}
+
+// Where an element has been moved to in its picture.
+pub fn place_of(tab: BrowserTab, target: Str) -> Point {
+  transform = tab.attribute(target, "transform") else panic("it has no transform")
+  read_point(transform.replace("translate(", "").cut(')').0)
+}
+
+// The points of a path, in its picture.
+pub fn points_of(tab: BrowserTab, selector: Str) -> List<Point> {
+  path = tab.attribute(css(selector), "d") else panic("it isn't a path")
+  path.replace("M", "L").split('L').list().filter(it => not it.is_empty()).map(read_point)
+}
+
+// Measures a point of the overhead picture against the painted pitch, which is 105 m long.
+pub fn in_metres(tab: BrowserTab, at: Point) -> Text {
+  corners = points_of(tab, ".overhead .grass")
+  metre = (corners[1].x - corners[0].x) / 105.0
+  x = (at.x - corners[0].x) / metre - 52.5
+  y = (corners[0].y - at.y) / metre
+  "{x.to_fixed(1)}, {y.to_fixed(1)}"
+}
+
+pub fn drawn_at(tab: BrowserTab, piece: Str) -> Text { in_metres(tab, place_of(tab, piece)) }
+
+pub fn from_metres(tab: BrowserTab, x: F64, y: F64) -> Point {
+  corners = points_of(tab, ".overhead .grass")
+  corners[0] + vec2(x + 52.5, -y) * ((corners[1].x - corners[0].x) / 105.0)
+}
+
+// Drags a piece to a spot that's given in metres, and doesn't let go.
+pub fn carry(tab: BrowserTab, piece: Str, x: F64, y: F64) {
+  (from, to) = (place_of(tab, piece), from_metres(tab, x, y))
+  tab.point_at(overhead(), from.x, from.y)
+  tab.pointer_down()
+  tab.point_at(overhead(), to.x, to.y)
+}

@@ -1,0 +1,72 @@
+// The parts of the overhead picture that can be picked up.
+import ./pieces { PieceShape }
+import ../drawing/dragging { arrow_tip, nudge }
+import ../drawing/points { Point, arrow, translate }
+import ../rules/changes { Change }
+import ../rules/pitch { grid }
+import ../rules/scene { Piece, Scene, lane_width }
+import ../words
+
+pub view Movable(
+  scene: Scene,
+  piece: Piece,
+  at: Point,
+  is_selected: Bool,
+  on.press: PointerEvent,
+  on.select,
+  on.change: Change,
+) {
+  fn move_by_key(press: KeyEvent) {
+    along = if press.shift { 100 } else { grid }
+    across = if piece == :assistant { lane_width } else { along }
+    match press.key {
+      "ArrowLeft" => on.change(nudge(scene, piece, -along, 0))
+      "ArrowRight" => on.change(nudge(scene, piece, along, 0))
+      "ArrowUp" => on.change(nudge(scene, piece, 0, across))
+      "ArrowDown" => on.change(nudge(scene, piece, 0, -across))
+      else => return
+    }
+
+    press.prevent_default()
+  }
+
+  // The empty on.pointermove keeps hold of the pointer. Its moves are handled by the picture.
+  <g
+    class="movable"
+    class.selected={is_selected}
+    transform={translate(at)}
+    role="button"
+    tabindex="0"
+    aria-label={words.piece_name(scene, piece)}
+    aria-description="Drag it, or move it with the arrow keys."
+    on.pointerdown={on.press(event)}
+    on.pointermove={}
+    on.focus={on.select()}
+    on.keydown={move_by_key(event)}
+  >
+    <circle class="reach" r="18"/>
+    <PieceShape scene={scene} piece={piece}/>
+  </g>
+}
+
+pub view RunArrow(scene: Scene, piece: Piece, at: Point) {
+  if scene.run(piece) != (0, 0) {
+    <path class="run" d={arrow(at, at + arrow_tip(scene, piece))}/>
+  }
+}
+
+// It takes the focus when it's pressed, so that Escape can cancel its drag.
+pub view RunHandle(scene: Scene, piece: Piece, at: Point, on.press: PointerEvent) {
+  if piece == :ball { return }
+  <g
+    class="run-handle"
+    tabindex="-1"
+    transform={translate(at + arrow_tip(scene, piece))}
+    on.pointerdown={on.press(event)}
+    on.pointermove={}
+  >
+    <title>"Drag to set the run"</title>
+    <circle class="reach" r="16"/>
+    <circle class="ring" r="8"/>
+  </g>
+}
