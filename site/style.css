@@ -11,6 +11,12 @@
   --sun: #ffd43b;
   --attack: #e02d48;
   --run-off: #62b55c;
+
+  /* Each step of the working has a colour, which it keeps wherever it's drawn. */
+  --truth: #1557d6;
+  --angle: #c24e00;
+  --glance: #8430ce;
+  --apparent: #16233f;
 }
 
 body { background: var(--paper); }

@@ -13,3 +13,15 @@ pub fn piece_name(scene: Scene, piece: Piece) -> Text {
     :assistant => "Assistant"
   }
 }
+
+fn hundredths(amount: Int) -> Text {
+  sign = if amount < 0 { "−" } else { "" }
+  "{sign}{amount.abs() / 100}.{(amount.abs() % 100).zero_pad(2)}"
+}
+
+pub fn seconds(milliseconds: Int) -> Text { "{hundredths(milliseconds / 10)} s" }
+
+pub fn moment(time: Int) -> Text {
+  if time == 0 { return "At the kick" }
+  "{seconds(time.abs())} {if time < 0 { "before" } else { "after" }} the kick"
+}

@@ -1,7 +1,8 @@
 // The overhead camera.
 import vectors { vec2 }
 import ./points { Point, eye_point, picture_width, point, spot_point }
-import ../rules/pitch { far_touchline, goal_line, rear_edge }
+import ../rules/pass { ball_at }
+import ../rules/pitch { Time, far_touchline, goal_line, rear_edge }
 import ../rules/scene { Piece, Scene, last_lane }
 
 // `middle` is the x that's in the middle of the picture, and `scale` is in picture units to the
@@ -14,9 +15,13 @@ pub fn Plan.to_screen(self, at: Point) -> Point {
   vec2(picture_width / 2.0 + (at.x - @middle) * @scale, @height - (at.y - bottom_edge) * @scale)
 }
 
-pub fn Plan.locate(self, scene: Scene, piece: Piece) -> Point {
-  (x, y) = scene.position(piece)
-  @to_screen(point(x, y))
+pub fn Plan.locate(self, scene: Scene, piece: Piece, time: Time) -> Point {
+  @to_screen(match piece {
+    :attacker(index) => spot_point(scene.play.attackers[index].at(time))
+    :defender(index) => spot_point(scene.play.defenders[index].at(time))
+    :ball => spot_point(ball_at(scene.play, time))
+    :assistant => eye_point(scene.assistant.at(time))
+  })
 }
 
 // How far a move across the picture goes on the grass.

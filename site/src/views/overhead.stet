@@ -8,10 +8,12 @@ import ../drawing/plan { Plan }
 import ../drawing/points { Point, picture_width, point }
 import ../rules/scene { Piece }
 import ../state/board
+import ../state/playback
 
 pub view Overhead(height: F64) {
   live scene = board.setup.scene
   live selected = board.setup.selected
+  live time = playback.playhead.time(@scene)
   var close_up = Plan.close_up(board.setup.scene, height)
   var is_wide = false
   var drag: Drag? = none
@@ -33,6 +35,9 @@ pub view Overhead(height: F64) {
   fn pick_up(piece: Piece, handle: Handle, press: PointerEvent) {
     if press.button != 0 or @drag is not none { return }
     board.select(piece)
+
+    // What's dragged is the spot that the ball is played from, so it has to be shown there.
+    if piece == :ball { playback.go_to(:at(0)) } else { playback.pause() }
     pressed_at = vec2(press.client_x, press.client_y)
     @drag = Drag { pointer: press.id, pressed_at, piece, handle, scene: @scene }
   }
@@ -68,19 +73,19 @@ pub view Overhead(height: F64) {
     >
       <Ground camera={:overhead(@plan)}/>
       for piece in @scene.pieces() key piece {
-        <RunArrow scene={@scene} piece={piece} at={@plan.locate(@scene, piece)}/>
+        <RunArrow scene={@scene} piece={piece} at={@plan.locate(@scene, piece, @time)}/>
       }
       <RunHandle
         scene={@scene}
         piece={@selected}
-        at={@plan.locate(@scene, @selected)}
+        at={@plan.locate(@scene, @selected, @time)}
         on.press={pick_up(@selected, :arrow, value)}
       />
       for piece in @scene.pieces() key piece {
         <Movable
           scene={@scene}
           piece={piece}
-          at={@plan.locate(@scene, piece)}
+          at={@plan.locate(@scene, piece, @time)}
           is_selected={piece == @selected}
           on.press={pick_up(piece, :body, value)}
           on.select={board.select(piece)}
