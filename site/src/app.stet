@@ -2,12 +2,16 @@ import ./state/board
 import ./views/lesson_picker { LessonPicker }
 import ./views/overhead { Overhead }
 import ./views/timeline { Timeline }
+import ./views/touchline { Touchline }
 
 view Page() {
   <main class="page light">
     <h1>"Offside from the touchline"</h1>
     <LessonPicker/>
-    <div class="pictures"><Overhead key={board.setup.loads} height={480.0}/></div>
+    <div class="pictures">
+      <Overhead key={board.setup.loads} height={480.0}/>
+      <Touchline scene={board.setup.scene} height={480.0}/>
+    </div>
     <Timeline scene={board.setup.scene}/>
   </main>
 }

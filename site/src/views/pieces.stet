@@ -1,11 +1,6 @@
 // The pieces as they look from above. Each is drawn around the origin.
+import ../drawing/cast { Kit, defender_kit }
 import ../rules/scene { Piece, Scene }
-
-pub type Kit = attacker | defender | keeper
-
-pub fn defender_kit(shirt: Int) -> Kit {
-  if shirt == 1 { :keeper } else { :defender }
-}
 
 pub view PieceShape(scene: Scene, piece: Piece) {
   match piece {

@@ -1,0 +1,19 @@
+import test_tabs { BrowserTab, css, open_tab }
+import ../helpers { place_of }
+
+with test_tabs
+
+fn lead_on_screen(tab: BrowserTab) -> F64 {
+  place_of(tab, css(".player-attacker-9")).x - place_of(tab, css(".player-defender-3")).x
+}
+
+test "level players line up from in line, and part when the assistant steps aside" {
+  tab = open_tab("/")
+  tab.click("Dead level")
+  expect lead_on_screen(tab) == 0.0
+  tab.press_in("Assistant", "shift+right")
+  expect lead_on_screen(tab) > 20.0
+  tab.press("shift+left")
+  tab.press("shift+left")
+  expect lead_on_screen(tab) < -20.0
+}
