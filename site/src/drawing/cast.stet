@@ -2,7 +2,7 @@
 import vectors { vec2 }
 import ./perspective { Perspective }
 import ./points { Point, path, spot_point }
-import ../rules/pass { ball_at }
+import ../rules/pass { ball_at, passer_shirt }
 import ../rules/pitch { Time }
 import ../rules/scene { Play, Player }
 
@@ -23,6 +23,7 @@ pub fn actors(play: Play, time: Time, lens: Perspective) -> List<Actor> {
   var all = play.defenders.map(it => actor(it, defender_kit(it.shirt), time))
   all += play.attackers.map(it => actor(it, :attacker, time))
   all.push(Actor { at: spot_point(ball_at(play, time)), role: :ball })
+  all.push(passer(play, time))
   all.retain(it => lens.can_see(it.at))
   all.sort_with((a, b) => lens.depth(a.at) > lens.depth(b.at))
   all
@@ -36,6 +37,15 @@ fn actor(player: Player, kit: Kit, time: Time) -> Actor {
   }
 
   Actor { at: spot_point(player.at(time)), role: :player(player.shirt, kit, pose) }
+}
+
+// His swing is at its fullest as the ball is played.
+fn passer(play: Play, time: Time) -> Actor {
+  pose = Pose { faces_goal: true, effort: max(1.0 - F64(time.abs()) / 400.0, 0.0), phase: 1.2 }
+  Actor {
+    at: spot_point(play.ball) - vec2(60.0, 0.0),
+    role: :player(passer_shirt, :attacker, pose),
+  }
 }
 
 // A limb's path is in centimetres from the spot that he stands on. `side` is 1 or -1.

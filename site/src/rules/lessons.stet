@@ -15,12 +15,12 @@ pub table Lesson | title: Str              | story: Str {
 
 pub fn Lesson.scene(self) -> Scene {
   match self {
-    :miles_off => watched(through_ball(3560, line_speed: -100), 3750, delay: 200)
-    :out_of_line => watched(through_ball(3500, line_speed: 0), 3900)
-    :late_glance => watched(through_ball(3500, line_speed: -300), 3600, speed: -300, delay: 300)
-    :got_away => watched(near_wing(), 3800)
-    :dead_level => watched(through_ball(3600, line_speed: 0), 3600)
-    :two_wrongs => watched(through_ball(3550, line_speed: 0), 3390, delay: 300)
+    :miles_off => watched(through_ball(3160, line_speed: -100), 3350, delay: 200)
+    :out_of_line => watched(through_ball(3100, line_speed: 0), 3500)
+    :late_glance => watched(through_ball(3100, line_speed: -300), 3200, speed: -300, delay: 300)
+    :got_away => watched(near_wing(), 3400)
+    :dead_level => watched(through_ball(3200, line_speed: 0), 3200)
+    :two_wrongs => watched(through_ball(3150, line_speed: 0), 2990, delay: 300)
     :behind_ball => watched(cut_back(), 3900, speed: 500)
     :own_half => watched(high_line(), 0, delay: 300)
   }
@@ -34,25 +34,25 @@ fn player(shirt: Shirt, x: Int, y: Int, along: Speed = 0) -> Player {
   Player { shirt, spot: Spot { x, y }, along }
 }
 
-// The full-back holds the line at 36 m, and the striker is twice as far from the assistant.
+// The full-back holds the line at 32 m, and the striker is twice as far from the assistant.
 fn through_ball(striker_x: Int, line_speed: Speed = 0) -> Play {
   Play {
-    attackers: [player(9, striker_x, 1900, along: 700), player(7, 3000, 500, along: 500)],
+    attackers: [player(9, striker_x, 1900, along: 700), player(7, 2600, 500, along: 500)],
     defenders: [
-      player(1, 4900, 3100),
-      player(3, 3600, 900, along: line_speed),
-      player(5, 3100, 2400, along: line_speed),
-      player(6, 2750, 3000),
+      player(1, 4700, 3100),
+      player(3, 3200, 900, along: line_speed),
+      player(5, 2700, 2400, along: line_speed),
+      player(6, 2350, 3000),
     ],
-    ball: Spot { x: 2400, y: 1200 },
+    ball: Spot { x: 2000, y: 1200 },
   }
 }
 
 fn near_wing() -> Play {
   Play {
-    attackers: [player(7, 3680, 700, along: 600), player(9, 3150, 2100, along: 500)],
-    defenders: [player(1, 4900, 3100), player(5, 3600, 2400), player(3, 3200, 1400, along: 300)],
-    ball: Spot { x: 2400, y: 1300 },
+    attackers: [player(7, 3280, 700, along: 600), player(9, 2750, 2100, along: 500)],
+    defenders: [player(1, 4700, 3100), player(5, 3200, 2400), player(3, 2800, 1400, along: 300)],
+    ball: Spot { x: 2000, y: 1300 },
   }
 }
 

@@ -18,6 +18,9 @@ pub fn ball_at(play: Play, time: Time) -> Spot {
   )
 }
 
+// The passer goes wherever the ball is put, and stands just behind it.
+pub const passer_shirt = 10
+
 const longest_flight = 10_000
 
 fn arrival_time(play: Play) -> Time {

@@ -1,8 +1,9 @@
 // The parts of the overhead picture that can be picked up.
-import ./pieces { PieceShape }
+import ./pieces { Counter, PieceShape }
 import ../drawing/dragging { arrow_tip, nudge }
 import ../drawing/points { Point, arrow, translate }
 import ../rules/changes { Change }
+import ../rules/pass { passer_shirt }
 import ../rules/pitch { grid }
 import ../rules/scene { Piece, Scene, lane_width }
 import ../words
@@ -46,6 +47,19 @@ pub view Movable(
   >
     <circle class="reach" r="18"/>
     <PieceShape scene={scene} piece={piece}/>
+  </g>
+}
+
+// `ball` is where the ball is played from.
+pub view Passer(ball: Point, on.press: PointerEvent) {
+  <g
+    class="movable passer"
+    tabindex="-1"
+    transform="{translate(ball)} translate(-18 0)"
+    on.pointerdown={on.press(event)}
+    on.pointermove={}
+  >
+    <Counter shirt={passer_shirt} kit={:attacker}/>
   </g>
 }
 

@@ -2,10 +2,10 @@
 import icons { Icon }
 import vectors { vec2 }
 import ./ground { Ground }
-import ./movable { Movable, RunArrow, RunHandle }
+import ./movable { Movable, Passer, RunArrow, RunHandle }
 import ../drawing/dragging { Drag, Handle }
 import ../drawing/plan { Plan }
-import ../drawing/points { Point, picture_width, point }
+import ../drawing/points { Point, picture_width, spot_point }
 import ../rules/scene { Piece }
 import ../state/board
 import ../state/playback
@@ -75,6 +75,10 @@ pub view Overhead(height: F64) {
       for piece in @scene.pieces() key piece {
         <RunArrow scene={@scene} piece={piece} at={@plan.locate(@scene, piece, @time)}/>
       }
+      <Passer
+        ball={@plan.to_screen(spot_point(@scene.play.ball))}
+        on.press={pick_up(:ball, :body, value)}
+      />
       <RunHandle
         scene={@scene}
         piece={@selected}

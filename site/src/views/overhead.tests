@@ -22,7 +22,7 @@ test "Escape puts back a piece that's being dragged" {
   tab.press("escape")
   tab.point_at(overhead(), 20.0, 20.0)
   tab.pointer_up()
-  expect drawn_at(tab, "Attacker 9") == "35.6, 19.0"
+  expect drawn_at(tab, "Attacker 9") == "31.6, 19.0"
 }
 
 test "a second finger is ignored, and an interrupted touch puts the piece back" {
@@ -40,19 +40,19 @@ test "a second finger is ignored, and an interrupted touch puts the piece back" 
 
 test "dragging the tip of an arrow sets the run, and leaves the player where he is" {
   tab = open_tab("/")
-  carry(tab, css(".run-handle"), 33.0, 22.0)
+  carry(tab, css(".run-handle"), 29.0, 22.0)
   tab.pointer_up()
-  expect drawn_at(tab, css(".run-handle")) == "33.0, 22.0"
-  expect drawn_at(tab, "Attacker 9") == "35.6, 19.0"
+  expect drawn_at(tab, css(".run-handle")) == "29.0, 22.0"
+  expect drawn_at(tab, "Attacker 9") == "31.6, 19.0"
 }
 
 test "the arrow keys move a piece" {
   tab = open_tab("/")
   tab.press_in("Defender 3", "right")
   tab.press("shift+up")
-  expect drawn_at(tab, "Defender 3") == "36.1, 10.0"
+  expect drawn_at(tab, "Defender 3") == "32.1, 10.0"
   tab.press_in("Assistant", "down")
-  expect drawn_at(tab, "Assistant") == "37.5, -1.5"
+  expect drawn_at(tab, "Assistant") == "33.5, -1.5"
 }
 
 test "a piece that's dropped outside the picture is brought back into view" {

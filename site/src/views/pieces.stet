@@ -17,7 +17,7 @@ pub view PieceShape(scene: Scene, piece: Piece) {
   }
 }
 
-view Counter(shirt: Int, kit: Kit) {
+pub view Counter(shirt: Int, kit: Kit) {
   <g class="counter kit-{kit.name}">
     <circle r="11"/>
     <text y="4.5">"{shirt}"</text>

@@ -7,14 +7,14 @@ test "scrubbing moves the players at their speeds" {
   tab = open_tab("/")
   tab.type("Scrub through the pass", "1000")
   expect tab.texts(css(".moment")) == ["1.00 s after the kick"]
-  expect drawn_at(tab, "Attacker 9") == "42.6, 19.0" and drawn_at(tab, "Defender 3") == "35.0, 9.0"
+  expect drawn_at(tab, "Attacker 9") == "38.6, 19.0" and drawn_at(tab, "Defender 3") == "31.0, 9.0"
   tab.type("Scrub through the pass", "-500")
   expect tab.texts(css(".moment")) == ["0.50 s before the kick"]
-  expect drawn_at(tab, "Attacker 9") == "32.1, 19.0" and drawn_at(tab, "Ball") == "24.0, 12.0"
+  expect drawn_at(tab, "Attacker 9") == "28.1, 19.0" and drawn_at(tab, "Ball") == "20.0, 12.0"
   tab.click("Glance")
-  expect drawn_at(tab, "Attacker 9") == "37.0, 19.0"
+  expect drawn_at(tab, "Attacker 9") == "33.0, 19.0"
   tab.click("Kick")
-  expect drawn_at(tab, "Attacker 9") == "35.6, 19.0"
+  expect drawn_at(tab, "Attacker 9") == "31.6, 19.0"
 }
 
 test "the pass plays through, and comes back to where it was" {
