@@ -37,6 +37,13 @@ body { background: var(--paper); }
 .kit-defender { --shirt: white; --trim: var(--ink); }
 .kit-keeper { --shirt: #35d0e0; --trim: var(--ink); }
 
+.step-truth { --step: var(--truth); }
+.step-angle { --step: var(--angle); }
+.step-glance { --step: var(--glance); }
+.step-apparent { --step: var(--apparent); }
+
+.bench { display: grid; grid-template-columns: minmax(0, 1fr) 24.5rem; align-items: start; gap: 0.7rem; }
+.stage { display: grid; grid-template-columns: minmax(0, 1fr); gap: 0.7rem; }
 .pictures { display: grid; grid-template-columns: repeat(2, minmax(0, 1fr)); gap: 0.7rem; }
 
 .picture, .panel { margin: 0; border: 1px solid var(--edge); border-radius: 14px; background: white; }
@@ -56,6 +63,10 @@ body { background: var(--paper); }
 }
 
 .picture figcaption h2 { margin-right: auto; }
+
+@media (max-width: 66rem) {
+  .bench { grid-template-columns: minmax(0, 1fr); }
+}
 
 @media (max-width: 44rem) {
   .page { padding-inline: 0.6rem; }

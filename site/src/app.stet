@@ -1,6 +1,7 @@
 import ./state/board
 import ./views/lesson_picker { LessonPicker }
 import ./views/overhead { Overhead }
+import ./views/steps { Steps }
 import ./views/timeline { Timeline }
 import ./views/touchline { Touchline }
 
@@ -8,10 +9,15 @@ view Page() {
   <main class="page light">
     <h1>"Offside from the touchline"</h1>
     <LessonPicker/>
-    <div class="pictures">
-      <Overhead key={board.setup.loads} height={480.0}/>
-      <Touchline scene={board.setup.scene} height={480.0}/>
+    <div class="bench">
+      <div class="stage">
+        <div class="pictures">
+          <Overhead key={board.setup.loads} height={480.0}/>
+          <Touchline scene={board.setup.scene} height={480.0}/>
+        </div>
+        <Timeline scene={board.setup.scene}/>
+      </div>
+      <Steps scene={board.setup.scene}/>
     </div>
-    <Timeline scene={board.setup.scene}/>
   </main>
 }

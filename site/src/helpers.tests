@@ -2,6 +2,7 @@
 import test_tabs { BrowserTab, css }
 import vectors { vec2 }
 import ./drawing/points { Point }
+import ./rules/working { Step }
 
 pub fn overhead() -> Text { css(".overhead > svg") }
 
@@ -45,3 +46,8 @@ pub fn carry(tab: BrowserTab, piece: Str, x: F64, y: F64) {
   tab.pointer_down()
   tab.point_at(overhead(), to.x, to.y)
 }
+
+// The four figures of the working.
+pub fn amounts(tab: BrowserTab) -> List<Text> { tab.texts(css(".working .amount")) }
+
+pub fn light(tab: BrowserTab, step: Step) { tab.click(css(".working .step-{step.name} > button")) }

@@ -1,5 +1,7 @@
 // How the page words its figures and names.
-import ./rules/scene { Piece, Player, Scene }
+import ./rules/law { Marker }
+import ./rules/scene { Piece, Play, Player, Scene }
+import ./rules/working { Outcome }
 
 pub fn defender_name(player: Player) -> Text {
   if player.shirt == 1 { "Goalkeeper" } else { "Defender {player.shirt}" }
@@ -25,3 +27,44 @@ pub fn moment(time: Int) -> Text {
   if time == 0 { return "At the kick" }
   "{seconds(time.abs())} {if time < 0 { "before" } else { "after" }} the kick"
 }
+
+pub fn metres(centimetres: Int) -> Text { "{hundredths(centimetres)} m" }
+
+pub fn signed_metres(centimetres: Int) -> Text {
+  if centimetres > 0 { "+{metres(centimetres)}" } else { metres(centimetres) }
+}
+
+pub fn speed(centimetres_a_second: Int) -> Text {
+  "{(F64(centimetres_a_second) / 100.0).to_fixed(1).replace("-", "−")} m/s"
+}
+
+pub fn margin(centimetres: Int) -> Text {
+  if centimetres == 0 { return "level, so onside" }
+  "{metres(centimetres.abs())} {law.verdict(centimetres).name}"
+}
+
+// How far the assistant is from the offside line.
+pub fn offset(centimetres: Int) -> Text {
+  if centimetres == 0 { return "in line" }
+  "{metres(centimetres.abs())} {if centimetres > 0 { "goal-side" } else { "upfield" }}"
+}
+
+pub fn attacker_name(play: Play) -> Text { "No. {play.attacker().shirt}" }
+
+pub fn marker_name(play: Play, marker: Marker) -> Text {
+  match marker {
+    :defender(index) if play.defenders[index].shirt == 1 => "the goalkeeper"
+    :defender(index) => "defender {play.defenders[index].shirt}"
+    :ball => "the ball"
+    :halfway => "the halfway line"
+  }
+}
+
+pub table outcome_name(outcome: Outcome) -> Str {
+  :play_on        => "Rightly played on"
+  :good_flag      => "Rightly flagged"
+  :wrong_flag     => "Wrongly flagged"
+  :missed_offside => "Offside missed"
+}
+
+expect [-105, -5, 0, 1200].map(signed_metres) == ["−1.05 m", "−0.05 m", "0.00 m", "+12.00 m"]

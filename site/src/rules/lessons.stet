@@ -4,8 +4,8 @@ import ./scene { Assistant, Eye, Play, Player, Scene, Shirt }
 
 pub table Lesson | title: Str              | story: Str {
   miles_off      | "Miles off!"            | "No. 9 is onside. A stride out of line and a blink of delay put him nearly three metres off."
-  out_of_line    | "Out of line"           | "The timing is perfect. But from the goal side of the line, a far attacker looks further on."
-  late_glance    | "Late glance"           | "The position is perfect. But the defence steps up as No. 9 bursts through, and the eyes are late."
+  out_of_line    | "The wrong angle"       | "The timing is perfect. But from the goal side of the line, a far attacker looks further on."
+  late_glance    | "A blink late"          | "The position is perfect. But the defence steps up as No. 9 bursts through, and the eyes are late."
   got_away       | "The one that got away" | "It cuts both ways. Standing goal-side of the line hides an offside on the near wing."
   dead_level     | "Dead level"            | "Level is onside, with nothing to spare. Nudge the assistant towards the goal, and the flag goes up."
   two_wrongs     | "Two wrongs"            | "Trailing the line takes off what a late glance adds. The call is right, but only by luck."

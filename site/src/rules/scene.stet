@@ -96,3 +96,6 @@ pub fn Scene.pieces(self) -> List<Piece> {
   attackers = List.filled_by(@play.attackers.size, index => Piece.attacker(index))
   defenders + attackers + [Piece.ball, Piece.assistant]
 }
+
+// How far the assistant is on the goal side of the offside line, as the ball is played.
+pub fn Scene.offset(self) -> Int { @assistant.eye.x - @play.line().x }

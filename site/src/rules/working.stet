@@ -6,6 +6,22 @@ import ./sight { look }
 // Each is in centimetres, and is positive towards offside.
 pub data Working { truth: Int, angle: Int, glance: Int, apparent: Int }
 
+pub table Step | title: Str {
+  truth        | "True margin"
+  angle        | "Out of line"
+  glance       | "Late glance"
+  apparent     | "Apparent margin"
+}
+
+pub fn Working.amount(self, step: Step) -> Int {
+  match step {
+    :truth => @truth
+    :angle => @angle
+    :glance => @glance
+    :apparent => @apparent
+  }
+}
+
 pub type Outcome = play_on | good_flag | wrong_flag | missed_offside
 
 table outcome(truth: Verdict, call: Verdict) -> Outcome {

@@ -1,0 +1,77 @@
+// The working, as a sum that's read downwards.
+import icons { Icon }
+import ../explanation { explain }
+import ../rules/scene { Scene }
+import ../rules/working { Step, Working, work_out }
+import ../state/spotlight
+import ../words
+
+pub view Steps(scene: Scene) {
+  live working = work_out(scene)
+
+  <section class="panel working" aria-label="The working">
+    <header><h2>"The working"</h2><small>"Touch a step to see it and vary it"</small></header>
+    <div class="axis" aria-hidden="true"><span>"← onside"</span><span>"offside →"</span></div>
+    <ol>
+      for step in Step.all {
+        <li class="step-{step.name}" class.lit={step == spotlight.step}>
+          <button
+            class="plain"
+            aria-expanded={step == spotlight.step}
+            on.click={spotlight.light(step)}
+          >
+            <span class="ordinal">
+              if step == :apparent { "=" } else { "{Int(step) + 1}" }
+            </span>
+            <span>{step.title}</span>
+            <span class="amount">{words.signed_metres(@working.amount(step))}</span>
+            <Bar working={@working} step={step}/>
+          </button>
+          if step == spotlight.step { <Detail scene={scene} step={step}/> }
+        </li>
+      }
+    </ol>
+    <p class="outcome" class.right={@working.is_right()} role="status">
+      <Icon name={if @working.apparent > 0 { icons.flag } else { icons.flag_off }}/>
+      <span>
+        <strong>"{words.outcome_name(@working.outcome())}."</strong>
+        " {words.attacker_name(scene.play)} is {words.margin(@working.truth)}, "
+        "{if @working.is_right() { "and" } else { "but" }} looks {words.margin(@working.apparent)}."
+      </span>
+    </p>
+  </section>
+}
+
+// Each error's bar starts where the step before it ended. Level is in the middle.
+view Bar(working: Working, step: Step) {
+  live start = match step {
+    :truth | :apparent => 0
+    :angle => working.truth
+    :glance => working.truth + working.angle
+  }
+
+  live totals = [working.truth, working.truth + working.angle, working.apparent]
+  live reach = F64(max(@totals.map(it => it.abs()).max() else 0, 300))
+  live from = 50.0 + 50.0 * F64(@start) / @reach
+  live to = 50.0 + 50.0 * F64(@start + working.amount(step)) / @reach
+
+  <span class="track">
+    <span
+      class="bar"
+      class.backwards={@to < @from}
+      style.left="{min(@from, @to)}%"
+      style.width="{(@to - @from).abs()}%"
+    ></span>
+  </span>
+}
+
+view Detail(scene: Scene, step: Step) {
+  live explanation = explain(scene, step)
+
+  <div class="detail">
+    <p>{@explanation.summary}</p>
+    for index, term in @explanation.terms key index {
+      <p class="term"><span>{term.label}</span>" "<b>{words.signed_metres(term.amount)}</b></p>
+    }
+  </div>
+}
