@@ -17,7 +17,7 @@ view Page() {
         </div>
         <Timeline scene={board.setup.scene}/>
       </div>
-      <Steps scene={board.setup.scene}/>
+      <Steps scene={board.setup.scene} on.change={board.apply(value)}/>
     </div>
   </main>
 }

@@ -1,12 +1,14 @@
 // The working, as a sum that's read downwards.
 import icons { Icon }
+import ./slider { StepSliders }
 import ../explanation { explain }
+import ../rules/changes { Change }
 import ../rules/scene { Scene }
 import ../rules/working { Step, Working, work_out }
 import ../state/spotlight
 import ../words
 
-pub view Steps(scene: Scene) {
+pub view Steps(scene: Scene, on.change: Change) {
   live working = work_out(scene)
 
   <section class="panel working" aria-label="The working">
@@ -27,7 +29,9 @@ pub view Steps(scene: Scene) {
             <span class="amount">{words.signed_metres(@working.amount(step))}</span>
             <Bar working={@working} step={step}/>
           </button>
-          if step == spotlight.step { <Detail scene={scene} step={step}/> }
+          if step == spotlight.step {
+            <Detail scene={scene} step={step} on.change={on.change(value)}/>
+          }
         </li>
       }
     </ol>
@@ -65,7 +69,7 @@ view Bar(working: Working, step: Step) {
   </span>
 }
 
-view Detail(scene: Scene, step: Step) {
+view Detail(scene: Scene, step: Step, on.change: Change) {
   live explanation = explain(scene, step)
 
   <div class="detail">
@@ -73,5 +77,6 @@ view Detail(scene: Scene, step: Step) {
     for index, term in @explanation.terms key index {
       <p class="term"><span>{term.label}</span>" "<b>{words.signed_metres(term.amount)}</b></p>
     }
+    <StepSliders scene={scene} step={step} on.change={on.change(value)}/>
   </div>
 }

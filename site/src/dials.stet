@@ -1,0 +1,87 @@
+// The quantities that a slider can vary, and how each is read from a scene and written back.
+import ./rules/changes { Change }
+import ./rules/pitch { far_touchline, top_speed }
+import ./rules/scene { Piece, Scene, longest_delay }
+import ./rules/working { Step }
+import ./words
+
+pub type Dial = margin | offset | distance | delay | along(Piece) | across(Piece) | pass_speed
+
+pub fn dials_for(scene: Scene, step: Step) -> List<Dial> {
+  match step {
+    :truth => [:margin]
+    :angle => [:offset, :distance]
+    :glance => {
+      var dials: List<Dial> = [:delay, :along(:attacker(scene.play.receiver))]
+      if scene.play.line().marker is :defender(index) { dials.push(:along(:defender(index))) }
+      dials
+    }
+    :apparent => [:offset, :delay]
+  }
+}
+
+pub table limits(dial: Dial) -> (Int, Int) {
+  :margin                 => (-400, 400)
+  :offset                 => (-800, 800)
+  :distance               => (0, far_touchline)
+  :delay                  => (0, longest_delay)
+  :along(_) or :across(_) => (-top_speed, top_speed)
+  :pass_speed             => (1000, 3000)
+}
+
+// The button that turns a dial to zero, where that's worth having.
+pub table zero_label(dial: Dial) -> Str? {
+  :margin => "Make it level"
+  :offset => "Get in line"
+  :delay  => "Look on time"
+  else    => none
+}
+
+pub fn Dial.label(self, scene: Scene) -> Text {
+  match self {
+    :margin => "{words.attacker_name(scene.play)} is"
+    :offset => "Assistant is"
+    :distance => "{words.attacker_name(scene.play)} infield"
+    :delay => "Delay"
+    :along(piece) => "{words.piece_name(scene, piece)}’s run"
+    :across(_) => "Run across"
+    :pass_speed => "Pass speed"
+  }
+}
+
+pub fn Dial.value(self, scene: Scene) -> Int {
+  match self {
+    :margin => scene.play.margin()
+    :offset => scene.offset()
+    :distance => scene.play.attacker().spot.y
+    :delay => scene.assistant.delay
+    :along(piece) => scene.run(piece).0
+    :across(piece) => scene.run(piece).1
+    :pass_speed => scene.play.pass_speed
+  }
+}
+
+pub fn Dial.reading(self, scene: Scene) -> Text {
+  value = @value(scene)
+  match self {
+    :margin => words.margin(value)
+    :offset => words.offset(value)
+    :distance => words.metres(value)
+    :delay => words.seconds(value)
+    :along(_) | :across(_) | :pass_speed => words.speed(value)
+  }
+}
+
+pub fn Dial.turn(self, scene: Scene, to: Int) -> Change {
+  attacker = Piece.attacker(scene.play.receiver)
+  spot = scene.play.attacker().spot
+  match self {
+    :margin => :place(attacker, scene.play.line().x + to, spot.y)
+    :offset => :place(:assistant, scene.play.line().x + to, -scene.assistant.eye.back)
+    :distance => :place(attacker, spot.x, to)
+    :delay => :delay(to)
+    :along(piece) => :run(piece, to, scene.run(piece).1)
+    :across(piece) => :run(piece, scene.run(piece).0, to)
+    :pass_speed => :pass_speed(to)
+  }
+}

@@ -1,0 +1,42 @@
+import ../dials { Dial, dials_for, limits, zero_label }
+import ../rules/changes { Change }
+import ../rules/scene { Scene }
+import ../rules/working { Step }
+
+pub view Slider(scene: Scene, dial: Dial, on.change: Change) {
+  <label class="slider">
+    <span>{dial.label(scene)}</span>
+    <input
+      type="range"
+      aria-label={dial.label(scene)}
+      aria-valuetext={dial.reading(scene)}
+      min={limits(dial).0}
+      max={limits(dial).1}
+      step="10"
+      value={dial.value(scene)}
+      on.input={on.change(dial.turn(scene, value))}
+    />
+    <b class="reading">{dial.reading(scene)}</b>
+  </label>
+}
+
+// The controls that vary one step of the working.
+pub view StepSliders(scene: Scene, step: Step, on.change: Change) {
+  live shown = dials_for(scene, step)
+
+  for dial in @shown key dial {
+    <Slider scene={scene} dial={dial} on.change={on.change(value)}/>
+  }
+  <div class="zeroes">
+    for dial in @shown key dial {
+      label = zero_label(dial) else continue
+      <button
+        class="small"
+        disabled={dial.value(scene) == 0}
+        on.click={on.change(dial.turn(scene, 0))}
+      >
+        {label}
+      </button>
+    }
+  </div>
+}
