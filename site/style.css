@@ -64,6 +64,9 @@ body { background: var(--paper); }
 
 .picture figcaption h2 { margin-right: auto; }
 
+.picture .key { display: flex; justify-content: space-between; max-width: none; margin: 0; padding: 0.45rem 0.9rem; color: var(--step); font-size: 0.9rem; font-variant-numeric: tabular-nums; white-space: nowrap; }
+.picture .key span::before { content: ""; display: inline-block; width: 1.1rem; margin-right: 0.4rem; border-top: 3px solid; vertical-align: middle; }
+
 @media (max-width: 66rem) {
   .bench { grid-template-columns: minmax(0, 1fr); }
 }

@@ -5,6 +5,14 @@ import ./points { Point, path }
 
 pub type Camera = overhead(Plan) | touchline(Perspective)
 
+// It's none for a point that's behind the assistant.
+pub fn Camera.to_screen(self, at: Point) -> Point? {
+  match self {
+    :overhead(plan) => plan.to_screen(at)
+    :touchline(lens) => if lens.can_see(at) { lens.to_screen(at) } else { none }
+  }
+}
+
 pub fn Camera.line(self, through: [Point]) -> Text {
   match self {
     :overhead(plan) => path(through.map(it => plan.to_screen(it)))

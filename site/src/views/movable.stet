@@ -1,7 +1,7 @@
 // The parts of the overhead picture that can be picked up.
 import ./pieces { Counter, PieceShape }
 import ../drawing/dragging { arrow_tip, nudge }
-import ../drawing/points { Point, arrow, translate }
+import ../drawing/points { Point, arrow, path, translate }
 import ../rules/changes { Change }
 import ../rules/pass { passer_shirt }
 import ../rules/pitch { grid }
@@ -61,6 +61,13 @@ pub view Passer(ball: Point, on.press: PointerEvent) {
   >
     <Counter shirt={passer_shirt} kit={:attacker}/>
   </g>
+}
+
+// Joins a piece to where it is at the kick.
+pub view Trail(from: Point, to: Point) {
+  if from == to { return }
+  <path class="trail" d={path([from, to])}/>
+  <circle class="ring" cx={from.x} cy={from.y} r="3"/>
 }
 
 pub view RunArrow(scene: Scene, piece: Piece, at: Point) {

@@ -1,14 +1,17 @@
 // The pitch from above, where the pieces are dragged.
 import icons { Icon }
 import vectors { vec2 }
+import ./geometry { Lines, Measures }
 import ./ground { Ground }
-import ./movable { Movable, Passer, RunArrow, RunHandle }
+import ./movable { Movable, Passer, RunArrow, RunHandle, Trail }
 import ../drawing/dragging { Drag, Handle }
 import ../drawing/plan { Plan }
 import ../drawing/points { Point, picture_width, spot_point }
 import ../rules/scene { Piece }
 import ../state/board
 import ../state/playback
+import ../state/spotlight
+import ../words
 
 pub view Overhead(height: F64) {
   live scene = board.setup.scene
@@ -72,7 +75,9 @@ pub view Overhead(height: F64) {
       on.keydown.escape={put_back()}
     >
       <Ground camera={:overhead(@plan)}/>
+      <Lines scene={@scene} step={spotlight.step} time={@time} camera={:overhead(@plan)}/>
       for piece in @scene.pieces() key piece {
+        <Trail from={@plan.locate(@scene, piece, 0)} to={@plan.locate(@scene, piece, @time)}/>
         <RunArrow scene={@scene} piece={piece} at={@plan.locate(@scene, piece, @time)}/>
       }
       <Passer
@@ -96,6 +101,10 @@ pub view Overhead(height: F64) {
           on.change={board.apply(value)}
         />
       }
+      <Measures scene={@scene} step={spotlight.step} camera={:overhead(@plan)} lift={26.0}/>
     </svg>
+    <p class="key step-truth">
+      <span>"Offside line"</span><b>"At the kick: {words.margin(@scene.play.margin())}"</b>
+    </p>
   </figure>
 }
