@@ -19,7 +19,8 @@
   --apparent: #16233f;
 }
 
-body { background: var(--paper); }
+html, body { background: var(--paper); }
+button[aria-pressed="true"] { background: var(--sun); color: var(--ink); }
 
 .page {
   display: grid;

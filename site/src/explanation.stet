@@ -101,10 +101,10 @@ fn explain_glance(scene: Scene) -> Explanation {
   }
 
   Explanation {
-    summary: "The assistant watches the kick, and looks across {words.seconds(delay)} later.",
+    summary: "The assistant looks across {words.seconds(delay)} after the kick, and judges the picture as it is then.",
     terms: [
       Term { label: "{attacker_name(scene.play)} runs {how}", amount: run },
-      Term { label: "The line, as it's seen, {moves}", amount: -shift },
+      Term { label: "The line, as it’s seen, {moves}", amount: -shift },
     ],
   }
 }

@@ -32,20 +32,21 @@ pub view Lines(scene: Scene, step: Step, time: Time, camera: Camera) {
 pub view Measures(scene: Scene, step: Step, camera: Camera, lift: F64) {
   <g class="step-{step.name}">
     for row, span in diagram.spans(scene, step) key row {
-      <Measure span={span} camera={camera} lift={lift + F64(row) * 40.0}/>
+      <Measure span={span} camera={camera} lift={lift} is_second={row > 0}/>
     }
   </g>
 }
 
-view Measure(span: Span, camera: Camera, lift: F64) {
+view Measure(span: Span, camera: Camera, lift: F64, is_second: Bool) {
   from = camera.to_screen(point(span.from, span.y)) else return
   to = camera.to_screen(point(span.to, span.y)) else return
   highest = min(from.y, to.y)
 
-  // Where there's no room above, it hangs below.
-  level = if highest - lift < 32.0 { highest + lift + 24.0 } else { highest - lift }
+  is_below = is_second or highest - lift < 32.0
+  level = if is_below { max(from.y, to.y) + 26.0 } else { highest - lift }
+  label_level = if is_below { level + 20.0 } else { level - 19.0 }
   (start, end) = (vec2(from.x, level), vec2(to.x, level))
-  label = vec2(((from.x + to.x) / 2.0).clamp(40.0, picture_width - 40.0), level - 19.0)
+  label = vec2(((from.x + to.x) / 2.0).clamp(40.0, picture_width - 40.0), label_level)
 
   <g class="measure">
     <path class="uprights" d={path([from, start]) + path([to, end])}/>

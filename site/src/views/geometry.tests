@@ -32,5 +32,6 @@ test "the line of sight follows the defender through the pass, and the true line
   defender = place_of(tab, css(".player-defender-3"))
   expect points_of(tab, ".touchline .sight-line").map(it => it.x) == [defender.x, defender.x]
   expect on_grass(tab, ".true-line") == ["32.0, -3.0", "32.0, 68.0"]
-  expect tab.texts(css(".picture .key b")) == ["At the kick: 0.40 m onside", "Looks 5.60 m offside"]
+  expect tab.texts(css(".picture .key b"))
+    == ["At the kick: 0.40 m onside", "Now looks 5.60 m offside"]
 }

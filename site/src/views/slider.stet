@@ -4,7 +4,7 @@ import ../rules/scene { Scene }
 import ../rules/working { Step }
 
 pub view Slider(scene: Scene, dial: Dial, on.change: Change) {
-  <label class="slider">
+  <div class="slider">
     <span>{dial.label(scene)}</span>
     <input
       type="range"
@@ -17,7 +17,7 @@ pub view Slider(scene: Scene, dial: Dial, on.change: Change) {
       on.input={on.change(dial.turn(scene, value))}
     />
     <b class="reading">{dial.reading(scene)}</b>
-  </label>
+  </div>
 }
 
 // The controls that vary one step of the working.

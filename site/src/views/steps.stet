@@ -72,11 +72,12 @@ view Bar(working: Working, step: Step) {
 view Detail(scene: Scene, step: Step, on.change: Change) {
   live explanation = explain(scene, step)
 
+  // The sliders come first, so that they hold still while the words below them change length.
   <div class="detail">
+    <StepSliders scene={scene} step={step} on.change={on.change(value)}/>
     <p>{@explanation.summary}</p>
     for index, term in @explanation.terms key index {
       <p class="term"><span>{term.label}</span>" "<b>{words.signed_metres(term.amount)}</b></p>
     }
-    <StepSliders scene={scene} step={step} on.change={on.change(value)}/>
   </div>
 }

@@ -14,7 +14,7 @@ test "the working of the first scene" {
     == ["No. 9, from halfway +31.60 m", "Less the line, from halfway −32.00 m"]
   light(tab, :glance)
   expect tab.texts(css(".term"))
-    == ["No. 9 runs 7.0 m/s × 0.20 s +1.40 m", "The line, as it's seen, moves upfield +0.40 m"]
+    == ["No. 9 runs 7.0 m/s × 0.20 s +1.40 m", "The line, as it’s seen, moves upfield +0.40 m"]
   expect tab.texts(css(".moment")) == ["0.20 s after the kick"]
 }
 

@@ -29,7 +29,7 @@ pub view Touchline(scene: Scene, height: F64) {
       <Measures scene={scene} step={spotlight.step} camera={:touchline(@lens)} lift={@over_heads}/>
     </svg>
     <p class="key step-angle">
-      <span>"Line of sight"</span><b>"Looks {words.margin(@sight.margin())}"</b>
+      <span>"Line of sight"</span><b>"Now looks {words.margin(@sight.margin())}"</b>
     </p>
   </figure>
 }
