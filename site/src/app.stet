@@ -1,4 +1,5 @@
 import ./state/board
+import ./views/inspector { Inspector }
 import ./views/lesson_picker { LessonPicker }
 import ./views/overhead { Overhead }
 import ./views/steps { Steps }
@@ -16,6 +17,11 @@ view Page() {
           <Touchline scene={board.setup.scene} height={480.0}/>
         </div>
         <Timeline scene={board.setup.scene}/>
+        <Inspector
+          scene={board.setup.scene}
+          piece={board.setup.selected}
+          on.change={board.apply(value)}
+        />
       </div>
       <Steps scene={board.setup.scene} on.change={board.apply(value)}/>
     </div>

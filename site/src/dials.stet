@@ -85,3 +85,11 @@ pub fn Dial.turn(self, scene: Scene, to: Int) -> Change {
     :pass_speed => :pass_speed(to)
   }
 }
+
+pub fn speeds_of(piece: Piece) -> List<Dial> {
+  match piece {
+    :attacker(_) | :defender(_) => [:along(piece), :across(piece)]
+    :ball => [:pass_speed]
+    :assistant => [:along(piece), :delay]
+  }
+}

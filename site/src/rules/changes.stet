@@ -2,6 +2,7 @@
 // one that's allowed.
 import ./pitch { Speed, Spot, Time, divide_rounding, goal_line, grid, top_speed }
 import ./scene { Delay, Eye, PassSpeed, Piece, Player, Scene, lane_width, last_lane }
+import ./squads { Team }
 
 pub type Change =
   | place(piece: Piece, x: Int, y: Int)
@@ -9,6 +10,8 @@ pub type Change =
   | delay(Delay)
   | pass_speed(PassSpeed)
   | pass_to(Size)
+  | add(Team)
+  | remove(Piece)
 
 pub fn apply(edit scene: Scene, change: Change) {
   // Nothing that's done to the assistant touches the play, or the verdict on it.
@@ -30,6 +33,8 @@ pub fn apply(edit scene: Scene, change: Change) {
     :delay(delay) => scene.assistant.delay = delay
     :pass_speed(speed) => scene.play.pass_speed = speed
     :pass_to(index) => scene.play.receiver = index
+    :add(team) => squads.add(edit scene.play, team)
+    :remove(piece) => squads.remove(edit scene.play, piece)
   }
 }
 

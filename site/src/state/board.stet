@@ -14,4 +14,13 @@ pub fn load(scene: Scene) {
 
 pub fn select(piece: Piece) { @setup.selected = piece }
 
-pub fn apply(change: Change) { changes.apply(edit @setup.scene, change) }
+pub fn apply(change: Change) {
+  changes.apply(edit @setup.scene, change)
+  play = @setup.scene.play
+  match change {
+    :add(:attack) => select(:attacker(play.attackers.size - 1))
+    :add(:defence) => select(:defender(play.defenders.size - 1))
+    :remove(_) => select(:attacker(play.receiver))
+    else => {}
+  }
+}

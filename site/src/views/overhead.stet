@@ -15,6 +15,7 @@ import ../words
 
 pub view Overhead(height: F64) {
   live scene = board.setup.scene
+  live pieces = @scene.pieces()
   live selected = board.setup.selected
   live time = playback.playhead.time(@scene)
   var close_up = Plan.close_up(board.setup.scene, height)
@@ -28,6 +29,13 @@ pub view Overhead(height: F64) {
     restart on @scene
 
     if not @close_up.shows_all(@scene) { @close_up = Plan.close_up(@scene, height) }
+  }
+
+  // Pieces are known by their places in the teams, so a change of teams ends a drag.
+  task let_go {
+    restart on @pieces
+
+    @drag = none
   }
 
   fn toggle_zoom() {
@@ -76,7 +84,7 @@ pub view Overhead(height: F64) {
     >
       <Ground camera={:overhead(@plan)}/>
       <Lines scene={@scene} step={spotlight.step} time={@time} camera={:overhead(@plan)}/>
-      for piece in @scene.pieces() key piece {
+      for piece in @pieces key piece {
         <Trail from={@plan.locate(@scene, piece, 0)} to={@plan.locate(@scene, piece, @time)}/>
         <RunArrow scene={@scene} piece={piece} at={@plan.locate(@scene, piece, @time)}/>
       }
@@ -90,7 +98,7 @@ pub view Overhead(height: F64) {
         at={@plan.locate(@scene, @selected, @time)}
         on.press={pick_up(@selected, :arrow, value)}
       />
-      for piece in @scene.pieces() key piece {
+      for piece in @pieces key piece {
         <Movable
           scene={@scene}
           piece={piece}

@@ -1,0 +1,53 @@
+import test_tabs { css, open_tab }
+import ../helpers { amounts, carry, drawn_at, overhead }
+
+with test_tabs
+
+test "the pass can go to another attacker, who keeps it when the first is taken off" {
+  tab = open_tab("/")
+  expect not tab.is_visible("Take off")
+  tab.focus("Attacker 7")
+  tab.click("Pass to him")
+  expect amounts(tab)[0] == "−6.00 m"
+  tab.focus("Attacker 9")
+  tab.click("Take off")
+  expect tab.texts(css(".overhead .kit-attacker")) == ["10", "7"] and amounts(tab)[0] == "−6.00 m"
+}
+
+test "the defence has from two players to six" {
+  tab = open_tab("/")
+  for _ in 0..2 { tab.click("Add defender") }
+  expect tab.is_disabled("Add defender") and tab.texts(css(".inspector h2")) == ["Defender 2"]
+  for name in ["Defender 2", "Goalkeeper", "Defender 4", "Defender 6"] {
+    tab.focus(name)
+    tab.click("Take off")
+  }
+
+  tab.focus("Defender 3")
+  expect not tab.is_visible("Take off")
+  expect amounts(tab)[0] == "+4.60 m"
+}
+
+test "a player, the assistant and the ball each get their speeds" {
+  tab = open_tab("/")
+  tab.focus("Defender 6")
+  tab.type("Defender 6’s run", "300")
+  tab.type("Run across", "-400")
+  tab.focus("Assistant")
+  tab.type("Assistant’s run", "200")
+  tab.type("Scrub through the pass", "1000")
+  expect drawn_at(tab, "Defender 6") == "26.5, 26.0" and drawn_at(tab, "Assistant") == "35.5, -1.0"
+  expect drawn_at(tab, "Ball") != drawn_at(tab, "Attacker 9")
+  tab.focus("Ball")
+  tab.type("Pass speed", "3000")
+  expect drawn_at(tab, "Ball") == drawn_at(tab, "Attacker 9")
+}
+
+test "taking a player off in the middle of his drag moves nobody else" {
+  tab = open_tab("/")
+  carry(tab, "Defender 5", 28.0, 20.0)
+  tab.press_in("Take off", "enter")
+  tab.point_at(overhead(), 300.0, 300.0)
+  tab.pointer_up()
+  expect drawn_at(tab, "Defender 6") == "23.5, 30.0"
+}
