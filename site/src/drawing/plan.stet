@@ -9,10 +9,16 @@ import ../rules/scene { Piece, Scene, last_lane }
 // centimetre. The assistant's lanes are always along the bottom.
 pub data Plan { middle: F64, scale: F64, height: F64 }
 
-const bottom_edge = -F64(last_lane + 130)
+const bottom_edge = -F64(last_lane + 40)
+
+// This much of the picture is kept below the lanes, for the key to their shading.
+const footer = 24.0
 
 pub fn Plan.to_screen(self, at: Point) -> Point {
-  vec2(picture_width / 2.0 + (at.x - @middle) * @scale, @height - (at.y - bottom_edge) * @scale)
+  vec2(
+    picture_width / 2.0 + (at.x - @middle) * @scale,
+    @height - footer - (at.y - bottom_edge) * @scale,
+  )
 }
 
 pub fn Plan.locate(self, scene: Scene, piece: Piece, time: Time) -> Point {
@@ -48,12 +54,16 @@ fn pieces(scene: Scene) -> List<Point> {
 }
 
 fn fit(wanted: [Point], height: F64) -> Plan {
-  padding = 400.0
+  padding = 350.0
   least_width = 3000.0
   var low = wanted[0], high = wanted[0]
   for at in wanted { (low, high) = (low.min(at), high.max(at)) }
 
   width = max(high.x - low.x + 2.0 * padding, least_width)
   depth = high.y + padding - bottom_edge
-  Plan { middle: (low.x + high.x) / 2.0, scale: min(picture_width / width, height / depth), height }
+  Plan {
+    middle: (low.x + high.x) / 2.0,
+    scale: min(picture_width / width, (height - footer) / depth),
+    height,
+  }
 }

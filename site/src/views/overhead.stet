@@ -4,6 +4,7 @@ import vectors { vec2 }
 import ./geometry { Lines, Measures }
 import ./ground { Ground }
 import ./movable { Movable, Passer, RunArrow, RunHandle, Trail }
+import ./shading { Shading }
 import ../drawing/dragging { Drag, Handle }
 import ../drawing/plan { Plan }
 import ../drawing/points { Point, picture_width, spot_point }
@@ -68,6 +69,13 @@ pub view Overhead(height: F64) {
   <figure class="picture overhead">
     <figcaption>
       <h2>"From above"</h2>
+      <button
+        class="small"
+        aria-pressed={spotlight.shows_safe_zone}
+        on.click={spotlight.toggle_safe_zone()}
+      >
+        <Icon name={icons.footprints}/>"Where to stand"
+      </button>
       <button class="small" aria-pressed={@is_wide} on.click={toggle_zoom()}>
         <Icon name={icons.zoom_out}/>"Wide"
       </button>
@@ -83,6 +91,7 @@ pub view Overhead(height: F64) {
       on.keydown.escape={put_back()}
     >
       <Ground camera={:overhead(@plan)}/>
+      if spotlight.shows_safe_zone { <Shading scene={@scene} plan={@plan}/> }
       <Lines scene={@scene} step={spotlight.step} time={@time} camera={:overhead(@plan)}/>
       for piece in @pieces key piece {
         <Trail from={@plan.locate(@scene, piece, 0)} to={@plan.locate(@scene, piece, @time)}/>
