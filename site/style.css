@@ -43,6 +43,10 @@ button[aria-pressed="true"] { background: var(--sun); color: var(--ink); }
 .step-glance { --step: var(--glance); }
 .step-apparent { --step: var(--apparent); }
 
+.call { background: #ffe3e6; color: #8f1025; }
+.call.right { background: #dcf7dd; color: #11562a; }
+
+[role="tabpanel"] { margin: 0; padding: 0; }
 .bench { display: grid; grid-template-columns: minmax(0, 1fr) 24.5rem; align-items: start; gap: 0.7rem; }
 .stage { display: grid; grid-template-columns: minmax(0, 1fr); gap: 0.7rem; }
 .pictures { display: grid; grid-template-columns: repeat(2, minmax(0, 1fr)); gap: 0.7rem; }

@@ -26,6 +26,8 @@ pub fn Lesson.scene(self) -> Scene {
   }
 }
 
+pub fn lesson_of(scene: Scene) -> Lesson? { Lesson.all.first_where(it => it.scene() == scene) }
+
 fn watched(play: Play, x: Int, speed: Speed = 0, delay: Int = 0) -> Scene {
   Scene { play, assistant: Assistant { eye: Eye { x }, speed, delay } }
 }

@@ -9,17 +9,17 @@ import ../drawing/dragging { Drag, Handle }
 import ../drawing/plan { Plan }
 import ../drawing/points { Point, picture_width, spot_point }
 import ../rules/scene { Piece }
-import ../state/board
+import ../state/board { Slot }
 import ../state/playback
 import ../state/spotlight
 import ../words
 
-pub view Overhead(height: F64) {
-  live scene = board.setup.scene
+pub view Overhead(slot: Slot, height: F64) {
+  live scene = board.scene_in(slot)
   live pieces = @scene.pieces()
-  live selected = board.setup.selected
+  live selected = board.setup(slot).selected
   live time = playback.playhead.time(@scene)
-  var close_up = Plan.close_up(board.setup.scene, height)
+  var close_up = Plan.close_up(board.scene_in(slot), height)
   var is_wide = false
   var drag: Drag? = none
   live plan = if @is_wide { Plan.wide(height) } else { @close_up }
@@ -46,7 +46,7 @@ pub view Overhead(height: F64) {
 
   fn pick_up(piece: Piece, handle: Handle, press: PointerEvent) {
     if press.button != 0 or @drag is not none { return }
-    board.select(piece)
+    board.select(slot, piece)
 
     // What's dragged is the spot that the ball is played from, so it has to be shown there.
     if piece == :ball { playback.go_to(:at(0)) } else { playback.pause() }
@@ -58,12 +58,12 @@ pub view Overhead(height: F64) {
     held = @drag else return
     if move.id != held.pointer { return }
     pixels = vec2(move.client_x, move.client_y) - held.pressed_at
-    board.apply(held.change(pixels * (picture_width / move.width), @plan))
+    board.apply(slot, held.change(pixels * (picture_width / move.width), @plan))
   }
 
   fn put_back() {
     held = @drag.take() else return
-    board.apply(held.change(vec2(0.0, 0.0), @plan))
+    board.apply(slot, held.change(vec2(0.0, 0.0), @plan))
   }
 
   <figure class="picture overhead">
@@ -114,8 +114,8 @@ pub view Overhead(height: F64) {
           at={@plan.locate(@scene, piece, @time)}
           is_selected={piece == @selected}
           on.press={pick_up(piece, :body, value)}
-          on.select={board.select(piece)}
-          on.change={board.apply(value)}
+          on.select={board.select(slot, piece)}
+          on.change={board.apply(slot, value)}
         />
       }
       <Measures scene={@scene} step={spotlight.step} camera={:overhead(@plan)} lift={26.0}/>

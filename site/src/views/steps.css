@@ -47,6 +47,5 @@ li > button {
 .term { display: flex; justify-content: space-between; gap: 0.5rem; padding: 0.2rem 0.4rem; border-radius: 6px; background: white; font-size: 0.8rem; }
 .term b { white-space: nowrap; font-variant-numeric: tabular-nums; }
 
-.outcome { display: grid; grid-template-columns: auto 1fr; align-items: center; gap: 0.7rem; padding: 0.55rem 0.8rem; border-radius: 10px; background: #ffe3e6; color: #8f1025; line-height: 1.35; }
-.outcome.right { background: #dcf7dd; color: #11562a; }
+.outcome { display: grid; grid-template-columns: auto 1fr; align-items: center; gap: 0.7rem; padding: 0.55rem 0.8rem; border-radius: 10px; line-height: 1.35; }
 .outcome strong { display: block; font-size: 1.05rem; }

@@ -35,7 +35,7 @@ pub view Steps(scene: Scene, on.change: Change) {
         </li>
       }
     </ol>
-    <p class="outcome" class.right={@working.is_right()} role="status">
+    <p class="outcome call" class.right={@working.is_right()} role="status">
       <Icon name={if @working.apparent > 0 { icons.flag } else { icons.flag_off }}/>
       <span>
         <strong>"{words.outcome_name(@working.outcome())}."</strong>

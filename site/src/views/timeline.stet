@@ -6,8 +6,16 @@ import ../words
 
 fn percent_along(time: Int) -> F64 { F64(time - first_time) * 100.0 / F64(last_time - first_time) }
 
-pub view Timeline(scene: Scene) {
-  live time = playback.playhead.time(scene)
+// With more than one scene, it marks the latest of their glances.
+pub view Timeline(scenes: [Scene]) {
+  live delay = scenes.map(it => it.assistant.delay).max() else 0
+  live times = scenes.map(it => playback.playhead.time(it))
+  live time = @times.max() else 0
+  live moment: Text = if @times.min() == @time {
+    words.moment(@time)
+  } else {
+    "At each one’s glance"
+  }
 
   <section class="panel timeline" aria-label="The pass">
     <button class="primary play" on.click={playback.play_or_pause()}>
@@ -19,7 +27,7 @@ pub view Timeline(scene: Scene) {
     </button>
     <div class="track">
       kick = percent_along(0)
-      glance = percent_along(scene.assistant.delay)
+      glance = percent_along(@delay)
       <div class="marks">
         <button class="plain kick" style.right="{100.0 - kick}%" on.click={playback.go_to(:at(0))}>
           "Kick"
@@ -32,7 +40,7 @@ pub view Timeline(scene: Scene) {
       <input
         type="range"
         aria-label="Scrub through the pass"
-        aria-valuetext={words.moment(@time)}
+        aria-valuetext={@moment}
         min={first_time}
         max={last_time}
         step="10"
@@ -40,7 +48,7 @@ pub view Timeline(scene: Scene) {
         on.input={playback.go_to(:at(value))}
       />
     </div>
-    <span class="moment">{words.moment(@time)}</span>
+    <span class="moment">{@moment}</span>
     <button class="small" aria-pressed={playback.is_slow} on.click={playback.toggle_slow()}>
       "Slow motion"
     </button>

@@ -1,0 +1,31 @@
+// Which of the page's screens is showing.
+import ./board
+import ./playback
+import ../rules/scene { Assistant, Eye, Scene }
+
+pub table Screen | title: Str {
+  explore        | "Explore"
+  compare        | "Compare"
+}
+
+pub var current = Screen.explore
+
+// Setup B follows A until someone has made it their own, which shows by its differing from this.
+var suggested = board.scene_in(:b)
+
+pub fn open(screen: Screen) {
+  if screen == @current { return }
+  if screen == :compare and board.scene_in(:b) == @suggested {
+    @suggested = perfectly_watched(board.scene_in(:a))
+    board.load(:b, @suggested)
+  }
+
+  @current = screen
+  board.activate(:a)
+  playback.pause()
+}
+
+fn perfectly_watched(scene: Scene) -> Scene {
+  eye = Eye { ..scene.assistant.eye, x: scene.play.line().x }
+  Scene { ..scene, assistant: Assistant { ..scene.assistant, eye, delay: 0 } }
+}

@@ -1,0 +1,46 @@
+import test_tabs { css, open_tab }
+import ../helpers { amounts }
+
+with test_tabs
+
+test "B starts as A with a perfect assistant" {
+  tab = open_tab("/")
+  tab.click("Compare")
+  expect tab.texts(css("tbody tr")) == [
+    "True margin −0.40 m −0.40 m 0.00 m",
+    "Out of line +1.50 m 0.00 m −1.50 m",
+    "Late glance +1.80 m 0.00 m −1.80 m",
+    "Apparent margin +2.90 m −0.40 m −3.30 m",
+  ]
+  expect tab.texts(css(".call")) == ["Wrongly flagged", "Rightly played on"]
+  tab.click("Apparent margin")
+  expect tab.texts(css(".moment")) == ["At each one’s glance"]
+  expect tab.texts(css(".touchline .key b"))
+    == ["Now looks 2.90 m offside", "Now looks 0.40 m onside"]
+}
+
+test "each setup is changed by itself, and B is kept once it has been changed" {
+  tab = open_tab("/")
+  tab.click("Compare")
+  tab.click("Explore")
+  tab.click("The wrong angle")
+  tab.click("Compare")
+  tab.type(css(".vary-b [aria-label='Assistant is']"), "-100")
+  tab.press_in(css(".setup-a [aria-label='Attacker 9']"), "right")
+  expect tab.texts(css("tbody tr"))[..2]
+    == ["True margin −0.90 m −1.00 m −0.10 m", "Out of line +3.00 m −1.00 m −4.00 m"]
+  tab.click("Explore")
+  expect amounts(tab) == ["−0.90 m", "+3.00 m", "0.00 m", "+2.10 m"]
+  tab.click("Dead level")
+  tab.click("Compare")
+  expect tab.texts(css("tbody tr"))[3] == "Apparent margin 0.00 m −2.00 m −2.00 m"
+}
+
+test "a setup can be a teaching scene, or a copy of the other" {
+  tab = open_tab("/")
+  tab.click("Compare")
+  tab.type("Scene for B", "Own half")
+  expect tab.texts(css("tbody tr"))[3] == "Apparent margin +2.90 m +1.40 m −1.50 m"
+  tab.click("Copy from B")
+  expect tab.texts(css("tbody tr"))[3] == "Apparent margin +1.40 m +1.40 m 0.00 m"
+}

@@ -1,0 +1,33 @@
+import ./inspector { Inspector }
+import ./lesson_picker { LessonPicker }
+import ./overhead { Overhead }
+import ./steps { Steps }
+import ./timeline { Timeline }
+import ./touchline { Touchline }
+import ../state/board { Slot }
+
+pub view Explore() {
+  <LessonPicker/>
+  <Bench slot={:a}/>
+}
+
+// One setup, with its pictures, its controls and its working.
+pub view Bench(slot: Slot) {
+  live setup = board.setup(slot)
+
+  <div class="bench">
+    <div class="stage">
+      <Pictures slot={slot} height={480.0}/>
+      <Timeline scenes={[@setup.scene]}/>
+      <Inspector scene={@setup.scene} piece={@setup.selected} on.change={board.apply(slot, value)}/>
+    </div>
+    <Steps scene={@setup.scene} on.change={board.apply(slot, value)}/>
+  </div>
+}
+
+pub view Pictures(slot: Slot, height: F64) {
+  <div class="pictures">
+    <Overhead key={board.setup(slot).loads} slot={slot} height={height}/>
+    <Touchline scene={board.scene_in(slot)} height={height}/>
+  </div>
+}
