@@ -3,6 +3,7 @@ import ./state/screens
 import ./views/compare { Compare }
 import ./views/explore { Explore }
 import ./views/masthead { Masthead }
+import ./views/quiz_room { QuizRoom }
 
 view Page() {
   <main class="page light">
@@ -11,6 +12,7 @@ view Page() {
       match screens.current {
         :explore => <Explore/>
         :compare => <Compare/>
+        :quiz => <QuizRoom/>
       }
     </tabs.Panel>
   </main>

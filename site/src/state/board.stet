@@ -3,10 +3,11 @@ import ../rules/changes { Change }
 import ../rules/lessons { Lesson }
 import ../rules/scene { Piece, Scene }
 
-// A is the setup that's explored, and B is the one that it's compared with.
+// A is the setup that's explored, and B is the one that it's compared with. The quiz has its own.
 pub table Slot | letter: Str {
   a            | "A"
   b            | "B"
+  quiz         | "Q"
 }
 
 // `loads` goes up whenever the whole scene is replaced, so that its pictures can start afresh.

@@ -1,11 +1,13 @@
 // Which of the page's screens is showing.
 import ./board
 import ./playback
+import ./quiz
 import ../rules/scene { Assistant, Eye, Scene }
 
 pub table Screen | title: Str {
   explore        | "Explore"
   compare        | "Compare"
+  quiz           | "Quiz"
 }
 
 pub var current = Screen.explore
@@ -20,8 +22,9 @@ pub fn open(screen: Screen) {
     board.load(:b, @suggested)
   }
 
+  if screen == :quiz { quiz.resume() }
   @current = screen
-  board.activate(:a)
+  board.activate(if screen == :quiz { :quiz } else { :a })
   playback.pause()
 }
 

@@ -12,25 +12,43 @@ import ../state/playback
 import ../state/spotlight
 import ../words
 
-pub view Touchline(scene: Scene, height: F64) {
+// A bare picture has no lines or figures, so it gives nothing away.
+pub view Touchline(scene: Scene, height: F64, is_bare: Bool = false) {
   live time = playback.playhead.time(scene)
   live lens = Perspective.of_assistant(scene, @time, height)
   live sight = look(scene, @time)
-  live over_heads = @lens.to_screen(spot_point(@sight.attacker)).y - @lens.horizon + 34.0
+  live feet = @lens.to_screen(spot_point(@sight.attacker))
+  live head = @lens.to_screen(spot_point(@sight.attacker), above: 190.0)
 
   <figure class="picture touchline">
     <figcaption><h2>"From the touchline"</h2></figcaption>
-    <svg viewBox="0 0 {picture_width} {height}" role="img" aria-label="What the assistant sees">
+    <svg
+      viewBox="0 0 {picture_width} {height}"
+      role="img"
+      aria-label="{words.attacker_name(scene.play)} looks {words.margin(@sight.margin())}"
+    >
       <Stadium lens={@lens}/>
-      <Lines scene={scene} step={spotlight.step} time={@time} camera={:touchline(@lens)}/>
+      if not is_bare {
+        <Lines scene={scene} step={spotlight.step} time={@time} camera={:touchline(@lens)}/>
+      }
       for index, actor in actors(scene.play, @time, @lens) key index {
         <Figure actor={actor} lens={@lens}/>
       }
-      <Measures scene={scene} step={spotlight.step} camera={:touchline(@lens)} lift={@over_heads}/>
+      <path class="pointer" transform={translate(@head)} d="M0 -2l-7 -11h14Z"/>
+      if not is_bare {
+        <Measures
+          scene={scene}
+          step={spotlight.step}
+          camera={:touchline(@lens)}
+          lift={@feet.y - @head.y + 24.0}
+        />
+      }
     </svg>
-    <p class="key step-angle">
-      <span>"Line of sight"</span><b>"Now looks {words.margin(@sight.margin())}"</b>
-    </p>
+    if not is_bare {
+      <p class="key step-angle">
+        <span>"Line of sight"</span><b>"Now looks {words.margin(@sight.margin())}"</b>
+      </p>
+    }
   </figure>
 }
 

@@ -1,0 +1,52 @@
+// The question that's being asked, and the score so far. Its scene is in the board's quiz slot.
+import ./board
+import ./playback
+import ./spotlight
+import ../rules/law { Verdict }
+import ../rules/questions { question }
+import ../rules/scene { Scene }
+import ../rules/working { Working, work_out }
+
+// The working is kept as it was, since the scene can be changed once its answer is showing.
+pub data Answer { guess: Verdict, working: Working }
+
+pub fn Answer.is_right(self) -> Bool { @guess == law.verdict(@working.truth) }
+
+pub var answers: List<Answer> = []
+pub var is_hidden = true
+
+var last_own_setup: Scene? = none
+
+// Coming back to the quiz carries on with it, unless there's a new setup to ask about.
+pub fn resume() {
+  if @last_own_setup != board.scene_in(:a) {
+    ask_own_setup()
+  } else if @is_hidden {
+    playback.go_to(:glance)
+  }
+}
+
+pub fn ask_own_setup() {
+  @last_own_setup = board.scene_in(:a)
+  ask(board.scene_in(:a))
+}
+
+pub fn ask_new() { ask(question(Random.below(1_000_000_000))) }
+
+fn ask(scene: Scene) {
+  board.load(:quiz, scene)
+  @is_hidden = true
+  playback.go_to(:glance)
+}
+
+pub fn answer(guess: Verdict) {
+  if not @is_hidden { return }
+  @answers.push(Answer { guess, working: work_out(board.scene_in(:quiz)) })
+  @is_hidden = false
+  spotlight.light(:truth)
+}
+
+pub fn start_again() {
+  @answers = []
+  ask_new()
+}
