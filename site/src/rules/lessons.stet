@@ -3,7 +3,7 @@ import ./pitch { Speed, Spot }
 import ./scene { Assistant, Eye, Play, Player, Scene, Shirt }
 
 pub table Lesson | title: Str              | story: Str {
-  miles_off      | "Miles off!"            | "No. 9 is onside. A stride out of line and a blink of delay put him nearly three metres off."
+  miles_off      | "Miles off!"            | "No. 9 is onside. A stride out of line and a blink of delay put him nearly three metres off. Drag the yellow assistant, and watch."
   out_of_line    | "The wrong angle"       | "The timing is perfect. But from the goal side of the line, a far attacker looks further on."
   late_glance    | "A blink late"          | "The position is perfect. But the defence steps up as No. 9 bursts through, and the eyes are late."
   got_away       | "The one that got away" | "It cuts both ways. Standing goal-side of the line hides an offside on the near wing."
@@ -43,8 +43,8 @@ fn through_ball(striker_x: Int, line_speed: Speed = 0) -> Play {
     defenders: [
       player(1, 4700, 3100),
       player(3, 3200, 900, along: line_speed),
-      player(5, 2700, 2400, along: line_speed),
-      player(6, 2350, 3000),
+      player(5, 2500, 2850, along: line_speed),
+      player(6, 2150, 2100),
     ],
     ball: Spot { x: 2000, y: 1200 },
   }

@@ -9,7 +9,8 @@ summary { width: fit-content; padding: 0 0.3rem; }
 .sidebar { position: sticky; top: 0.7rem; }
 .vary { display: grid; gap: 0.3rem; }
 
-.step { padding: 0.2rem 0.45rem; border-radius: 8px; color: var(--step); font-weight: 700; }
+.step { padding: 0.2rem 0.45rem; border-radius: 8px; color: var(--step); font-weight: 700; white-space: nowrap; }
 .step[aria-pressed="true"] { background: var(--step); color: white; }
+.workings :global(tr) { --row-background: white; }
 .workings :global(:is(td, th)) { padding-inline: 0.25rem; white-space: nowrap; }
 .workings :global(tr:has(.step-apparent)) { font-weight: 700; }

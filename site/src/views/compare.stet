@@ -28,11 +28,11 @@ fn rows(a: Working, b: Working) -> List<Row> {
 pub view Compare() {
   <div class="bench">
     <div class="stage">
-      <Timeline scenes={compared.map(slot => board.scene_in(slot))}/>
       for slot in compared { <Side slot={slot}/> }
     </div>
     <div class="stage sidebar">
       <Workings/>
+      <Timeline scenes={compared.map(slot => board.scene_in(slot))}/>
       for slot in compared {
         <section
           class="panel vary vary-{slot.name} step-{spotlight.step.name}"
@@ -73,7 +73,7 @@ view Side(slot: Slot) {
         {words.outcome_name(@working.outcome())}
       </strong>
     </header>
-    <Pictures slot={slot} height={330.0}/>
+    <Pictures slot={slot} height={280.0}/>
     <details>
       <summary>"Speeds and teams in {slot.letter}"</summary>
       <Inspector
@@ -87,10 +87,10 @@ view Side(slot: Slot) {
 
 view Workings() {
   live columns = [
-    data_table.column("step", "Step", sortable: false),
-    data_table.column("a", "A", sortable: false, numeric: true),
-    data_table.column("b", "B", sortable: false, numeric: true),
-    data_table.column("difference", "B − A", sortable: false, numeric: true),
+    data_table.column("step", "Step", sortable: false, width: 132),
+    data_table.column("a", "A", sortable: false, width: 68, numeric: true),
+    data_table.column("b", "B", sortable: false, width: 68, numeric: true),
+    data_table.column("difference", "B − A", sortable: false, width: 68, numeric: true),
   ]
   live steps = rows(work_out(board.scene_in(:a)), work_out(board.scene_in(:b)))
   live table = data_table.table(@steps, row => row.step.name, @columns, is_paged: false)

@@ -44,3 +44,11 @@ test "a setup can be a teaching scene, or a copy of the other" {
   tab.click("Copy from B")
   expect tab.texts(css("tbody tr"))[3] == "Apparent margin +1.40 m +1.40 m 0.00 m"
 }
+
+test "the table's last column isn't cut off" {
+  tab = open_tab("/")
+  tab.resize(each(1280, 390), 800)
+  tab.click("Compare")
+  (panel, cell) = (tab.bounding_box(css(".workings")), tab.bounding_box(css("td", text: "−3.30 m")))
+  expect cell.x + cell.width < panel.x + panel.width
+}

@@ -25,7 +25,7 @@ test "the defence has from two players to six" {
 
   tab.focus("Defender 3")
   expect not tab.is_visible("Take off")
-  expect amounts(tab)[0] == "+4.60 m"
+  expect amounts(tab)[0] == "+6.60 m"
 }
 
 test "a player, the assistant and the ball each get their speeds" {
@@ -36,7 +36,7 @@ test "a player, the assistant and the ball each get their speeds" {
   tab.focus("Assistant")
   tab.type("Assistant’s run", "200")
   tab.type("Scrub through the pass", "1000")
-  expect drawn_at(tab, "Defender 6") == "26.5, 26.0" and drawn_at(tab, "Assistant") == "35.5, -1.0"
+  expect drawn_at(tab, "Defender 6") == "24.5, 17.0" and drawn_at(tab, "Assistant") == "35.5, -1.0"
   expect drawn_at(tab, "Ball") != drawn_at(tab, "Attacker 9")
   tab.focus("Ball")
   tab.type("Pass speed", "3000")
@@ -49,5 +49,5 @@ test "taking a player off in the middle of his drag moves nobody else" {
   tab.press_in("Take off", "enter")
   tab.point_at(overhead(), 300.0, 300.0)
   tab.pointer_up()
-  expect drawn_at(tab, "Defender 6") == "23.5, 30.0"
+  expect drawn_at(tab, "Defender 6") == "21.5, 21.0"
 }
