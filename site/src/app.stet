@@ -1,4 +1,5 @@
 import widgets/tabs
+import ./state/board
 import ./state/screens
 import ./views/compare { Compare }
 import ./views/explore { Explore }
@@ -6,7 +7,11 @@ import ./views/masthead { Masthead }
 import ./views/quiz_room { QuizRoom }
 
 view Page() {
-  <main class="page light">
+  <main
+    class="page light"
+    on.pointerdown={board.begin_gesture()}
+    on.keydown={if not event.repeat { board.begin_gesture() }}
+  >
     <Masthead/>
     <tabs.Panel id="screens" class="stage">
       match screens.current {

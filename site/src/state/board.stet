@@ -1,4 +1,5 @@
 // The scenes that are being worked on.
+import extra/undo { History }
 import ../rules/changes { Change }
 import ../rules/lessons { Lesson }
 import ../rules/scene { Piece, Scene }
@@ -15,8 +16,15 @@ pub data Setup { scene: Scene, selected: Piece = :attacker(0), loads: Int = 0 }
 
 var setups = Slot.all.map(_ => Setup { scene: Lesson.miles_off.scene() })
 
-// The slot that was last touched.
+var histories = Slot.all.map(_ => History<Scene>.new())
+
+// A drag makes many changes, and only the first of them starts a step of the history.
+var is_mid_gesture = false
+
+// The slot that was last touched, which is the one that Undo acts on.
 pub var active = Slot.a
+pub live can_undo = @histories[Int(@active)].can_undo()
+pub live can_redo = @histories[Int(@active)].can_redo()
 
 pub fn setup(slot: Slot) -> Setup { @setups[Int(slot)] }
 
@@ -29,13 +37,45 @@ pub fn select(slot: Slot, piece: Piece) {
   @active = slot
 }
 
+pub fn begin_gesture() { @is_mid_gesture = false }
+
+// Loads a scene that has no past to go back to.
+pub fn reset(slot: Slot, scene: Scene) {
+  load(slot, scene)
+  @histories[Int(slot)].clear()
+}
+
 pub fn load(slot: Slot, scene: Scene) {
-  @setups[Int(slot)] = Setup { scene, loads: setup(slot).loads + 1 }
+  if scene != scene_in(slot) { @histories[Int(slot)].record(scene_in(slot)) }
+  show(slot, scene)
   select(slot, :attacker(scene.play.receiver))
+  @setups[Int(slot)].loads += 1
+}
+
+pub fn step_back() {
+  var scene = scene_in(@active)
+  if @histories[Int(@active)].undo(edit scene) { show(@active, scene) }
+}
+
+pub fn step_forward() {
+  var scene = scene_in(@active)
+  if @histories[Int(@active)].redo(edit scene) { show(@active, scene) }
+}
+
+fn show(slot: Slot, scene: Scene) {
+  begin_gesture()
+  if scene.pieces() != scene_in(slot).pieces() { select(slot, :attacker(scene.play.receiver)) }
+  @setups[Int(slot)].scene = scene
 }
 
 pub fn apply(slot: Slot, change: Change) {
+  before = scene_in(slot)
   changes.apply(edit @setups[Int(slot)].scene, change)
+  if not @is_mid_gesture and scene_in(slot) != before {
+    @histories[Int(slot)].record(before)
+    @is_mid_gesture = true
+  }
+
   play = scene_in(slot).play
   select(slot, match change {
     :add(:attack) => :attacker(play.attackers.size - 1)

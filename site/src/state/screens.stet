@@ -19,7 +19,7 @@ pub fn open(screen: Screen) {
   if screen == @current { return }
   if screen == :compare and board.scene_in(:b) == @suggested {
     @suggested = perfectly_watched(board.scene_in(:a))
-    board.load(:b, @suggested)
+    board.reset(:b, @suggested)
   }
 
   if screen == :quiz { quiz.resume() }

@@ -1,4 +1,6 @@
+import icons { Icon }
 import widgets/tabs
+import ../state/board
 import ../state/screens { Screen }
 
 pub view Masthead() {
@@ -13,5 +15,13 @@ pub view Masthead() {
     >
       view label(screen) { {screen.title} }
     </tabs.Tabs>
+    <div class="tools">
+      <button class="ghost small" disabled={not board.can_undo} on.click={board.step_back()}>
+        <Icon name={icons.undo_2}/>"Undo"
+      </button>
+      <button class="ghost small" disabled={not board.can_redo} on.click={board.step_forward()}>
+        <Icon name={icons.redo_2}/>"Redo"
+      </button>
+    </div>
   </header>
 }
