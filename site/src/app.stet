@@ -1,4 +1,5 @@
 import widgets/tabs
+import widgets/toasts
 import ./state/board
 import ./state/screens
 import ./views/compare { Compare }
@@ -20,5 +21,6 @@ view Page() {
         :quiz => <QuizRoom/>
       }
     </tabs.Panel>
+    <toasts.ToastList/>
   </main>
 }

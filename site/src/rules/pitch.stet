@@ -1,6 +1,7 @@
 // Lengths are whole centimetres, so that level is exact and the figures on the page add up with
 // nothing lost to rounding. x runs from the halfway line towards the defenders' goal, and y from
 // the assistant's touchline to the far one.
+import json { Json }
 
 pub const goal_line = 5250
 pub const far_touchline = 6800
@@ -16,6 +17,7 @@ pub const top_speed = 1000
 pub type Along = Int where rear_edge <= it <= goal_line
 pub type Across = Int where 0 <= it <= far_touchline
 pub data Spot { x: Along, y: Across }
+pub Spot is Json
 
 // In centimetres a second.
 pub type Speed = Int where -top_speed <= it <= top_speed

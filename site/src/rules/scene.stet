@@ -1,5 +1,6 @@
 // A scene is a play, and an assistant referee who watches it. The truth is worked out from the play
 // alone, which doesn't know that there is an assistant.
+import json { Json }
 import ./law { Line, Verdict }
 import ./pitch { Speed, Spot, Time, distance_run, goal_line, grid }
 
@@ -40,6 +41,12 @@ pub data Play {
     and ball.is_on_grid()
 
 pub data Scene { play: Play, assistant: Assistant }
+
+pub Eye is Json
+pub Player is Json
+pub Assistant is Json
+pub Play is Json
+pub Scene is Json
 
 // A player pulls up at the edge of the pitch.
 pub fn Player.at(self, time: Time) -> Spot {

@@ -2,6 +2,7 @@ import icons { Icon }
 import widgets/tabs
 import ../state/board
 import ../state/screens { Screen }
+import ../state/sharing
 
 pub view Masthead() {
   <header class="masthead">
@@ -21,6 +22,9 @@ pub view Masthead() {
       </button>
       <button class="ghost small" disabled={not board.can_redo} on.click={board.step_forward()}>
         <Icon name={icons.redo_2}/>"Redo"
+      </button>
+      <button class="ghost small" on.click={sharing.copy_link()}>
+        <Icon name={icons.link}/>"Copy link"
       </button>
     </div>
   </header>
