@@ -1,6 +1,7 @@
 import widgets/tabs
 import widgets/toasts
 import ./state/board
+import ./state/keys
 import ./state/screens
 import ./views/compare { Compare }
 import ./views/explore { Explore }
@@ -8,11 +9,7 @@ import ./views/masthead { Masthead }
 import ./views/quiz_room { QuizRoom }
 
 view Page() {
-  <main
-    class="page light"
-    on.pointerdown={board.begin_gesture()}
-    on.keydown={if not event.repeat { board.begin_gesture() }}
-  >
+  <main class="page light" on.pointerdown={board.begin_gesture()} on.keydown={keys.hear(event)}>
     <Masthead/>
     <tabs.Panel id="screens" class="stage">
       match screens.current {

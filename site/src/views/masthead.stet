@@ -1,5 +1,6 @@
 import icons { Icon }
 import widgets/tabs
+import ./help { Help }
 import ../state/board
 import ../state/screens { Screen }
 import ../state/sharing
@@ -26,6 +27,7 @@ pub view Masthead() {
       <button class="ghost small" on.click={sharing.copy_link()}>
         <Icon name={icons.link}/>"Copy link"
       </button>
+      <Help/>
     </div>
   </header>
 }

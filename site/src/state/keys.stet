@@ -1,0 +1,34 @@
+// Keyboard shortcuts, for a coach who is standing beside a projector.
+import widgets/shortcuts { Command }
+import ./board
+import ./playback
+import ./spotlight
+import ../rules/working { Step }
+
+pub type Shortcut = light(Step) | play | shade | undo | redo
+
+pub live commands: List<Command<Shortcut>> = [
+  Command { id: :light(:truth), label: "Light up the true margin", keys: "1" },
+  Command { id: :light(:angle), label: "Light up the angle", keys: "2" },
+  Command { id: :light(:glance), label: "Light up the late glance", keys: "3" },
+  Command { id: :light(:apparent), label: "Light up the apparent margin", keys: "4" },
+  Command { id: :play, label: "Play or pause", keys: "p" },
+  Command { id: :shade, label: "Shade where to stand", keys: "s" },
+  Command { id: :undo, label: "Undo", keys: "mod+z" },
+  Command { id: :redo, label: "Redo", keys: "mod+shift+z" },
+]
+
+var listener = shortcuts.Listener()
+
+pub fn hear(press: KeyEvent) {
+  // A key that's held down is one gesture.
+  if not press.repeat { board.begin_gesture() }
+  shortcut = @listener.press(press, @commands) else return
+  match shortcut {
+    :light(step) => spotlight.light(step)
+    :play => playback.play_or_pause()
+    :shade => spotlight.toggle_safe_zone()
+    :undo => board.step_back()
+    :redo => board.step_forward()
+  }
+}

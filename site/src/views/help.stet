@@ -1,0 +1,39 @@
+import icons { Icon }
+import widgets/dialog
+import widgets/shortcuts
+import ../state/keys
+
+pub view Help() {
+  var is_open = false
+
+  <button class="ghost small" on.click={@is_open = true}><Icon name={icons.info}/>"Help"</button>
+  if @is_open {
+    <dialog.Dialog class="help" aria-label="How it works" on.close={@is_open = false}>
+      <header class="row">
+        <h2>"How it works"</h2>
+        <button class="small end" on.click={@is_open = false}>"Close"</button>
+      </header>
+      <h3 class="step-truth">"1. The truth"</h3>
+      <p>
+        "An attacker is in an offside position if, as the ball is played, he’s beyond the "
+        "second-last defender, the ball and the halfway line. Level is onside. Players are points "
+        "here, so a trailing boot doesn’t count."
+      </p>
+      <h3 class="step-angle">"2. The angle"</h3>
+      <p>
+        "Nobody paints the offside line, so the assistant uses a line of sight through the defender, "
+        "or through the ball if that’s further on. From level with it, the two lines are one. From "
+        "anywhere else they cross like scissors, and a different defender may even look second-last."
+      </p>
+      <h3 class="step-glance">"3. The glance"</h3>
+      <p>
+        "The assistant can’t watch the kick and the line at once. During the delay everyone keeps "
+        "running, the assistant too. The ball still counts from where it was played."
+      </p>
+      <p>"Real assistants learn to allow for both errors. This one allows for neither."</p>
+      <h3>"Keys"</h3>
+      <p>"The arrow keys move the piece that has the focus, and Shift takes longer strides."</p>
+      <shortcuts.Sheet commands={keys.commands}/>
+    </dialog.Dialog>
+  }
+}
