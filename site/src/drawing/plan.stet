@@ -61,9 +61,9 @@ fn fit(wanted: [Point], height: F64) -> Plan {
 
   width = max(high.x - low.x + 2.0 * padding, least_width)
   depth = high.y + padding - bottom_edge
-  Plan {
-    middle: (low.x + high.x) / 2.0,
-    scale: min(picture_width / width, (height - footer) / depth),
-    height,
-  }
+  scale = min(picture_width / width, (height - footer) / depth)
+
+  // Any width to spare goes to the pitch, and not to the ground behind the goal.
+  rightmost = F64(goal_line) + padding - picture_width / scale / 2.0
+  Plan { middle: min((low.x + high.x) / 2.0, rightmost), scale, height }
 }

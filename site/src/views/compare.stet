@@ -87,10 +87,10 @@ view Side(slot: Slot) {
 
 view Workings() {
   live columns = [
-    data_table.column("step", "Step", sortable: false, width: 132),
-    data_table.column("a", "A", sortable: false, width: 68, numeric: true),
-    data_table.column("b", "B", sortable: false, width: 68, numeric: true),
-    data_table.column("difference", "B − A", sortable: false, width: 68, numeric: true),
+    data_table.column("step", "Step", sortable: false, width: 142),
+    data_table.column("a", "A", sortable: false, width: 70, numeric: true),
+    data_table.column("b", "B", sortable: false, width: 70, numeric: true),
+    data_table.column("difference", "B − A", sortable: false, width: 70, numeric: true),
   ]
   live steps = rows(work_out(board.scene_in(:a)), work_out(board.scene_in(:b)))
   live table = data_table.table(@steps, row => row.step.name, @columns, is_paged: false)

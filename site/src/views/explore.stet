@@ -15,7 +15,7 @@ pub view Explore() {
 pub view Bench(slot: Slot) {
   live setup = board.setup(slot)
 
-  <div class="bench">
+  <div class="bench single">
     <div class="stage">
       <Pictures slot={slot} height={480.0}/>
       <Timeline scenes={[@setup.scene]}/>

@@ -1,5 +1,6 @@
 .sky { fill: #bfe7ff; }
-.cloud, .roof { fill: white; }
+.cloud { fill: white; }
+.roof { fill: #e6f0fb; }
 .seats { fill: #a9c4e4; }
 .fan-0 { fill: #eef4fc; }
 .fan-1 { fill: #e9a9b6; }
