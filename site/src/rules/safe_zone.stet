@@ -1,7 +1,9 @@
 // Everywhere that the assistant could stand and still make the right call, with the same running
 // speed and the same delay.
+import ./law { Verdict }
 import ./pitch { goal_line, grid }
 import ./scene { Assistant, Eye, Scene, Setback }
+import ./sight { look }
 import ./working { work_out }
 
 // The places in a lane are numbered from the halfway line, a grid step apart.
@@ -14,7 +16,8 @@ pub data Stretch { first: Place, last: Place }
 
 pub fn Stretch.has(self, place: Int) -> Bool { @first <= place <= @last }
 
-pub fn is_right_from(scene: Scene, place: Place, back: Setback) -> Bool {
+// What the working would say, if the assistant were moved to this place.
+pub spec fn is_right_from(scene: Scene, place: Place, back: Setback) -> Bool {
   assistant = Assistant { ..scene.assistant, eye: Eye { x: place * grid, back } }
   work_out(Scene { play: scene.play, assistant }).is_right()
 }
@@ -25,7 +28,16 @@ pub fn safe_stretches(scene: Scene, back: Setback) -> List<Stretch> {
     result.any(it => it.has(place)) == is_right_from(scene, place, back)
   }
 
-  gather(List.filled_by(last_place + 1, place => is_right_from(scene, place, back)))
+  // This runs throughout a drag, so it finds just the call from each place, and not its working.
+  truth = scene.play.verdict()
+  gather(List.filled_by(last_place + 1, place => call_from(scene, place, back) == truth))
+}
+
+fn call_from(scene: Scene, place: Place, back: Setback) -> Verdict {
+  claim (result == scene.play.verdict()) == is_right_from(scene, place, back)
+
+  assistant = Assistant { ..scene.assistant, eye: Eye { x: place * grid, back } }
+  law.verdict(look(Scene { play: scene.play, assistant }, assistant.delay).margin())
 }
 
 fn gather(is_safe: [Bool]) -> List<Stretch> {

@@ -1,5 +1,5 @@
 import test_tabs { BrowserTab, css, open_tab }
-import ../helpers { place_of, points_of }
+import ../helpers { carry, from_metres, overhead, place_of, points_of }
 
 with test_tabs
 
@@ -38,4 +38,14 @@ test "it says so when no place will do" {
   for _ in 0..2 { tab.press_in("Attacker 9", "shift+right") }
   tab.type("Attacker 9’s run", "-800")
   expect tab.is_visible("Right from nowhere") and points_of(tab, "path.safe").is_empty()
+}
+
+test "the shading keeps up with a drag" {
+  tab = open_tab("/")
+  tab.click("Where to stand")
+  carry(tab, "Attacker 9", 31.0, 19.0)
+  expect not is_assistant_in_shade(tab)
+  route = List.filled_by(20, step => from_metres(tab, 31.0 + F64(step) / 10.0, 19.0))
+  for to in route { tab.point_at(overhead(), to.x, to.y) }
+  expect is_assistant_in_shade(tab)
 }
