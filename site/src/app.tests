@@ -1,5 +1,9 @@
 import test_tabs { css, open_tab, role }
 import ./helpers { amounts }
+import ./rules/lessons { Lesson }
+import ./rules/link
+import ./rules/pitch { Spot }
+import ./rules/scene { Eye }
 
 with test_tabs
 
@@ -41,4 +45,21 @@ test "every screen fits a phone" {
 test "random use breaks nothing" {
   set_time_limit(120s)
   open_tab("/").run_random_steps(80)
+}
+
+test "a pile of players under the assistant's nose, or in the far corner, can still be drawn" {
+  spot = each(Spot { x: 0, y: 0 }, Spot { x: 5250, y: 0 }, Spot { x: -2500, y: 6800 })
+  var scene = Lesson.miles_off.scene()
+  scene.assistant.eye = Eye { x: 0, back: 50 }
+  scene.play.attackers[0].spot = spot
+  scene.play.defenders[1].spot = spot
+  scene.play.ball = spot
+  address: Href = "/?setup={link.write(scene)}"
+  tab = open_tab("{address}")
+  expect tab.has_text(css(".stories"), "your own setup")
+  for key in ["1", "2", "3", "4", "s"] {
+    tab.press(key)
+    expect tab.count(css(".picture .measure")) >= 2
+    expect tab.count(css("[d*='NaN'], [d*='inf' i], [transform*='NaN']")) == 0
+  }
 }

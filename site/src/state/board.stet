@@ -52,14 +52,17 @@ pub fn load(slot: Slot, scene: Scene) {
   @setups[Int(slot)].loads += 1
 }
 
+// Both of these pass over a gesture that ended where it began, such as a cancelled drag.
 pub fn step_back() {
   var scene = scene_in(@active)
-  if @histories[Int(@active)].undo(edit scene) { show(@active, scene) }
+  while scene == scene_in(@active) and @can_undo { @histories[Int(@active)].undo(edit scene) }
+  show(@active, scene)
 }
 
 pub fn step_forward() {
   var scene = scene_in(@active)
-  if @histories[Int(@active)].redo(edit scene) { show(@active, scene) }
+  while scene == scene_in(@active) and @can_redo { @histories[Int(@active)].redo(edit scene) }
+  show(@active, scene)
 }
 
 fn show(slot: Slot, scene: Scene) {

@@ -43,3 +43,13 @@ test "Undo never changes a setup that isn't showing" {
   tab.click("Skip")
   expect tab.is_disabled("Undo")
 }
+
+test "Undo passes over a cancelled drag" {
+  tab = open_tab("/")
+  tab.press_in("Attacker 9", "right")
+  carry(tab, "Defender 3", 40.0, 15.0)
+  tab.press("escape")
+  tab.pointer_up()
+  tab.click("Undo")
+  expect amounts(tab)[0] == "−0.40 m"
+}
