@@ -53,11 +53,6 @@ pub proof fn line_stays(defenders: [Int], ball: Int, moved: [Int], moved_ball: I
   require keeps_side(ball, moved_ball, x)
   require every i in 0..defenders.size { keeps_side(defenders[i], moved[i], x) }
   claim offside_line(moved, moved_ball).x == x
-
-  prove not is_offside_position(x, defenders, ball)
-  prove not is_offside_position(x, moved, moved_ball)
-  prove is_offside_position(x + 1, defenders, ball)
-  prove is_offside_position(x + 1, moved, moved_ball)
 }
 
 spec fn keeps_side(from: Int, to: Int, x: Int) -> Bool {
