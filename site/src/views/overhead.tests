@@ -63,3 +63,13 @@ test "a piece that's dropped outside the picture is brought back into view" {
   expect place_of(tab, "Attacker 7").y > 14.0
   expect drawn_at(tab, "Attacker 7") == "30.0, 38.0"
 }
+
+test "the wide view reaches the far touchline and the other half" {
+  tab = open_tab("/")
+  tab.click("Wide")
+  carry(tab, "Attacker 7", -20.0, 66.0)
+  at = place_of(tab, "Attacker 7")
+  expect at.x > 0.0 and at.y > 0.0
+  tab.pointer_up()
+  expect drawn_at(tab, "Attacker 7") == "-20.0, 66.0"
+}
