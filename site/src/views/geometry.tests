@@ -35,3 +35,11 @@ test "the line of sight follows the defender through the pass, and the true line
   expect tab.texts(css(".picture .key b"))
     == ["At the kick: 0.40 m onside", "Now looks 5.60 m offside"]
 }
+
+test "the line of sight goes with an assistant who's running" {
+  tab = open_tab("/")
+  tab.click("A blink late")
+  light(tab, :glance)
+  expect on_grass(tab, ".earlier-sight") == ["32.0, -1.0", "32.0, 68.0"]
+  expect on_grass(tab, ".sight-line") == ["31.1, -1.0", "31.1, 68.0"]
+}

@@ -49,3 +49,13 @@ test "the shading keeps up with a drag" {
   for to in route { tab.point_at(overhead(), to.x, to.y) }
   expect is_assistant_in_shade(tab)
 }
+
+test "an assistant who's in line and on time is in the shade in every lane" {
+  tab = open_tab("/")
+  tab.click("Dead level")
+  tab.click("Where to stand")
+  for key in ["up", "down", "down", "down", "down", "down"] {
+    tab.press_in("Assistant", key)
+    expect is_assistant_in_shade(tab)
+  }
+}

@@ -17,3 +17,10 @@ test "level players line up from in line, and part when the assistant steps asid
   tab.press("shift+left")
   expect lead_on_screen(tab) < -20.0
 }
+
+test "the nearer player is painted over the further one" {
+  tab = open_tab("/")
+  expect tab.count(css(".player-attacker-9 ~ .player-defender-3")) == 1
+  tab.type("No. 9 infield", "400")
+  expect tab.count(css(".player-defender-3 ~ .player-attacker-9")) == 1
+}
