@@ -1,5 +1,5 @@
 import ./pitch { Spot }
-import ./samples { AnyScene, sample }
+import ./samples { AnyScene, many_scenes, sample }
 import ./scene { Eye, Player }
 
 test "standing goal-side makes a far attacker look offside" {
@@ -39,20 +39,49 @@ test "a player stops at the goal line" {
   expect work_out(scene).glance == 50 + 120
 }
 
-// This model compares compass bearings, and projects nothing onto the attacker's part of the pitch.
-test "he looks offside just when he's to the right of the ball and all but one defender" (
-  dice: AnyScene,
-) {
-  scene = dice.scene()
-  time = scene.assistant.delay
-  eye = scene.assistant.at(time)
-  attacker = scene.play.attacker().at(time)
-  covering = scene.play.defenders.count(it => bearing(eye, it.at(time)) >= bearing(eye, attacker))
-  is_past_ball = bearing(eye, attacker) > bearing(eye, scene.play.ball)
-
-  // Under half a centimetre rounds to level, which bearings can't tell.
-  apparent = work_out(scene).apparent
-  expect apparent == 0 or (apparent > 0) == (attacker.x > 0 and is_past_ball and covering < 2)
+test "the working agrees with compass bearings" (dice: AnyScene) {
+  expect_bearings_to_agree(dice.scene())
 }
 
-fn bearing(eye: Eye, spot: Spot) -> F64 { F64(spot.x - eye.x).atan2(F64(spot.y + eye.back)) }
+test "the working agrees with compass bearings on close calls and ties" {
+  for scene in many_scenes() { expect_bearings_to_agree(scene) }
+}
+
+fn expect_bearings_to_agree(scene: Scene) {
+  working = work_out(scene)
+  play = scene.play
+  second_last = play.defenders.map(it => it.spot.x).sorted()[play.defenders.size - 2]
+  line = max(second_last, max(play.ball.x, 0))
+  expect working.truth == play.attackers[play.receiver].spot.x - line
+  expect is_margin_at(scene, 0, working.truth + working.angle)
+  expect is_margin_at(scene, scene.assistant.delay, working.apparent)
+}
+
+// A margin is how far he'd have to step back to look level, to the nearest centimetre.
+fn is_margin_at(scene: Scene, time: Int, margin: Int) -> Bool {
+  over_half = 0.500001
+  looks_offside(scene, time, F64(margin) - over_half)
+    and not looks_offside(scene, time, F64(margin) + over_half)
+}
+
+// He looks offside when he's to the right of the ball and all but one defender. This model projects
+// nothing onto the attacker's part of the pitch, and calls none of the code that it checks.
+fn looks_offside(scene: Scene, time: Int, step_back: F64) -> Bool {
+  assistant = scene.assistant
+  eye = (ran(assistant.eye.x, assistant.speed, time).clamp(0.0, 5250.0), -F64(assistant.eye.back))
+  (x, y) = place_at(scene.play.attackers[scene.play.receiver], time)
+  to_attacker = bearing(eye, (x - step_back, y))
+  to_ball = bearing(eye, (F64(scene.play.ball.x), F64(scene.play.ball.y)))
+  covering = scene.play.defenders.count(it => bearing(eye, place_at(it, time)) >= to_attacker)
+  x - step_back > 0.0 and to_attacker > to_ball and covering < 2
+}
+
+fn place_at(player: Player, time: Int) -> (F64, F64) {
+  x = ran(player.spot.x, player.along, time).clamp(-2500.0, 5250.0)
+  y = ran(player.spot.y, player.across, time).clamp(0.0, 6800.0)
+  (x, y)
+}
+
+fn ran(from: Int, speed: Int, time: Int) -> F64 { F64(from) + (F64(speed * time) / 1000.0).round() }
+
+fn bearing(from: (F64, F64), to: (F64, F64)) -> F64 { (to.0 - from.0).atan2(to.1 - from.1) }
