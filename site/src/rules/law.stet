@@ -24,6 +24,13 @@ pub spec fn is_offside_position(attacker: Int, defenders: [Int], ball: Int) -> B
   attacker > 0 and attacker > ball and not is_covered
 }
 
+// A margin is the least that the attacker would have to step back to be onside.
+pub spec fn is_margin(margin: Int, attacker: Int, defenders: [Int], ball: Int) -> Bool {
+  every step_back: Int {
+    is_offside_position(attacker - step_back, defenders, ball) == (step_back < margin)
+  }
+}
+
 // Whichever is nearest the goal: the second-last defender, the ball or the halfway line.
 pub fn offside_line(defenders: [Int], ball: Int) -> Line {
   require defenders.size >= 2

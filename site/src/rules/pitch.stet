@@ -32,7 +32,12 @@ pub fn Spot.nearest(x: Int, y: Int) -> Spot {
   Spot { x: x.clamp(rear_edge, goal_line), y: y.clamp(0, far_touchline) }
 }
 
-pub fn distance_run(speed: Speed, time: Time) -> Int { divide_rounding(speed * time, 1000) }
+pub fn distance_run(speed: Speed, time: Time) -> Int {
+  // It's speed times time, to the nearest centimetre.
+  claim -500 <= result * 1000 - speed * time <= 500
+
+  divide_rounding(speed * time, 1000)
+}
 
 // Rounds halves away from zero, so that left and right are treated alike.
 pub fn divide_rounding(amount: Int, divisor: Int) -> Int {

@@ -2,7 +2,7 @@
 // alone, which doesn't know that there is an assistant.
 import json { Json }
 import ./law { Line, Verdict }
-import ./pitch { Speed, Spot, Time, distance_run, goal_line, grid }
+import ./pitch { Speed, Spot, Time, distance_run, far_touchline, goal_line, grid, rear_edge }
 
 pub const most_attackers = 4
 pub const most_defenders = 6
@@ -50,11 +50,22 @@ pub Scene is Json
 
 // A player pulls up at the edge of the pitch.
 pub fn Player.at(self, time: Time) -> Spot {
+  claim is_run(@spot.x, distance_run(@along, time), result.x, rear_edge, goal_line)
+  claim is_run(@spot.y, distance_run(@across, time), result.y, 0, far_touchline)
+
   Spot.nearest(@spot.x + distance_run(@along, time), @spot.y + distance_run(@across, time))
 }
 
 pub fn Assistant.at(self, time: Time) -> Eye {
+  claim is_run(@eye.x, distance_run(@speed, time), result.x, 0, goal_line)
+  claim result.back == @eye.back
+
   Eye { x: (@eye.x + distance_run(@speed, time)).clamp(0, goal_line), back: @eye.back }
+}
+
+// A run covers its whole distance, or else ends at the edge that it would have crossed.
+spec fn is_run(from: Int, distance: Int, to: Int, low: Int, high: Int) -> Bool {
+  to == from + distance or from + distance < to == low or from + distance > to == high
 }
 
 // The attacker whom the pass is for, and who is being judged.
@@ -62,7 +73,16 @@ pub fn Play.attacker(self) -> Player { @attackers[@receiver] }
 
 pub fn Play.line(self) -> Line { law.offside_line(@defenders.map(it => it.spot.x), @ball.x) }
 
-pub fn Play.margin(self) -> Int { @attacker().spot.x - @line().x }
+pub fn Play.margin(self) -> Int {
+  claim law.is_margin(
+    result,
+    @attackers[@receiver].spot.x,
+    @defenders.map(it => it.spot.x),
+    @ball.x,
+  )
+
+  @attacker().spot.x - @line().x
+}
 
 pub fn Play.verdict(self) -> Verdict {
   claim (result == :offside) == law.is_offside_position(

@@ -23,12 +23,38 @@ pub fn seen_x(eye: Eye, spot: Spot, y: Across) -> Int {
   eye.x + divide_rounding((spot.x - eye.x) * (y + eye.back), spot.y + eye.back)
 }
 
+// What it means for the receiver to look `margin` offside at a moment. The assistant and all the
+// players are where their runs have taken them by then, and the ball is where it was played from.
+// It's kept apart from `look`, which it checks.
+pub spec fn is_seen_margin(margin: Int, scene: Scene, time: Time) -> Bool {
+  eye = scene.assistant.at(time)
+  receiver = scene.play.attackers[scene.play.receiver].at(time)
+  law.is_margin(
+    margin,
+    receiver.x,
+    scene.play.defenders.map(it => seen_x(eye, it.at(time), receiver.y)),
+    seen_x(eye, scene.play.ball, receiver.y),
+  )
+}
+
 // The assistant applies the law faultlessly, but to where things seem to be. The ball counts from
 // where it was played, and the halfway line is painted, so it's never seen in the wrong place.
 pub fn look(scene: Scene, time: Time) -> Sight {
   spec true_line = scene.play.line().x
   spec is_perfect = time == 0 and scene.assistant.eye.x == true_line
   claim if is_perfect { result.line.x == true_line }
+
+  // These hold for every assistant, at every moment.
+  claim result.eye == scene.assistant.at(time)
+  claim result.attacker == scene.play.attackers[scene.play.receiver].at(time)
+  claim is_seen_margin(result.margin(), scene, time)
+
+  // The line runs through the thing that's said to set it.
+  claim result.line.x == match result.line.marker {
+    :defender(index) => seen_x(result.eye, scene.play.defenders[index].at(time), result.attacker.y)
+    :ball => seen_x(result.eye, scene.play.ball, result.attacker.y)
+    :halfway => 0
+  }
 
   eye = scene.assistant.at(time)
   attacker = scene.play.attacker().at(time)
@@ -54,4 +80,49 @@ pub fn marker_spot(play: Play, marker: Marker, time: Time) -> Spot? {
     :ball => play.ball
     :halfway => none
   }
+}
+
+// The figure never contradicts the view. This goes by left and right alone, with no projection.
+// Either side allows level, since a margin is rounded to the centimetre.
+pub proof fn the_margin_agrees_with_the_view(scene: Scene, time: Time) {
+  spec margin = look(scene, time).margin()
+  claim if looks_onside(scene, time) { margin <= 0 } else { margin >= 0 }
+
+  eye = scene.assistant.at(time)
+  attacker = scene.play.attacker().at(time)
+  seen_on_its_own_side(eye, scene.play.ball, attacker)
+  prove every defender in scene.play.defenders {
+    is_on_its_own_side(eye, defender.at(time), attacker)
+  } by {
+    seen_on_its_own_side(eye, defender.at(time), attacker)
+  }
+}
+
+spec fn looks_onside(scene: Scene, time: Time) -> Bool {
+  eye = scene.assistant.at(time)
+  receiver = scene.play.attackers[scene.play.receiver].at(time)
+  defenders = scene.play.defenders
+  is_covered = any i in 0..defenders.size {
+    any j in 0..defenders.size {
+      i != j
+        and covers(eye, defenders[i].at(time), receiver)
+        and covers(eye, defenders[j].at(time), receiver)
+    }
+  }
+
+  receiver.x <= 0 or covers(eye, scene.play.ball, receiver) or is_covered
+}
+
+// Whether a spot is on the same line of sight as the attacker, or to the goal side of it.
+spec fn covers(eye: Eye, spot: Spot, attacker: Spot) -> Bool {
+  (spot.x - eye.x) * (attacker.y + eye.back) >= (attacker.x - eye.x) * (spot.y + eye.back)
+}
+
+spec fn is_on_its_own_side(eye: Eye, spot: Spot, attacker: Spot) -> Bool {
+  seen = seen_x(eye, spot, attacker.y)
+  if covers(eye, spot, attacker) { seen >= attacker.x } else { seen <= attacker.x }
+}
+
+proof fn seen_on_its_own_side(eye: Eye, spot: Spot, attacker: Spot) {
+  claim is_on_its_own_side(eye, spot, attacker)
 }
