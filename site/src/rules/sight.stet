@@ -20,6 +20,9 @@ pub fn seen_x(eye: Eye, spot: Spot, y: Across) -> Int {
   claim if spot.x >= eye.x { result >= eye.x }
   claim if spot.x <= eye.x { result <= eye.x }
 
+  // Even the flattest line of sight ends within 20 km, so no sum of margins can overflow.
+  claim -2_000_000 <= result <= 2_000_000
+
   eye.x + divide_rounding((spot.x - eye.x) * (y + eye.back), spot.y + eye.back)
 }
 
@@ -80,6 +83,23 @@ pub fn marker_spot(play: Play, marker: Marker, time: Time) -> Spot? {
     :ball => play.ball
     :halfway => none
   }
+}
+
+// A margin depends only on where the eye, the receiver, the defenders and the ball are.
+pub proof fn same_places_look_the_same(one: Scene, time: Time, other: Scene, other_time: Time) {
+  require one.assistant.at(time) == other.assistant.at(other_time)
+  require one.play.attacker().at(time) == other.play.attacker().at(other_time)
+  require one.play.ball == other.play.ball
+  require one.play.defenders.size == other.play.defenders.size
+  require every i, defender in one.play.defenders {
+    defender.at(time) == other.play.defenders[i].at(other_time)
+  }
+
+  claim look(one, time).margin() == look(other, other_time).margin()
+
+  (eye, y) = (one.assistant.at(time), one.play.attacker().at(time).y)
+  prove one.play.defenders.map(it => seen_x(eye, it.at(time), y))
+    == other.play.defenders.map(it => seen_x(eye, it.at(other_time), y))
 }
 
 // The figure never contradicts the view. This goes by left and right alone, with no projection.

@@ -25,6 +25,11 @@ test "an assistant who stands still has fallen out of line by the glance" {
   expect working == Working { truth: -50, angle: 0, glance: 140 + 80, apparent: 170 }
 }
 
+test "out of line and late, the angle is as it was on time, and all the running is the glance's" {
+  working = work_out(sample(Assistant { eye: Eye { x: 3720 }, speed: 300, delay: 200 }))
+  expect working == Working { truth: -50, angle: 120, glance: 140 + 80 + 60, apparent: 350 }
+}
+
 test "when the ball sets the line, it's the ball that the assistant must be level with" {
   var scene = sample(Assistant { eye: Eye { x: 3600 } })
   scene.play.ball = Spot { x: 4000, y: 3900 }
