@@ -1,7 +1,6 @@
 import test_tabs { css, open_tab, role }
-import ./helpers { amounts }
+import ./helpers { amounts, open_scene }
 import ./rules/lessons { Lesson }
-import ./rules/link
 import ./rules/pitch { Spot }
 import ./rules/scene { Eye }
 
@@ -54,8 +53,7 @@ test "a pile of players under the assistant's nose, or in the far corner, can st
   scene.play.attackers[0].spot = spot
   scene.play.defenders[1].spot = spot
   scene.play.ball = spot
-  address: Href = "/?setup={link.write(scene)}"
-  tab = open_tab("{address}")
+  tab = open_scene(scene)
   expect tab.has_text(css(".stories"), "your own setup")
   for key in ["1", "2", "3", "4", "s"] {
     tab.press(key)

@@ -1,8 +1,15 @@
 // Reads the pictures back, for the page tests.
-import test_tabs { BrowserTab, css }
+import test_tabs { BrowserTab, css, open_tab }
 import vectors { vec2 }
 import ./drawing/points { Point }
+import ./rules/link
+import ./rules/scene { Scene }
 import ./rules/working { Step }
+
+pub fn open_scene(scene: Scene) -> BrowserTab {
+  address: Href = "/?setup={link.write(scene)}"
+  open_tab("{address}")
+}
 
 pub fn overhead() -> Text { css(".overhead > svg") }
 

@@ -2,6 +2,7 @@
 import widgets/shortcuts { Command }
 import ./board
 import ./playback
+import ./screens
 import ./spotlight
 import ../rules/working { Step }
 
@@ -25,7 +26,8 @@ pub fn hear(press: KeyEvent) {
   if not press.repeat { board.begin_gesture() }
   shortcut = @listener.press(press, @commands) else return
   match shortcut {
-    :light(step) => spotlight.light(step)
+    // Lighting a step can take the picture to the kick, which could show the room the answer.
+    :light(step) => if not screens.is_asking { spotlight.light(step) }
     :play => playback.play_or_pause()
     :shade => spotlight.toggle_safe_zone()
     :undo => board.step_back()

@@ -11,6 +11,7 @@ pub table Screen | title: Str {
 }
 
 pub var current = Screen.explore
+pub live is_asking = @current == :quiz and quiz.is_hidden
 
 // Setup B follows A until someone has made it their own, which shows by its differing from this.
 var suggested = board.scene_in(:b)

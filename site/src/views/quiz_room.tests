@@ -1,5 +1,6 @@
-import test_tabs { BrowserTab, css, open_tab }
-import ../helpers { amounts }
+import test_tabs { BrowserTab, css, open_tab, role, wait }
+import ../helpers { amounts, open_scene, place_of, points_of }
+import ../rules/lessons { Lesson }
 
 with test_tabs
 
@@ -52,4 +53,130 @@ test "new calls are scored by their working, and skipped ones aren't scored" {
   tab.click("Ask my setup")
   tab.click("Offside")
   expect amounts(tab)[3] == "+2.90 m" and score(tab) == ["The room 0 of 1", "The assistant 0 of 1"]
+}
+
+// Every part of the page that tells the truth, or helps to work it out.
+const telltales: List<Text> = [
+  ".answer", ".overhead", ".working", ".inspector", ".key", ".measure", ".true-line", ".sight-line",
+  ".earlier-sight", ".triangles", ".safe", ".unsafe",
+]
+
+const shortcut_keys: List<Text> = ["s", "1", "2", "3", "4", "ctrl+z", "ctrl+shift+z", "s"]
+
+fn is_hidden(tab: BrowserTab) -> Bool {
+  // This has the words for a screen reader too, and no margin may be among them.
+  screen = tab.screen().replace("\n", " ")
+  tab.is_visible("Onside")
+    and tab.count(css(telltales.join(", "))) == 0
+    and [" m ", " m.", " m)", "level"].all(it => not screen.contains(it))
+}
+
+fn expect_hidden_after_each_key(tab: BrowserTab) {
+  expect is_hidden(tab)
+  asked = tab.screen()
+  for key in shortcut_keys {
+    tab.press(key)
+    expect is_hidden(tab)
+    expect tab.screen() == asked
+  }
+}
+
+test "each telltale does show once the room has answered" {
+  tab = open_tab("/")
+  tab.click("Quiz")
+  tab.click("Onside")
+  var unseen = copy telltales
+  for key in shortcut_keys {
+    tab.press(key)
+    unseen.retain(it => tab.count(css(it)) == 0)
+  }
+
+  expect unseen == []
+  expect tab.screen().contains(" m ")
+}
+
+test "no key gives a teaching scene away" {
+  tab = open_tab("/")
+  for lesson in Lesson.all {
+    tab.click("Explore")
+    tab.click(lesson.title)
+    tab.click("Quiz")
+    expect_hidden_after_each_key(tab)
+  }
+}
+
+test "each way to a new call hides it, whatever was lit, shaded or moved before" {
+  set_time_limit(120s)
+  tab = open_tab("/")
+  tab.click("Where to stand")
+  tab.click("Quiz")
+  expect_hidden_after_each_key(tab)
+  tab.click("Offside")
+  tab.press_in("Attacker 9", "right")
+  tab.press(each("1", "2", "3", "4"))
+  expect tab.count(css("path.unsafe")) == 1
+  for control in ["Next call", "Skip", "Ask my setup", "Start again"] {
+    tab.click(control)
+    expect_hidden_after_each_key(tab)
+
+    // The next call has to start with its clue closed.
+    expect not tab.screen().contains("The assistant was")
+    tab.click("Give the room a clue")
+    expect tab.screen().contains("The assistant was")
+  }
+}
+
+test "a made-up call stays hidden through a replay, and after a look at another screen" {
+  tab = open_tab("/")
+  tab.set_frame_rate(10)
+  tab.click("Quiz")
+  tab.click("Skip")
+  asked = tab.screen()
+  tab.press("p")
+  expect tab.is_visible("Pause")
+  always(() => is_hidden(tab), () => wait(6s))
+  expect tab.screen() == asked
+  tab.click("Explore")
+  tab.press("1")
+  tab.click("Quiz")
+  expect is_hidden(tab) and tab.screen() == asked
+}
+
+// This catches a leak in any words, where `is_hidden` knows only the page's present ones.
+test "an onside and an offside that look the same are asked in the same way" {
+  var scene = Lesson.miles_off.scene()
+  onside = open_scene(scene)
+  scene.play.attackers[0].spot.x = 3240
+  scene.play.attackers[0].along = 300
+  offside = open_scene(scene)
+  for tab in [onside, offside] {
+    tab.click("Quiz")
+    tab.click("Give the room a clue")
+  }
+
+  for key in shortcut_keys {
+    for tab in [onside, offside] { tab.press(key) }
+
+    // The first line is the address, which has the setup in it.
+    expect onside.screen().cut('\n').1 == offside.screen().cut('\n').1
+    expect onside.count(css("main *")) == offside.count(css("main *"))
+    expect points_of(onside, ".paint") == points_of(offside, ".paint")
+    expect place_of(onside, css(".pointer")) == place_of(offside, css(".pointer"))
+  }
+
+  for tab in [onside, offside] { tab.click("Onside") }
+  expect onside.is_visible("The room is right! He was 0.40 m onside.")
+  expect offside.is_visible("Not this time. He was 0.40 m offside.")
+}
+
+// This assistant is in line, so the margin that's seen at the kick is the answer itself.
+test "a screen reader is told which side he looks, but gets no figure" {
+  tab = open_tab("/")
+  tab.click("A blink late")
+  tab.click("Quiz")
+  expect tab.is_visible(role(:img, "No. 9 looks offside"))
+  tab.click("Kick")
+  expect is_hidden(tab)
+  tab.click("Onside")
+  expect tab.is_visible(role(:img, "No. 9 looks 1.00 m onside"))
 }

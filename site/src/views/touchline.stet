@@ -6,26 +6,32 @@ import ./stadium { Stadium }
 import ../drawing/cast { Actor, actors }
 import ../drawing/perspective { Perspective }
 import ../drawing/points { picture_width, spot_point, translate }
+import ../rules/law
 import ../rules/scene { Scene }
 import ../rules/sight { look }
 import ../state/playback
 import ../state/spotlight
 import ../words
 
-// A bare picture has no lines or figures, so it gives nothing away.
+// A bare picture has no lines or figures, even for a screen reader, so it gives nothing away.
 pub view Touchline(scene: Scene, height: F64, is_bare: Bool = false) {
   live time = playback.playhead.time(scene)
   live lens = Perspective.of_assistant(scene, @time, height)
   live sight = look(scene, @time)
   live feet = @lens.to_screen(spot_point(@sight.attacker))
   live head = @lens.to_screen(spot_point(@sight.attacker), above: 190.0)
+  live looks: Text = if is_bare {
+    law.verdict(@sight.margin()).name
+  } else {
+    words.margin(@sight.margin())
+  }
 
   <figure class="picture touchline">
     <figcaption><h2>"From the touchline"</h2></figcaption>
     <svg
       viewBox="0 0 {picture_width} {height}"
       role="img"
-      aria-label="{words.attacker_name(scene.play)} looks {words.margin(@sight.margin())}"
+      aria-label="{words.attacker_name(scene.play)} looks {@looks}"
     >
       <Stadium lens={@lens}/>
       if not is_bare {
@@ -46,7 +52,7 @@ pub view Touchline(scene: Scene, height: F64, is_bare: Bool = false) {
     </svg>
     if not is_bare {
       <p class="key step-angle">
-        <span>"Line of sight"</span><b>"Now looks {words.margin(@sight.margin())}"</b>
+        <span>"Line of sight"</span><b>"Now looks {@looks}"</b>
       </p>
     }
   </figure>
