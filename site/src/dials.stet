@@ -1,8 +1,8 @@
 // The quantities that a slider can vary, and how each is read from a scene and written back.
-import ./rules/changes { Change }
+import ./rules/changes { Change, is_to_assistant }
 import ./rules/pitch { far_touchline, top_speed }
 import ./rules/scene { Piece, Scene, longest_delay }
-import ./rules/working { Step }
+import ./rules/working { Step, work_out }
 import ./words
 
 pub type Dial = margin | offset | distance | delay | along(Piece) | across(Piece) | pass_speed
@@ -73,6 +73,8 @@ pub fn Dial.reading(self, scene: Scene) -> Text {
 }
 
 pub fn Dial.turn(self, scene: Scene, to: Int) -> Change {
+  claim if self is :offset | :delay | :along(:assistant) { is_to_assistant(result) }
+
   attacker = Piece.attacker(scene.play.receiver)
   spot = scene.play.attacker().spot
   match self {
@@ -92,4 +94,17 @@ pub fn speeds_of(piece: Piece) -> List<Dial> {
     :ball => [:pass_speed]
     :assistant => [:along(piece), :delay]
   }
+}
+
+// "Make it level", "Get in line" and "Look on time" each do just that.
+pub proof fn each_zero_button_removes_its_step(scene: Scene) {
+  claim work_out(zeroed(scene, :margin)).truth == 0
+  claim work_out(zeroed(scene, :offset)).angle == 0
+  claim work_out(zeroed(scene, :delay)).glance == 0
+}
+
+spec fn zeroed(scene: Scene, dial: Dial) -> Scene {
+  var changed = scene
+  changes.apply(edit changed, dial.turn(scene, 0))
+  changed
 }

@@ -2,7 +2,7 @@
 import vectors { vec2 }
 import ./plan { Plan }
 import ./points { Point, point }
-import ../rules/changes { Change }
+import ../rules/changes { Change, is_to_assistant }
 import ../rules/scene { Piece, Scene }
 
 // A piece is moved by its body, and given a run by the tip of its arrow.
@@ -24,6 +24,8 @@ pub fn arrow_tip(scene: Scene, piece: Piece) -> Point {
 
 // `moved` is how far the pointer has come since the press, in the picture's units.
 pub fn Drag.change(self, moved: Point, plan: Plan) -> Change {
+  claim is_to_assistant(result) == (@piece == :assistant)
+
   match @handle {
     :body => {
       step = plan.to_grass(moved)
@@ -38,6 +40,8 @@ pub fn Drag.change(self, moved: Point, plan: Plan) -> Change {
 }
 
 pub fn nudge(scene: Scene, piece: Piece, along: Int, across: Int) -> Change {
+  claim is_to_assistant(result) == (piece == :assistant)
+
   (x, y) = scene.position(piece)
   :place(piece, x + along, y + across)
 }

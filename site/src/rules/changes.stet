@@ -13,11 +13,19 @@ pub type Change =
   | add(Team)
   | remove(Piece)
 
+pub spec fn is_to_assistant(change: Change) -> Bool {
+  change is :place(:assistant, _, _) | :run(:assistant, _, _) | :delay(_)
+}
+
 pub fn apply(edit scene: Scene, change: Change) {
   // Nothing that's done to the assistant touches the play, or the verdict on it.
-  spec is_to_assistant = change is :place(:assistant, _, _) | :run(:assistant, _, _) | :delay(_)
-  claim if is_to_assistant { identical(scene.play, old scene.play) }
-  claim if is_to_assistant { scene.play.verdict() == (old scene.play).verdict() }
+  claim if is_to_assistant(change) { identical(scene.play, old scene.play) }
+  claim if is_to_assistant(change) { scene.play.verdict() == (old scene.play).verdict() }
+
+  // The truth is settled at the kick, so no speed changes it.
+  claim if change is :run(_, _, _) | :pass_speed(_) {
+    scene.play.margin() == (old scene.play).margin()
+  }
 
   match change {
     :place(:attacker(index), x, y) => scene.play.attackers[index].spot = grid_spot(x, y)
@@ -48,6 +56,8 @@ fn snap(amount: Int, step: Int) -> Int { divide_rounding(amount, step) * step }
 fn grid_spot(x: Int, y: Int) -> Spot { Spot.nearest(snap(x, grid), snap(y, grid)) }
 
 fn grid_eye(x: Int, y: Int) -> Eye {
+  claim if 0 <= x <= goal_line and x % grid == 0 { result.x == x }
+
   Eye {
     x: snap(x, grid).clamp(0, goal_line),
     back: snap(-y, lane_width).clamp(lane_width, last_lane),

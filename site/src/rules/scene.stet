@@ -71,7 +71,12 @@ spec fn is_run(from: Int, distance: Int, to: Int, low: Int, high: Int) -> Bool {
 // The attacker whom the pass is for, and who is being judged.
 pub fn Play.attacker(self) -> Player { @attackers[@receiver] }
 
-pub fn Play.line(self) -> Line { law.offside_line(@defenders.map(it => it.spot.x), @ball.x) }
+pub fn Play.line(self) -> Line {
+  // It's always somewhere that the assistant can stand level with.
+  claim 0 <= result.x <= goal_line and result.x % grid == 0
+
+  law.offside_line(@defenders.map(it => it.spot.x), @ball.x)
+}
 
 pub fn Play.margin(self) -> Int {
   claim law.is_margin(

@@ -1,6 +1,6 @@
 // The steps from the true margin to the one that the assistant sees.
 import ./law { Verdict }
-import ./scene { Assistant, Play, Scene }
+import ./scene { Assistant, Eye, Play, Scene }
 import ./sight { is_seen_margin, look }
 
 // Each is in centimetres, and is positive towards offside.
@@ -77,6 +77,16 @@ pub fn work_out(scene: Scene) -> Working {
     glance: attacker_run - line_shift,
     apparent: at_glance.margin(),
   }
+}
+
+// The same play, with an assistant who makes no error.
+pub fn perfectly_watched(scene: Scene) -> Scene {
+  claim identical(result.play, scene.play)
+  claim work_out(result).angle == 0 and work_out(result).glance == 0
+  claim never panics
+
+  eye = Eye { ..scene.assistant.eye, x: scene.play.line().x }
+  Scene { ..scene, assistant: Assistant { ..scene.assistant, eye, delay: 0 } }
 }
 
 pub proof fn the_assistant_never_changes_the_truth(play: Play, one: Assistant, other: Assistant) {

@@ -2,7 +2,7 @@
 import ./board
 import ./playback
 import ./quiz
-import ../rules/scene { Assistant, Eye, Scene }
+import ../rules/working { perfectly_watched }
 
 pub table Screen | title: Str {
   explore        | "Explore"
@@ -27,9 +27,4 @@ pub fn open(screen: Screen) {
   @current = screen
   board.activate(if screen == :quiz { :quiz } else { :a })
   playback.pause()
-}
-
-fn perfectly_watched(scene: Scene) -> Scene {
-  eye = Eye { ..scene.assistant.eye, x: scene.play.line().x }
-  Scene { ..scene, assistant: Assistant { ..scene.assistant, eye, delay: 0 } }
 }
