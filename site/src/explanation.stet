@@ -9,6 +9,8 @@ pub data Term { label: Text, amount: Int }
 pub data Explanation { summary: Text, terms: List<Term> = [] }
 
 pub fn explain(scene: Scene, step: Step) -> Explanation {
+  claim result.terms.sum(it => it.amount) == work_out(scene).amount(step)
+
   match step {
     :truth => explain_truth(scene.play)
     :angle => explain_angle(scene)

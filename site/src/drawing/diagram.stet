@@ -3,12 +3,14 @@ import ./points { Point, eye_point, point, spot_point }
 import ../rules/pitch { Time, far_touchline }
 import ../rules/scene { Scene, last_lane }
 import ../rules/sight { look, marker_spot }
-import ../rules/working { Step }
+import ../rules/working { Step, work_out }
 
 // A distance along the pitch, at `y` across it. It adds `to - from` to the margin.
 pub data Span { from: Int, to: Int, y: Int }
 
 pub fn spans(scene: Scene, step: Step) -> List<Span> {
+  claim result.sum(it => it.to - it.from) == work_out(scene).amount(step)
+
   line = scene.play.line().x
   kick = look(scene, 0)
   glance = look(scene, scene.assistant.delay)

@@ -12,7 +12,9 @@ const last_place = goal_line / grid
 pub type Place = Int where 0 <= it <= last_place
 
 // A run of neighbouring places, with both ends included.
-pub data Stretch { first: Place, last: Place }
+pub type Stretch { pub readonly first: Place, pub readonly last: Place }
+  // A backwards one would have no places, but would still be shaded.
+  claim @first <= @last
 
 pub fn Stretch.has(self, place: Int) -> Bool { @first <= place <= @last }
 

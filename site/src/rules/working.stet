@@ -89,6 +89,14 @@ pub fn perfectly_watched(scene: Scene) -> Scene {
   Scene { ..scene, assistant: Assistant { ..scene.assistant, eye, delay: 0 } }
 }
 
+// The page reads each figure by its step, so the sum has to hold that way too.
+pub proof fn the_listed_steps_sum(scene: Scene) {
+  spec working = work_out(scene)
+  claim working.amount(:truth) + working.amount(:angle) + working.amount(:glance)
+    == working.amount(:apparent)
+  claim working.amount(:apparent) == working.apparent
+}
+
 pub proof fn the_assistant_never_changes_the_truth(play: Play, one: Assistant, other: Assistant) {
   claim work_out(Scene { play, assistant: one }).truth
     == work_out(Scene { play, assistant: other }).truth
