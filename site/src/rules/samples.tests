@@ -82,10 +82,10 @@ fn AnyScene.speed(self, speed: Speed) -> Speed {
   if @spread == :huddled { speed % 2 * 500 } else { speed }
 }
 
-// The same few thousand scenes on every run, so that what they cover can be counted.
-pub fn many_scenes() -> List<Scene> {
+// The same scenes on every run, so that what they cover can be counted.
+pub fn many_scenes(count: Int = 3000) -> List<Scene> {
   var rng = random.new(11), scenes = List<Scene>()
-  for _ in 0..3000 {
+  for _ in 0..count {
     rolled = AnyScene {
       spread: Spread.all[rng.below(3)],
       area: Area.all[rng.below(4)],

@@ -1,11 +1,18 @@
 import test_tabs { BrowserTab, css, open_tab }
-import ../helpers { carry, from_metres, overhead, place_of, points_of }
+import ../helpers { carry, from_metres, open_scene, overhead, place_of, points_of }
+import ../rules/pitch { Spot }
+import ../rules/samples { sample }
+import ../rules/scene { Assistant, Eye, Player }
+import ../rules/working { work_out }
 
 with test_tabs
 
 fn is_assistant_in_shade(tab: BrowserTab) -> Bool {
-  at = place_of(tab, "Assistant")
-  for corners in points_of(tab, "path.safe").chunks(5) {
+  is_inside(points_of(tab, "path.safe"), place_of(tab, "Assistant"))
+}
+
+fn is_inside(shade: [Point], at: Point) -> Bool {
+  for corners in shade.chunks(5) {
     if corners[0].x < at.x < corners[2].x and corners[2].y < at.y < corners[0].y { return true }
   }
 
@@ -57,5 +64,24 @@ test "an assistant who's in line and on time is in the shade in every lane" {
   for key in ["up", "down", "down", "down", "down", "down"] {
     tab.press_in("Assistant", key)
     expect is_assistant_in_shade(tab)
+  }
+}
+
+test "every place in every lane is shaded by its call, when the safe ones are in two parts" {
+  set_time_limit(120s)
+  var scene = sample(Assistant { eye: Eye { x: 3600 }, speed: 300, delay: 200 })
+  scene.play.defenders.push(Player { shirt: 5, spot: Spot { x: 3000, y: 3900 } })
+  tab = open_scene(scene)
+  tab.click("Where to stand")
+  shade = points_of(tab, "path.safe")
+  expect shade.chunks(5).list().size == 2 * 6
+  corner = from_metres(tab, 0.0, 0.0)
+  centimetre = (from_metres(tab, 1.0, 0.0).x - corner.x) / 100.0
+  for back in 50..=300 by 50 {
+    for x in 0..=5250 by 10 {
+      scene.assistant.eye = Eye { x, back }
+      expect is_inside(shade, corner + points.point(x, back) * centimetre)
+        == work_out(scene).is_right()
+    }
   }
 }
