@@ -12,6 +12,9 @@ timing can make an onside player look offside:
 - **Compare** two setups, with their workings side by side. The second starts as the first with a
   perfect assistant.
 - **Quiz** the room, on your own setup or on made-up calls, with only the assistant's view showing.
+  Until the room answers, there are no lines, shading or margins, even for a screen reader, and the
+  keys that light a step do nothing. You can still give a clue or replay the pass, but if the
+  assistant is in line, the picture at the kick shows the truth.
 
 Nothing is saved between visits, so use *Copy link* to keep a setup. *Help* lists the keys.
 
@@ -48,28 +51,61 @@ This is geometry, and not a measurement of real assistants, who learn to allow f
 
 ## What's proved
 
-For every scene, by the claims in site/src/rules:
+These hold for every scene. Each file that's named is under site/src, and most are in rules/.
 
-- **The steps sum exactly to the apparent margin** (working.stet).
-- **Moving the assistant never changes the true margin or verdict,** and nor does the assistant's
-  speed or delay (working.stet, changes.stet).
-- **Perfect alignment with no delay gives no error.** Each also removes its own step, whatever the
-  other is (working.stet).
+- **The steps sum exactly to the apparent margin,** and every scene has a working (working.stet).
 - **Level is onside, and the ball and the halfway line count.** The true verdict is offside just
-  when the attacker is beyond both, and fewer than two defenders are level with him or beyond him
-  (law.stet, scene.stet).
+  when the receiver is beyond both, and fewer than two defenders are level with him or beyond him.
+  The true margin is the least that he'd have to step back to be onside (law.stet, scene.stet).
+- **Moving the assistant never changes the true margin or verdict,** and nor does the delay or
+  anyone's speed (working.stet, changes.stet). Dragging the assistant, or using the assistant's
+  arrow keys or sliders, asks only for changes that leave the play alone (dragging.stet,
+  dials.stet).
+- **Perfect alignment with no delay gives no error.** Each also removes its own step, whatever the
+  other is, and the assistant can always get in line (working.stet). The changes that *Make it
+  level*, *Get in line* and *Look on time* ask for each bring their step to zero (dials.stet).
+- **What any assistant sees.** The apparent margin is the law applied to the lines of sight from
+  where the assistant is at the glance. The receiver and all the defenders are where they are then,
+  and the ball is where it was played from (sight.stet). Runs and lines of sight are followed to
+  within half a centimetre, and a run stops at the edge of the pitch (pitch.stet, scene.stet).
+- **The figure never contradicts the view.** A receiver who's in his own half, or who doesn't look
+  goal-side of the ball and of all but one defender, is never called offside. Any other is called
+  offside, or level by rounding (sight.stet).
+- **How the error is split.** *Out of line* is the whole error at the kick, and *Late glance* is
+  all that changes after it. So the delay and the speeds never alter *Out of line*, and a late
+  glance adds nothing if nobody moves (working.stet).
+- A call is classed as a right or wrong flag, or a right or wrong play-on, by the signs of the true
+  and apparent margins (working.stet).
 - The safe stretches of a lane hold just those places from which the working gives the right call
   (safe_zone.stet).
-- A line of sight is followed to within half a centimetre (sight.stet).
+- The smaller sums inside a step add up to it, and so do the distances that are to be drawn for it
+  (explanation.stet, diagram.stet).
+
+The proofs stop at values. None says what a view draws, or that a control passes on the right piece
+and scene. They show that the code follows the model above, and not that real assistants do. Only
+finding the working and the perfect assistant are proved never to panic, and the other claims are
+about calls that return.
+
+## What's checked as it runs
+
+The limits on a scene: the sizes of the teams, and that pieces are on the pitch and on the grid,
+with speeds and a delay that are in range. A link that breaks one is refused.
 
 ## What's only tested
 
-- That the apparent margin comes from the right players at the right moment. Its verdict is
-  compared with a separate model, which uses compass bearings, on generated scenes. The size of
-  each step is compared with sums done by hand.
-- That the smaller sums inside a step, and the distances that are drawn for it, add up to it.
-- The page itself: its figures, both pictures, the shading as it's drawn, dragging, playback,
-  comparing, the quiz, Undo and links.
+- **That the quiz hides its answer.** It's tried on every teaching scene, on made-up calls, by each
+  way to a new call, with the shading on, after every shortcut and through a replay. An onside and
+  an offside that look the same also have to be asked in the same words, from the same camera.
+- That the figures and the verdict on the page are the working's, and that the camera, the players
+  and the line of sight agree with it. These use generated scenes, with teams of every size, any
+  receiver, close calls and ties. A test counts that there are plenty of the awkward cases.
+- That moving a piece or setting its run changes nothing else.
+- That made-up calls have all four outcomes about equally.
+- The rest of the page: its words, both pictures, the shading as it's drawn, dragging, playback,
+  comparing, the quiz's score, Undo and links.
+
+As a check on the claims themselves, the true margin and the margins that are seen at the kick and
+at the glance are compared, to the centimetre, with a separate model that uses compass bearings.
 
 ## The code
 
