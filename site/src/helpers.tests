@@ -58,3 +58,13 @@ pub fn carry(tab: BrowserTab, piece: Str, x: F64, y: F64) {
 pub fn amounts(tab: BrowserTab) -> List<Text> { tab.texts(css(".working .amount")) }
 
 pub fn light(tab: BrowserTab, step: Step) { tab.click(css(".working .step-{step.name} > button")) }
+
+// Gets to a control as someone with only a keyboard has to, past everything that's on the way.
+pub fn walk_to(tab: BrowserTab, target: Str, key: Str = "tab") {
+  for _ in 0..60 {
+    if tab.is_focused(target) { return }
+    tab.press(key)
+  }
+
+  panic("the keyboard never gets there")
+}

@@ -1,5 +1,5 @@
 import test_tabs { css, open_tab }
-import ../helpers { amounts, carry, drawn_at, overhead }
+import ../helpers { amounts, carry, drawn_at, overhead, walk_to }
 
 with test_tabs
 
@@ -50,4 +50,15 @@ test "taking a player off in the middle of his drag moves nobody else" {
   tab.point_at(overhead(), 300.0, 300.0)
   tab.pointer_up()
   expect drawn_at(tab, "Defender 6") == "21.5, 21.0"
+}
+
+test "the keyboard alone can pass to another attacker" {
+  tab = open_tab("/")
+  walk_to(tab, "Attacker 7")
+  tab.press("enter")
+  walk_to(tab, "Slow motion")
+  expect tab.texts(css(".inspector h2")) == ["Attacker 7"]
+  walk_to(tab, "Pass to him")
+  tab.press("enter")
+  expect amounts(tab)[0] == "−6.00 m"
 }
