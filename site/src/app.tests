@@ -61,3 +61,21 @@ test "a pile of players under the assistant's nose, or in the far corner, can st
     expect tab.count(css("[d*='NaN'], [d*='inf' i], [transform*='NaN']")) == 0
   }
 }
+
+test "moving the focus changes nothing, on any screen" {
+  set_time_limit(120s)
+  tab = open_tab("/")
+
+  // After the copy only B has anything to undo, so it shows which setup Undo and Copy link act on.
+  for control in ["Explore", "Compare", "Copy from A", "Quiz", "Onside"] {
+    tab.click(control)
+    before = (tab.screen(), tab.texts(css(".selected")))
+    tab.focus("Help")
+    for key in ["tab", "shift+tab"] {
+      for _ in 0..45 {
+        tab.press(key)
+        expect (tab.screen(), tab.texts(css(".selected"))) == before
+      }
+    }
+  }
+}

@@ -1,5 +1,6 @@
 import test_tabs { css, open_tab }
 import ../helpers { amounts, carry, drawn_at, overhead, walk_to }
+import ../rules/lessons { Lesson }
 
 with test_tabs
 
@@ -61,4 +62,17 @@ test "the keyboard alone can pass to another attacker" {
   walk_to(tab, "Pass to him")
   tab.press("enter")
   expect amounts(tab)[0] == "−6.00 m"
+}
+
+test "any piece that's chosen by a key is still chosen when Tab gets to its controls" {
+  set_time_limit(120s)
+  key = each("enter", "space", "right")
+  scene = Lesson.miles_off.scene()
+  tab = open_tab("/")
+  for piece in scene.pieces() {
+    name = words.piece_name(scene, piece)
+    tab.press_in(name, key)
+    walk_to(tab, css(".inspector .slider:first-child input"))
+    expect tab.texts(css(".inspector h2")) == [name]
+  }
 }
