@@ -72,9 +72,10 @@ test "moving the focus changes nothing, on any screen" {
     before = (tab.screen(), tab.texts(css(".selected")))
     tab.focus("Help")
     for key in ["tab", "shift+tab"] {
-      for _ in 0..45 {
+      loop {
         tab.press(key)
         expect (tab.screen(), tab.texts(css(".selected"))) == before
+        if tab.is_focused("Help") { break }
       }
     }
   }

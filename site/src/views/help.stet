@@ -32,7 +32,10 @@ pub view Help() {
       </p>
       <p>"Real assistants learn to allow for both errors. This one allows for neither."</p>
       <h3>"Keys"</h3>
-      <p>"The arrow keys move the piece that has the focus, and Shift takes longer strides."</p>
+      <p>
+        "The arrow keys move the piece that has the focus, and Shift takes longer strides. Enter "
+        "selects it, for the controls below the pictures."
+      </p>
       <shortcuts.Sheet commands={keys.commands}/>
     </dialog.Dialog>
   }

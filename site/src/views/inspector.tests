@@ -7,10 +7,10 @@ with test_tabs
 test "the pass can go to another attacker, who keeps it when the first is taken off" {
   tab = open_tab("/")
   expect not tab.is_visible("Take off")
-  tab.focus("Attacker 7")
+  tab.press_in("Attacker 7", "enter")
   tab.click("Pass to him")
   expect amounts(tab)[0] == "−6.00 m"
-  tab.focus("Attacker 9")
+  tab.press_in("Attacker 9", "enter")
   tab.click("Take off")
   expect tab.texts(css(".overhead .kit-attacker")) == ["10", "7"] and amounts(tab)[0] == "−6.00 m"
 }
@@ -20,26 +20,26 @@ test "the defence has from two players to six" {
   for _ in 0..2 { tab.click("Add defender") }
   expect tab.is_disabled("Add defender") and tab.texts(css(".inspector h2")) == ["Defender 2"]
   for name in ["Defender 2", "Goalkeeper", "Defender 4", "Defender 6"] {
-    tab.focus(name)
+    tab.press_in(name, "enter")
     tab.click("Take off")
   }
 
-  tab.focus("Defender 3")
+  tab.press_in("Defender 3", "enter")
   expect not tab.is_visible("Take off")
   expect amounts(tab)[0] == "+6.60 m"
 }
 
 test "a player, the assistant and the ball each get their speeds" {
   tab = open_tab("/")
-  tab.focus("Defender 6")
+  tab.press_in("Defender 6", "enter")
   tab.type("Defender 6’s run", "300")
   tab.type("Run across", "-400")
-  tab.focus("Assistant")
+  tab.press_in("Assistant", "enter")
   tab.type("Assistant’s run", "200")
   tab.type("Scrub through the pass", "1000")
   expect drawn_at(tab, "Defender 6") == "24.5, 17.0" and drawn_at(tab, "Assistant") == "35.5, -1.0"
   expect drawn_at(tab, "Ball") != drawn_at(tab, "Attacker 9")
-  tab.focus("Ball")
+  tab.press_in("Ball", "enter")
   tab.type("Pass speed", "3000")
   expect drawn_at(tab, "Ball") == drawn_at(tab, "Attacker 9")
 }

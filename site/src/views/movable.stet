@@ -17,7 +17,7 @@ pub view Movable(
   on.select,
   on.change: Change,
 ) {
-  fn move_by_key(press: KeyEvent) {
+  fn use_key(press: KeyEvent) {
     along = if press.shift { 100 } else { grid }
     across = if piece == :assistant { lane_width } else { along }
     match press.key {
@@ -25,9 +25,12 @@ pub view Movable(
       "ArrowRight" => on.change(nudge(scene, piece, along, 0))
       "ArrowUp" => on.change(nudge(scene, piece, 0, across))
       "ArrowDown" => on.change(nudge(scene, piece, 0, -across))
+      "Enter" | " " => {}
       else => return
     }
 
+    // The focus alone mustn't select it, since Tab passes every piece on the way to the controls.
+    on.select()
     press.prevent_default()
   }
 
@@ -39,11 +42,11 @@ pub view Movable(
     role="button"
     tabindex="0"
     aria-label={words.piece_name(scene, piece)}
-    aria-description="Drag it, or move it with the arrow keys."
+    aria-description="Drag it, or move it with the arrow keys. Enter selects it."
     on.pointerdown={on.press(event)}
     on.pointermove={}
-    on.focus={on.select()}
-    on.keydown={move_by_key(event)}
+    on.click={on.select()}
+    on.keydown={use_key(event)}
   >
     <circle class="reach" r="18"/>
     <PieceShape scene={scene} piece={piece}/>
