@@ -85,3 +85,15 @@ test "every place in every lane is shaded by its call, when the safe ones are in
     }
   }
 }
+
+test "a running assistant who gets it wrong isn't in the shade at the glance" {
+  tab = open_tab("/")
+  tab.click("A blink late")
+  tab.click("Where to stand")
+  tab.type("Assistant is", "-150")
+  tab.click("Glance")
+  expect tab.is_visible("Wrongly flagged.")
+  expect not is_assistant_in_shade(tab)
+  tab.type("Assistant is", "-200")
+  expect is_assistant_in_shade(tab) and tab.is_visible("Rightly played on.")
+}
