@@ -1,7 +1,7 @@
 import test_tabs { BrowserTab, css, open_tab }
 import ../helpers { carry, from_metres, open_scene, overhead, place_of, points_of }
 import ../rules/pitch { Spot }
-import ../rules/samples { sample }
+import ../rules/samples { many_scenes, sample }
 import ../rules/scene { Assistant, Eye, Player }
 import ../rules/working { work_out }
 
@@ -96,4 +96,21 @@ test "a running assistant who gets it wrong isn't in the shade at the glance" {
   expect not is_assistant_in_shade(tab)
   tab.type("Assistant is", "-200")
   expect is_assistant_in_shade(tab) and tab.is_visible("Rightly played on.")
+}
+
+test "at any moment of any scene, the assistant stands on the colour of the call" {
+  set_time_limit(120s)
+  for scene in many_scenes(count: 30) {
+    tab = open_scene(scene)
+    tab.click("Where to stand")
+    for time in [-500, 0, Int(scene.assistant.delay), 1500] {
+      tab.type("Scrub through the pass", "{time}")
+      expect is_assistant_in_shade(tab) == work_out(scene).is_right()
+
+      // The pale colour lies under the dark one.
+      expect is_inside(points_of(tab, "path.unsafe"), place_of(tab, "Assistant"))
+    }
+
+    tab.close()
+  }
 }
