@@ -8,7 +8,7 @@ timing can make an onside player look offside:
 - **Explore.** Start from one of eight teaching scenes. Drag the players, the ball and the
   assistant, set their runs, and scrub through the pass, from above and from the touchline. Touch a
   step of the working to light up its geometry and vary it. *Where to stand* shades every place
-  from which the call would be right.
+  from which the call would be right. The shading moves along with an assistant who's running.
 - **Compare** two setups, with their workings side by side. The second starts as the first with a
   perfect assistant.
 - **Quiz** the room, on your own setup or on made-up calls, with only the assistant's view showing.

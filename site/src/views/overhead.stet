@@ -91,7 +91,7 @@ pub view Overhead(slot: Slot, height: F64) {
       on.keydown.escape={put_back()}
     >
       <Ground camera={:overhead(@plan)}/>
-      if spotlight.shows_safe_zone { <Shading scene={@scene} plan={@plan}/> }
+      if spotlight.shows_safe_zone { <Shading scene={@scene} time={@time} plan={@plan}/> }
       <Lines scene={@scene} step={spotlight.step} time={@time} camera={:overhead(@plan)}/>
       for piece in @pieces key piece {
         <Trail from={@plan.locate(@scene, piece, 0)} to={@plan.locate(@scene, piece, @time)}/>
