@@ -52,3 +52,18 @@ test "the table's last column isn't cut off" {
   (panel, cell) = (tab.bounding_box(css(".workings")), tab.bounding_box(css("td", text: "−3.30 m")))
   expect cell.x + cell.width < panel.x + panel.width
 }
+
+test "B and its past are kept, even when it looks just as it was first suggested" {
+  tab = open_tab("/")
+  tab.click("Dead level")
+  tab.click("Compare")
+  tab.press_in(css(".setup-b [aria-label='Attacker 9']"), "right")
+  tab.click("Copy from A")
+  tab.click("Explore")
+  tab.click("Own half")
+  tab.click("Compare")
+  expect tab.value("Scene for B") == "dead_level"
+  tab.press_in(css(".setup-b [aria-label='Attacker 9']"), "enter")
+  tab.click("Undo")
+  expect tab.texts(css("tbody tr"))[0] == "True margin −1.00 m +0.10 m +1.10 m"
+}
