@@ -1,5 +1,7 @@
-import test_tabs { css, open_tab }
-import ../helpers { amounts, carry, drawn_at, overhead }
+import random
+import test_tabs { BrowserTab, css, open_tab }
+import ../helpers { amounts, carry, drawn_at, open_scene, overhead }
+import ../words
 
 with test_tabs
 
@@ -52,4 +54,67 @@ test "Undo passes over a cancelled drag" {
   tab.pointer_up()
   tab.click("Undo")
   expect amounts(tab)[0] == "−0.40 m"
+}
+
+// Every version of a setup that the coach can get back to, each known by its true margin.
+data Versions { margins: List<Int> = [0], at: Int = 0 }
+
+fn Versions.margin(self) -> Int { @margins[@at] }
+
+fn Versions.add(edit self, margin: Int) {
+  if margin == @margin() { return }
+  @margins.truncate(@at + 1)
+  @margins.push(margin)
+  @at += 1
+}
+
+type Deed = nudge | copy_other | undo | redo | leave_and_return
+
+fn receiver_in(slot: Slot) -> Text { css(".setup-{slot.name} [aria-label='Attacker 9']") }
+
+fn perform(tab: BrowserTab, edit model: List<Versions>, slot: Slot, deed: Deed) {
+  other = Slot.all[1 - Int(slot)]
+  others_margin = model[Int(other)].margin()
+  edit versions = model[Int(slot)]
+  match deed {
+    :nudge => {
+      tab.press_in(receiver_in(slot), "right")
+      versions.add(versions.margin() + 10)
+    }
+    :copy_other => {
+      tab.click("Copy from {other.letter}")
+      versions.add(others_margin)
+    }
+    :undo => {
+      tab.press_in(receiver_in(slot), "enter")
+      expect tab.is_enabled("Undo") == (versions.at > 0)
+      tab.press("ctrl+z")
+      versions.at = max(versions.at - 1, 0)
+    }
+    :redo => {
+      tab.press_in(receiver_in(slot), "enter")
+      expect tab.is_enabled("Redo") == (versions.at < versions.margins.size - 1)
+      tab.press("ctrl+shift+z")
+      versions.at = min(versions.at + 1, versions.margins.size - 1)
+    }
+    :leave_and_return => {
+      tab.click("Explore")
+      tab.click("Compare")
+
+      // B follows A only if nobody has ever changed it.
+      if model[1].margins.size == 1 { model[1].margins = [model[0].margin()] }
+    }
+  }
+}
+
+test "whatever is done in Compare, Undo and Redo keep every version of both setups" {
+  set_time_limit(120s)
+  var dice = random.new(each(0..5)), model = List.filled(2, Versions {})
+  tab = open_scene(Lesson.dead_level.scene())
+  tab.click("Compare")
+  for _ in 0..16 {
+    perform(tab, edit model, Slot.all[dice.below(2)], Deed.all[dice.below(Deed.all.size)])
+    expect tab.texts(css(".overhead .key b"))
+      == model.map(it => "At the kick: {words.margin(it.margin())}")
+  }
 }
