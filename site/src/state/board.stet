@@ -30,6 +30,10 @@ pub fn setup(slot: Slot) -> Setup { @setups[Int(slot)] }
 
 pub fn scene_in(slot: Slot) -> Scene { @setups[Int(slot)].scene }
 
+pub fn has_history(slot: Slot) -> Bool {
+  @histories[Int(slot)].can_undo() or @histories[Int(slot)].can_redo()
+}
+
 pub fn activate(slot: Slot) { @active = slot }
 
 pub fn select(slot: Slot, piece: Piece) {

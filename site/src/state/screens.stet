@@ -13,14 +13,12 @@ pub table Screen | title: Str {
 pub var current = Screen.explore
 pub live is_asking = @current == :quiz and quiz.is_hidden
 
-// Setup B follows A until someone has made it their own, which shows by its differing from this.
-var suggested = board.scene_in(:b)
-
 pub fn open(screen: Screen) {
   if screen == @current { return }
-  if screen == :compare and board.scene_in(:b) == @suggested {
-    @suggested = perfectly_watched(board.scene_in(:a))
-    board.reset(:b, @suggested)
+
+  // Setup B follows A until someone has changed it.
+  if screen == :compare and not board.has_history(:b) {
+    board.reset(:b, perfectly_watched(board.scene_in(:a)))
   }
 
   if screen == :quiz { quiz.resume() }
