@@ -1,9 +1,13 @@
 import random
 import test_tabs { BrowserTab, css, open_tab }
-import ../helpers { amounts, carry, drawn_at, open_scene, overhead }
+import ../helpers { amounts, carry, drawn_at, open_scene, overhead, place_of }
 import ../words
 
 with test_tabs
+
+fn pitch_in(slot: Slot) -> Text { css(".setup-{slot.name} .overhead > svg") }
+
+fn receiver_in(slot: Slot) -> Text { css(".setup-{slot.name} [aria-label='Attacker 9']") }
 
 test "a whole drag is one step, and a press that moves nothing is none" {
   tab = open_tab("/")
@@ -56,6 +60,51 @@ test "Undo passes over a cancelled drag" {
   expect amounts(tab)[0] == "−0.40 m"
 }
 
+test "a cancelled drag leaves Redo as it was" {
+  tab = open_tab("/")
+  carry(tab, "Attacker 9", 40.0, 15.0)
+  tab.pointer_up()
+  tab.click("Undo")
+  carry(tab, "Defender 3", 40.0, 15.0)
+  tab.press("escape")
+  tab.pointer_up()
+  expect tab.is_enabled("Redo") and tab.is_disabled("Undo")
+  tab.click("Redo")
+  expect drawn_at(tab, "Attacker 9") == "40.0, 15.0"
+}
+
+test "a held arrow key is one step, and isn't part of the drag before it" {
+  tab = open_tab("/")
+  carry(tab, "Attacker 9", 40.0, 15.0)
+  tab.pointer_up()
+  tab.key_down("right")
+  for _ in 0..each(0, 2) { tab.key_repeat("right") }
+  tab.key_up("right")
+  tab.click("Undo")
+  expect drawn_at(tab, "Attacker 9") == "40.0, 15.0"
+}
+
+test "two fingers that drag A and B at once can each be undone" {
+  tab = open_scene(Lesson.dead_level.scene())
+  tab.click("Compare")
+  at = place_of(tab, receiver_in(:a))
+  for slot in [Slot.a, Slot.b] {
+    tab.finger_down(pitch_in(slot), at.x, at.y, finger: Int(slot) + 1)
+  }
+
+  for slot in [Slot.a, Slot.b] {
+    tab.finger_move(pitch_in(slot), at.x + 30.0, at.y, finger: Int(slot) + 1)
+  }
+
+  for finger in [1, 2] { tab.finger_up(finger: finger) }
+  for slot in [Slot.a, Slot.b] {
+    expect place_of(tab, receiver_in(slot)) != at
+    tab.press_in(receiver_in(slot), "enter")
+    tab.press("ctrl+z")
+    expect place_of(tab, receiver_in(slot)) == at
+  }
+}
+
 // Every version of a setup that the coach can get back to, each known by its true margin.
 data Versions { margins: List<Int> = [0], at: Int = 0 }
 
@@ -69,8 +118,6 @@ fn Versions.add(edit self, margin: Int) {
 }
 
 type Deed = nudge | copy_other | undo | redo | leave_and_return
-
-fn receiver_in(slot: Slot) -> Text { css(".setup-{slot.name} [aria-label='Attacker 9']") }
 
 fn perform(tab: BrowserTab, edit model: List<Versions>, slot: Slot, deed: Deed) {
   other = Slot.all[1 - Int(slot)]
