@@ -1,6 +1,6 @@
 import random
 import test_tabs { BrowserTab, css, open_tab }
-import ../helpers { amounts, carry, drawn_at, open_scene, overhead, place_of }
+import ../helpers { amounts, carry, drawn_at, open_scene, overhead, place_of, points_of }
 import ../words
 
 with test_tabs
@@ -117,7 +117,7 @@ fn Versions.add(edit self, margin: Int) {
   @at += 1
 }
 
-type Deed = nudge | copy_other | undo | redo | leave_and_return
+type Deed = nudge | held_key | drag | cancelled_drag | copy_other | undo | redo | leave_and_return
 
 fn perform(tab: BrowserTab, edit model: List<Versions>, slot: Slot, deed: Deed) {
   other = Slot.all[1 - Int(slot)]
@@ -127,6 +127,23 @@ fn perform(tab: BrowserTab, edit model: List<Versions>, slot: Slot, deed: Deed) 
     :nudge => {
       tab.press_in(receiver_in(slot), "right")
       versions.add(versions.margin() + 10)
+    }
+    :held_key => {
+      tab.focus(receiver_in(slot))
+      tab.key_down("left")
+      tab.key_repeat("left")
+      tab.key_up("left")
+      versions.add(versions.margin() - 20)
+    }
+    :drag | :cancelled_drag => {
+      at = place_of(tab, receiver_in(slot))
+      corners = points_of(tab, ".setup-{slot.name} .overhead .grass")
+      metre = (corners[1].x - corners[0].x) / 105.0
+      tab.point_at(pitch_in(slot), at.x, at.y)
+      tab.pointer_down()
+      tab.point_at(pitch_in(slot), at.x + metre, at.y)
+      if deed == :drag { versions.add(versions.margin() + 100) } else { tab.press("escape") }
+      tab.pointer_up()
     }
     :copy_other => {
       tab.click("Copy from {other.letter}")
