@@ -18,20 +18,23 @@ var setups = Slot.all.map(_ => Setup { scene: Lesson.miles_off.scene() })
 
 var histories = Slot.all.map(_ => History<Scene>.new())
 
-// A drag makes many changes, and only the first of them starts a step of the history.
-var is_mid_gesture = false
+// Each scene as it was when the latest gesture began. A drag makes many changes and may yet be
+// cancelled, so a gesture only becomes a step of the history when the next one begins.
+var settled = Slot.all.map(_ => Lesson.miles_off.scene())
 
 // The slot that was last touched, which is the one that Undo acts on.
 pub var active = Slot.a
-pub live can_undo = @histories[Int(@active)].can_undo()
-pub live can_redo = @histories[Int(@active)].can_redo()
+pub live can_undo = is_unsettled(@active) or @histories[Int(@active)].can_undo()
+pub live can_redo = not is_unsettled(@active) and @histories[Int(@active)].can_redo()
 
 pub fn setup(slot: Slot) -> Setup { @setups[Int(slot)] }
 
 pub fn scene_in(slot: Slot) -> Scene { @setups[Int(slot)].scene }
 
+fn is_unsettled(slot: Slot) -> Bool { scene_in(slot) != @settled[Int(slot)] }
+
 pub fn has_history(slot: Slot) -> Bool {
-  @histories[Int(slot)].can_undo() or @histories[Int(slot)].can_redo()
+  is_unsettled(slot) or @histories[Int(slot)].can_undo() or @histories[Int(slot)].can_redo()
 }
 
 pub fn activate(slot: Slot) { @active = slot }
@@ -41,7 +44,13 @@ pub fn select(slot: Slot, piece: Piece) {
   @active = slot
 }
 
-pub fn begin_gesture() { @is_mid_gesture = false }
+pub fn begin_gesture() {
+  for slot in Slot.all {
+    if not is_unsettled(slot) { continue }
+    @histories[Int(slot)].record(@settled[Int(slot)])
+    @settled[Int(slot)] = scene_in(slot)
+  }
+}
 
 // Loads a scene that has no past to go back to.
 pub fn reset(slot: Slot, scene: Scene) {
@@ -49,40 +58,34 @@ pub fn reset(slot: Slot, scene: Scene) {
   @histories[Int(slot)].clear()
 }
 
+// A load is a step of its own.
 pub fn load(slot: Slot, scene: Scene) {
-  if scene != scene_in(slot) { @histories[Int(slot)].record(scene_in(slot)) }
+  begin_gesture()
   show(slot, scene)
+  begin_gesture()
   select(slot, :attacker(scene.play.receiver))
   @setups[Int(slot)].loads += 1
 }
 
-// Both of these pass over a gesture that ended where it began, such as a cancelled drag.
 pub fn step_back() {
-  var scene = scene_in(@active)
-  while scene == scene_in(@active) and @can_undo { @histories[Int(@active)].undo(edit scene) }
-  show(@active, scene)
+  begin_gesture()
+  @histories[Int(@active)].undo(edit @settled[Int(@active)])
+  show(@active, @settled[Int(@active)])
 }
 
 pub fn step_forward() {
-  var scene = scene_in(@active)
-  while scene == scene_in(@active) and @can_redo { @histories[Int(@active)].redo(edit scene) }
-  show(@active, scene)
+  begin_gesture()
+  @histories[Int(@active)].redo(edit @settled[Int(@active)])
+  show(@active, @settled[Int(@active)])
 }
 
 fn show(slot: Slot, scene: Scene) {
-  begin_gesture()
   if scene.pieces() != scene_in(slot).pieces() { select(slot, :attacker(scene.play.receiver)) }
   @setups[Int(slot)].scene = scene
 }
 
 pub fn apply(slot: Slot, change: Change) {
-  before = scene_in(slot)
   changes.apply(edit @setups[Int(slot)].scene, change)
-  if not @is_mid_gesture and scene_in(slot) != before {
-    @histories[Int(slot)].record(before)
-    @is_mid_gesture = true
-  }
-
   play = scene_in(slot).play
   select(slot, match change {
     :add(:attack) => :attacker(play.attackers.size - 1)

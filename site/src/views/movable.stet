@@ -20,18 +20,22 @@ pub view Movable(
   fn use_key(press: KeyEvent) {
     along = if press.shift { 100 } else { grid }
     across = if piece == :assistant { lane_width } else { along }
-    match press.key {
-      "ArrowLeft" => on.change(nudge(scene, piece, -along, 0))
-      "ArrowRight" => on.change(nudge(scene, piece, along, 0))
-      "ArrowUp" => on.change(nudge(scene, piece, 0, across))
-      "ArrowDown" => on.change(nudge(scene, piece, 0, -across))
-      "Enter" | " " => {}
+    change: Change? = match press.key {
+      "ArrowLeft" => nudge(scene, piece, -along, 0)
+      "ArrowRight" => nudge(scene, piece, along, 0)
+      "ArrowUp" => nudge(scene, piece, 0, across)
+      "ArrowDown" => nudge(scene, piece, 0, -across)
+      "Enter" | " " => none
       else => return
     }
 
     // The focus alone mustn't select it, since Tab passes every piece on the way to the controls.
-    on.select()
+    if not press.repeat { on.select() }
+    if change is some(move) { on.change(move) }
     press.prevent_default()
+
+    // The page would take this key for the start of another gesture.
+    press.stop_propagation()
   }
 
   // The empty on.pointermove keeps hold of the pointer. Its moves are handled by the picture.

@@ -44,6 +44,11 @@ pub view Overhead(slot: Slot, height: F64) {
     @close_up = Plan.close_up(@scene, height)
   }
 
+  fn choose(piece: Piece) {
+    board.begin_gesture()
+    board.select(slot, piece)
+  }
+
   fn pick_up(piece: Piece, handle: Handle, press: PointerEvent) {
     if press.button != 0 or @drag is not none { return }
     board.select(slot, piece)
@@ -114,7 +119,7 @@ pub view Overhead(slot: Slot, height: F64) {
           at={@plan.locate(@scene, piece, @time)}
           is_selected={piece == @selected}
           on.press={pick_up(piece, :body, value)}
-          on.select={board.select(slot, piece)}
+          on.select={choose(piece)}
           on.change={board.apply(slot, value)}
         />
       }
