@@ -180,3 +180,13 @@ test "a screen reader is told which side he looks, but gets no figure" {
   tab.click("Onside")
   expect tab.is_visible(role(:img, "No. 9 looks 1.00 m onside"))
 }
+
+test "stopping a replay at the kick doesn't tell the room the answer" {
+  tab = open_tab("/")
+  tab.click("A blink late")
+  tab.click("Quiz")
+  tab.press("p")
+  wait(1.25s)
+  tab.press("p")
+  expect tab.name_of(css(".touchline > svg")) == "No. 9 looks offside"
+}
