@@ -1,4 +1,5 @@
 import test_tabs { BrowserTab, css, open_tab, role, wait }
+import ../drawing/points { Point }
 import ../helpers { amounts, open_scene, place_of, points_of }
 import ../rules/lessons { Lesson }
 
@@ -189,4 +190,31 @@ test "stopping a replay at the kick doesn't tell the room the answer" {
   wait(1.25s)
   tab.press("p")
   expect tab.name_of(css(".touchline > svg")) == "No. 9 looks offside"
+}
+
+fn picture(tab: BrowserTab) -> (Text, Point) {
+  (tab.name_of(css(".touchline > svg")), place_of(tab, css(".pointer")))
+}
+
+// It finds the controls by Tab, so it will also try any that are added beside the picture.
+test "whatever is pressed, a hidden picture only ever stands still at the glance" {
+  set_time_limit(120s)
+  tab = open_tab("/")
+  tab.set_frame_rate(10)
+  tab.click("A blink late")
+  tab.click("Quiz")
+  tab.click(each("Ask my setup", "Skip"))
+  asked = picture(tab)
+  tab.press_in("Help", "tab")
+  while not tab.is_focused("Onside") {
+    for key in ["enter", "enter", "left", "p", "p", "1"] {
+      tab.press(key)
+      wait(300ms)
+      shown = picture(tab)
+      wait(300ms)
+      if picture(tab) == shown { expect shown == asked }
+    }
+
+    tab.press("tab")
+  }
 }
