@@ -13,8 +13,8 @@ timing can make an onside player look offside:
   perfect assistant.
 - **Quiz** the room, on your own setup or on made-up calls, with only the assistant's view showing.
   Until the room answers, there are no lines, shading or margins, even for a screen reader, and the
-  keys that light a step do nothing. You can still give a clue or replay the pass, but if the
-  assistant is in line, the picture at the kick shows the truth.
+  keys that light a step do nothing. You can give a clue or replay the pass, but the picture only
+  stands still at the glance, since one that's frozen at the kick could show the truth.
 
 Nothing is saved between visits, so use *Copy link* to keep a setup. *Help* lists the keys.
 

@@ -1,7 +1,6 @@
 // Keyboard shortcuts, for a coach who is standing beside a projector.
 import widgets/shortcuts { Command }
 import ./board
-import ./playback
 import ./screens
 import ./spotlight
 import ../rules/working { Step }
@@ -28,7 +27,7 @@ pub fn hear(press: KeyEvent) {
   match shortcut {
     // Lighting a step can take the picture to the kick, which could show the room the answer.
     :light(step) => if not screens.is_asking { spotlight.light(step) }
-    :play => playback.play_or_pause()
+    :play => screens.play_or_stop()
     :shade => spotlight.toggle_safe_zone()
     :undo => board.step_back()
     :redo => board.step_forward()

@@ -26,3 +26,12 @@ pub fn open(screen: Screen) {
   board.activate(if screen == :quiz { :quiz } else { :a })
   playback.pause()
 }
+
+// A question can be replayed but not paused, since a still picture of the kick could answer it.
+pub fn play_or_stop() {
+  if @is_asking and playback.is_playing {
+    playback.go_to(:glance)
+  } else {
+    playback.play_or_pause()
+  }
+}

@@ -134,7 +134,7 @@ test "a made-up call stays hidden through a replay, and after a look at another 
   tab.click("Skip")
   asked = tab.screen()
   tab.press("p")
-  expect tab.is_visible("Pause")
+  expect tab.is_visible("Stop")
   always(() => is_hidden(tab), () => wait(6s))
   expect tab.screen() == asked
   tab.click("Explore")
@@ -176,7 +176,8 @@ test "a screen reader is told which side he looks, but gets no figure" {
   tab.click("A blink late")
   tab.click("Quiz")
   expect tab.is_visible(role(:img, "No. 9 looks offside"))
-  tab.click("Kick")
+  tab.click("Play")
+  wait(1.25s)
   expect is_hidden(tab)
   tab.click("Onside")
   expect tab.is_visible(role(:img, "No. 9 looks 1.00 m onside"))

@@ -2,6 +2,7 @@ import icons { Icon }
 import ../rules/pass { first_time, last_time }
 import ../rules/scene { Scene }
 import ../state/playback
+import ../state/screens
 import ../words
 
 fn percent_along(time: Int) -> F64 { F64(time - first_time) * 100.0 / F64(last_time - first_time) }
@@ -18,36 +19,44 @@ pub view Timeline(scenes: [Scene]) {
   }
 
   <section class="panel timeline" aria-label="The pass">
-    <button class="primary play" on.click={playback.play_or_pause()}>
-      if playback.is_playing {
+    <button class="primary play" on.click={screens.play_or_stop()}>
+      if playback.is_playing and screens.is_asking {
+        <Icon name={icons.square}/> "Stop"
+      } else if playback.is_playing {
         <Icon name={icons.pause}/> "Pause"
       } else {
         <Icon name={icons.play}/> "Play"
       }
     </button>
-    <div class="track">
-      kick = percent_along(0)
-      glance = percent_along(@delay)
-      <div class="marks">
-        <button class="plain kick" style.right="{100.0 - kick}%" on.click={playback.go_to(:at(0))}>
-          "Kick"
-        </button>
-        <span class="delay" style.left="{kick}%" style.width="{glance - kick}%"></span>
-        <button class="plain glance" style.left="{glance}%" on.click={playback.go_to(:glance)}>
-          "Glance"
-        </button>
+    if not screens.is_asking {
+      <div class="track">
+        kick = percent_along(0)
+        glance = percent_along(@delay)
+        <div class="marks">
+          <button
+            class="plain kick"
+            style.right="{100.0 - kick}%"
+            on.click={playback.go_to(:at(0))}
+          >
+            "Kick"
+          </button>
+          <span class="delay" style.left="{kick}%" style.width="{glance - kick}%"></span>
+          <button class="plain glance" style.left="{glance}%" on.click={playback.go_to(:glance)}>
+            "Glance"
+          </button>
+        </div>
+        <input
+          type="range"
+          aria-label="Scrub through the pass"
+          aria-valuetext={@moment}
+          min={first_time}
+          max={last_time}
+          step="10"
+          value={@time}
+          on.input={playback.go_to(:at(value))}
+        />
       </div>
-      <input
-        type="range"
-        aria-label="Scrub through the pass"
-        aria-valuetext={@moment}
-        min={first_time}
-        max={last_time}
-        step="10"
-        value={@time}
-        on.input={playback.go_to(:at(value))}
-      />
-    </div>
+    }
     <span class="moment">{@moment}</span>
     <button class="small" aria-pressed={playback.is_slow} on.click={playback.toggle_slow()}>
       "Slow motion"
