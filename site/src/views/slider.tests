@@ -1,5 +1,5 @@
 import test_tabs { css, open_tab }
-import ../helpers { amounts, drawn_at, light }
+import ../helpers { amounts, carry, drawn_at, light }
 
 with test_tabs
 
@@ -42,4 +42,17 @@ test "in line and on time, there's no error" {
   tab.click("Behind the ball")
   tab.click("Get in line")
   expect amounts(tab) == ["−0.90 m", "0.00 m", "0.00 m", "−0.90 m"]
+}
+
+test "a slider starts from a margin or an offset that's beyond its usual range" {
+  tab = open_tab("/")
+  carry(tab, "Assistant", 20.0, -1.0)
+  tab.pointer_up()
+  tab.press_in("Assistant is", "right")
+  expect drawn_at(tab, "Assistant") == "20.1, -1.0"
+  light(tab, :truth)
+  carry(tab, "Attacker 9", 38.0, 19.0)
+  tab.pointer_up()
+  tab.press_in("No. 9 is", "left")
+  expect amounts(tab)[0] == "+5.90 m"
 }
