@@ -96,6 +96,11 @@ pub fn speeds_of(piece: Piece) -> List<Dial> {
   }
 }
 
+// A slider that couldn't hold its value would make it jump at the first touch.
+pub proof fn each_slider_holds_its_value(scene: Scene, dial: Dial) {
+  claim limits(dial).0 <= dial.value(scene) <= limits(dial).1
+}
+
 // "Make it level", "Get in line" and "Look on time" each do just that.
 pub proof fn each_zero_button_removes_its_step(scene: Scene) {
   claim work_out(zeroed(scene, :margin)).truth == 0
