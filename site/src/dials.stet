@@ -20,7 +20,16 @@ pub fn dials_for(scene: Scene, step: Step) -> List<Dial> {
   }
 }
 
-pub table limits(dial: Dial) -> (Int, Int) {
+// A drag can go further than a slider usually does, so the slider stretches to match.
+pub fn Dial.limits(self, scene: Scene) -> (Int, Int) {
+  // One that couldn't hold its value would make it jump at the first touch.
+  claim result.0 <= @value(scene) <= result.1
+
+  (low, high) = usual_limits(self)
+  (min(low, @value(scene)), max(high, @value(scene)))
+}
+
+table usual_limits(dial: Dial) -> (Int, Int) {
   :margin                 => (-400, 400)
   :offset                 => (-800, 800)
   :distance               => (0, far_touchline)
@@ -94,11 +103,6 @@ pub fn speeds_of(piece: Piece) -> List<Dial> {
     :ball => [:pass_speed]
     :assistant => [:along(piece), :delay]
   }
-}
-
-// A slider that couldn't hold its value would make it jump at the first touch.
-pub proof fn each_slider_holds_its_value(scene: Scene, dial: Dial) {
-  claim limits(dial).0 <= dial.value(scene) <= limits(dial).1
 }
 
 // "Make it level", "Get in line" and "Look on time" each do just that.

@@ -1,4 +1,4 @@
-import ../dials { Dial, dials_for, limits, zero_label }
+import ../dials { Dial, dials_for, zero_label }
 import ../rules/changes { Change }
 import ../rules/scene { Scene }
 import ../rules/working { Step }
@@ -10,8 +10,8 @@ pub view Slider(scene: Scene, dial: Dial, on.change: Change) {
       type="range"
       aria-label={dial.label(scene)}
       aria-valuetext={dial.reading(scene)}
-      min={limits(dial).0}
-      max={limits(dial).1}
+      min={dial.limits(scene).0}
+      max={dial.limits(scene).1}
       step="10"
       value={dial.value(scene)}
       on.input={on.change(dial.turn(scene, value))}
