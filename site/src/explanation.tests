@@ -17,3 +17,10 @@ test "it says when the wrong defender looks second-last" {
     Term { label: "10.00 m out × −20.00 m beyond ÷ 40.00 m away", amount: -500 },
   ]
 }
+
+test "a speed that came in a link is shown as it's used" {
+  var scene = sample(Assistant { eye: Eye { x: 3600 }, delay: 600 })
+  scene.play.attackers[0].along = 704
+  expect explain(scene, :glance).terms[0]
+    == Term { label: "No. 9 runs 7.04 m/s × 0.60 s", amount: 422 }
+}
