@@ -1,5 +1,5 @@
 import ./rules/pitch { Spot }
-import ./rules/samples { AnyScene, sample }
+import ./rules/samples { AnyScene, many_scenes, sample }
 import ./rules/scene { Assistant, Eye, Player }
 
 test "the terms of each step add up to it" (dice: AnyScene) {
@@ -23,4 +23,27 @@ test "a speed that came in a link is shown as it's used" {
   scene.play.attackers[0].along = 704
   expect explain(scene, :glance).terms[0]
     == Term { label: "No. 9 runs 7.04 m/s × 0.60 s", amount: 422 }
+}
+
+fn decimals_in(label: Str) -> List<F64> {
+  label.replace("−", "-").words().list().filter(it => it.has('.')).filter_map(it => it.to_float())
+}
+
+test "anyone who works a sum out as it's printed gets the figure beside it" {
+  var sums = 0
+  for scene in many_scenes() {
+    for term in Step.all.flat_map(step => explain(scene, step).terms) {
+      in_metres = match decimals_in(term.label) {
+        [] => continue
+        [speed, time] => speed * time
+        [out, beyond, away] => out * beyond / away
+        else => panic("an unknown sum")
+      }
+
+      expect (in_metres * 100.0).is_near(F64(term.amount), 0.500001)
+      sums += 1
+    }
+  }
+
+  expect sums >= 3000
 }
