@@ -34,8 +34,10 @@ pub fn signed_metres(centimetres: Int) -> Text {
   if centimetres > 0 { "+{metres(centimetres)}" } else { metres(centimetres) }
 }
 
+// The controls set speeds to a tenth, but a link can hold a finer one.
 pub fn speed(centimetres_a_second: Int) -> Text {
-  "{(F64(centimetres_a_second) / 100.0).to_fixed(1).replace("-", "−")} m/s"
+  places = if centimetres_a_second % 10 == 0 { 1 } else { 2 }
+  "{(F64(centimetres_a_second) / 100.0).to_fixed(places).replace("-", "−")} m/s"
 }
 
 pub fn margin(centimetres: Int) -> Text {
