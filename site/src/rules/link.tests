@@ -12,6 +12,7 @@ test "a scene that the page couldn't have made is refused" {
     (`"delay":200`, `"delay":9000`),
     (`"delay":200`, `"delay":205`),
     (`"shirt":7`, `"shirt":9`),
+    (`"shirt":9`, `"shirt":10`),
   )
   expect read(write(Lesson.miles_off.scene()).replace(from, to)) is none
 }
