@@ -1,4 +1,6 @@
 import ./lessons { Lesson }
+import ./pass { passer_shirt }
+import ./samples { many_scenes }
 
 test "every teaching scene reads back" (lesson: Lesson) {
   expect read(write(lesson.scene())) == lesson.scene()
@@ -15,4 +17,23 @@ test "a scene that the page couldn't have made is refused" {
     (`"shirt":9`, `"shirt":10`),
   )
   expect read(write(Lesson.miles_off.scene()).replace(from, to)) is none
+}
+
+test "a player may wear any shirt that nobody else on his side does, counting the passer" {
+  for scene in many_scenes(count: 50) {
+    for shirt in 1..=11 {
+      var in_attack = copy scene, in_defence = copy scene
+      in_attack.play.attackers[0].shirt = shirt
+      in_defence.play.defenders[0].shirt = shirt
+      for (changed, is_taken) in [
+        (
+          in_attack,
+          shirt == passer_shirt or scene.play.attackers[1..].any(it => it.shirt == shirt),
+        ),
+        (in_defence, scene.play.defenders[1..].any(it => it.shirt == shirt)),
+      ] {
+        expect read(write(changed)) == (if is_taken { none } else { some(changed) })
+      }
+    }
+  }
 }
