@@ -17,6 +17,20 @@ pub spec fn is_to_assistant(change: Change) -> Bool {
   change is :place(:assistant, _, _) | :run(:assistant, _, _) | :delay(_)
 }
 
+spec fn may_stand_at(piece: Piece, x: Int, y: Int) -> Bool {
+  if piece == :assistant {
+    0 <= x <= 5250 and -300 <= y <= -50 and x % 10 == 0 and y % 50 == 0
+  } else {
+    -2500 <= x <= 5250 and 0 <= y <= 6800 and x % 10 == 0 and y % 10 == 0
+  }
+}
+
+spec fn may_run_at(piece: Piece, along: Int, across: Int) -> Bool {
+  piece != :ball
+    and (piece != :assistant or across == 0)
+    and every speed in [along, across] { -1000 <= speed <= 1000 and speed % 10 == 0 }
+}
+
 pub fn apply(edit scene: Scene, change: Change) {
   // Nothing that's done to the assistant touches the play, or the verdict on it.
   claim if is_to_assistant(change) { identical(scene.play, old scene.play) }
@@ -26,6 +40,18 @@ pub fn apply(edit scene: Scene, change: Change) {
   claim if change is :run(_, _, _) | :pass_speed(_) {
     scene.play.margin() == (old scene.play).margin()
   }
+
+  // A piece goes where it's put, and runs as it's told to, if that's allowed.
+  claim if change is :place(piece, x, y) and may_stand_at(piece, x, y) {
+    scene.position(piece) == (x, y)
+  }
+
+  claim if change is :run(piece, along, across) and may_run_at(piece, along, across) {
+    scene.run(piece) == (along, across)
+  }
+
+  claim if change is :delay(delay) { scene.assistant.delay == delay }
+  claim if change is :pass_to(index) { scene.play.receiver == index }
 
   match change {
     :place(:attacker(index), x, y) => scene.play.attackers[index].spot = grid_spot(x, y)

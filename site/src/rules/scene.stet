@@ -75,6 +75,13 @@ pub fn Play.line(self) -> Line {
   // It's always somewhere that the assistant can stand level with.
   claim 0 <= result.x <= goal_line and result.x % grid == 0
 
+  // What's said to set the line is on it.
+  claim result.x == match result.marker {
+    :defender(index) => @defenders[index].spot.x
+    :ball => @ball.x
+    :halfway => 0
+  }
+
   law.offside_line(@defenders.map(it => it.spot.x), @ball.x)
 }
 

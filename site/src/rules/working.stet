@@ -94,6 +94,7 @@ pub proof fn the_listed_steps_sum(scene: Scene) {
   spec working = work_out(scene)
   claim working.amount(:truth) + working.amount(:angle) + working.amount(:glance)
     == working.amount(:apparent)
+  claim working.amount(:truth) == working.truth and working.amount(:angle) == working.angle
   claim working.amount(:apparent) == working.apparent
 }
 
