@@ -73,3 +73,13 @@ test "the wide view reaches the far touchline and the other half" {
   tab.pointer_up()
   expect drawn_at(tab, "Attacker 7") == "-20.0, 66.0"
 }
+
+test "a receiver who runs towards the far side is still in the picture at the glance" {
+  tab = open_tab("/")
+  tab.type("No. 9 infield", "3200")
+  tab.type("Run across", "800")
+  tab.press("3")
+  tab.type("Delay", "600")
+  expect drawn_at(tab, "Attacker 9") == "35.8, 36.8"
+  expect place_of(tab, "Attacker 9").y > 14.0
+}
