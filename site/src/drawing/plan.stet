@@ -22,12 +22,16 @@ pub fn Plan.to_screen(self, at: Point) -> Point {
 }
 
 pub fn Plan.locate(self, scene: Scene, piece: Piece, time: Time) -> Point {
-  @to_screen(match piece {
+  @to_screen(on_grass(scene, piece, time))
+}
+
+fn on_grass(scene: Scene, piece: Piece, time: Time) -> Point {
+  match piece {
     :attacker(index) => spot_point(scene.play.attackers[index].at(time))
     :defender(index) => spot_point(scene.play.defenders[index].at(time))
     :ball => spot_point(ball_at(scene.play, time))
     :assistant => eye_point(scene.assistant.at(time))
-  })
+  }
 }
 
 // How far a move across the picture goes on the grass.
@@ -47,10 +51,10 @@ pub fn Plan.shows_all(self, scene: Scene) -> Bool {
     .all(it => border <= it.x <= picture_width - border and it.y >= border)
 }
 
+// The steps of the working are shown at the kick and at the glance.
 fn pieces(scene: Scene) -> List<Point> {
-  players = scene.play.attackers + scene.play.defenders
-  players.map(it => spot_point(it.spot))
-    + [spot_point(scene.play.ball), eye_point(scene.assistant.eye)]
+  delay = scene.assistant.delay
+  scene.pieces().flat_map(piece => [on_grass(scene, piece, 0), on_grass(scene, piece, delay)])
 }
 
 fn fit(wanted: [Point], height: F64) -> Plan {
