@@ -10,7 +10,8 @@ timing can make an onside player look offside:
   step of the working to light up its geometry and vary it. *Where to stand* shades every place
   from which the call would be right. The shading moves along with an assistant who's running.
 - **Compare** two setups, with their workings side by side. The second starts as the first with a
-  perfect assistant.
+  perfect assistant, and is made afresh on each visit until you change it. *Undo* and *Copy link*
+  act on the setup that you last touched.
 - **Quiz** the room, on your own setup or on made-up calls, with only the assistant's view showing.
   Until the room answers, there are no lines, shading or margins, even for a screen reader, and the
   keys that light a step do nothing. You can give a clue or replay the pass, but the picture only
@@ -26,12 +27,24 @@ Chromium.
     stet test           # needs Node 22.15 or later, and Chromium
     stet release        # writes the site to site/dist
 
+## Questions for the owner
+
+- **Should a reload keep the coach's work?** It now loses both setups and the score, with no
+  warning. The page could save them, or ask before it's left. Likewise, changes to an answered quiz
+  scene go at the next call, unless its link has been copied.
+- **Is "in line" level with the offside line?** The brief says the second-last defender. Here the
+  ball or the halfway line takes over when it's nearer the goal. So in *Behind the ball*, an
+  assistant who's level with that defender and on time still gets it wrong.
+- **Should a hidden question have a replay?** It can't be paused, but it does pass through the kick,
+  in slow motion if that's on. Without it, the room would only see the glance.
+- **Should places that are right by luck be shaded?** They are, since the call from them is right.
+
 ## The model
 
 Players are points, and run in straight lines until the pitch runs out. Lengths are whole
 centimetres, and pieces are put down on a 10 cm grid. The page covers the defenders' half and 25 m
-of the other. It judges the position of one attacker, whom the pass is for, and not whether he
-interferes with play.
+of the other, and a run stops at that edge too. It judges the position of one attacker, whom the
+pass is for, and not whether he interferes with play.
 
 The brief left these things open:
 
@@ -80,6 +93,8 @@ These hold for every scene. Each file that's named is under site/src, and most a
   (safe_zone.stet).
 - The smaller sums inside a step add up to it, and so do the distances that are to be drawn for it
   (explanation.stet, diagram.stet).
+- A piece that's put on a spot that it's allowed, or given a run that it's allowed, gets just that
+  spot or run (changes.stet). The range of each slider for a scene holds its value (dials.stet).
 
 The proofs stop at values. None says what a view draws, or that a control passes on the right piece
 and scene. They show that the code follows the model above, and not that real assistants do. Only
@@ -89,20 +104,27 @@ about calls that return.
 ## What's checked as it runs
 
 The limits on a scene: the sizes of the teams, and that pieces are on the pitch and on the grid,
-with speeds and a delay that are in range. A link that breaks one is refused.
+with speeds and a delay that are in range. A link that breaks one is refused, and so is one with a
+shirt that's worn twice on a side, or a delay that's finer than 0.01 s.
 
 ## What's only tested
 
 - **That the quiz hides its answer.** It's tried on every teaching scene, on made-up calls, by each
   way to a new call, with the shading on, after every shortcut and through a replay. An onside and
   an offside that look the same also have to be asked in the same words, from the same camera.
+  Whatever is pressed beside the picture, it only stands still at the glance.
 - That the figures and the verdict on the page are the working's, and that the camera, the players
   and the line of sight agree with it. These use generated scenes, with teams of every size, any
   receiver, close calls and ties. A test counts that there are plenty of the awkward cases.
 - That moving a piece or setting its run changes nothing else.
+- That each printed sum comes to the figure beside it.
+- That the assistant is drawn on the colour of the call throughout the pass, and that every piece is
+  in the overhead picture at the kick and at the glance.
+- That any piece's controls can be reached by the keyboard, and that Tab alone changes nothing.
+- That Undo and Redo keep every version of both setups, against a plain list of them.
 - That made-up calls have all four outcomes about equally.
 - The rest of the page: its words, both pictures, the shading as it's drawn, dragging, playback,
-  comparing, the quiz's score, Undo and links.
+  bringing players on and off, comparing, the quiz's score and links.
 
 As a check on the claims themselves, the true margin and the margins that are seen at the kick and
 at the glance are compared, to the centimetre, with a separate model that uses compass bearings.
