@@ -1,6 +1,8 @@
 import random
 import test_tabs { BrowserTab, css, open_tab }
-import ../helpers { amounts, carry, drawn_at, open_scene, overhead, place_of, points_of }
+import ../helpers {
+  amounts, carry, drawn_at, from_metres, open_scene, overhead, place_of, points_of,
+}
 import ../words
 
 with test_tabs
@@ -68,6 +70,33 @@ test "a cancelled drag leaves Redo as it was" {
   carry(tab, "Defender 3", 40.0, 15.0)
   tab.press("escape")
   tab.pointer_up()
+  expect tab.is_enabled("Redo") and tab.is_disabled("Undo")
+  tab.click("Redo")
+  expect drawn_at(tab, "Attacker 9") == "40.0, 15.0"
+}
+
+test "a key that's pressed during a drag doesn't split it" {
+  tab = open_tab("/")
+  carry(tab, "Defender 3", 34.0, 9.0)
+  tab.press("s")
+  further = from_metres(tab, 36.0, 9.0)
+  tab.point_at(overhead(), further.x, further.y)
+  tab.pointer_up()
+  expect drawn_at(tab, "Defender 3") == "36.0, 9.0"
+  tab.click("Undo")
+  expect drawn_at(tab, "Defender 3") == "32.0, 9.0" and tab.is_disabled("Undo")
+}
+
+test "a drag that's cancelled after another key leaves Undo and Redo as they were" {
+  tab = open_tab("/")
+  carry(tab, "Attacker 9", 40.0, 15.0)
+  tab.pointer_up()
+  tab.click("Undo")
+  carry(tab, "Defender 3", 36.0, 9.0)
+  tab.press("s")
+  tab.press("escape")
+  tab.pointer_up()
+  expect drawn_at(tab, "Defender 3") == "32.0, 9.0"
   expect tab.is_enabled("Redo") and tab.is_disabled("Undo")
   tab.click("Redo")
   expect drawn_at(tab, "Attacker 9") == "40.0, 15.0"
