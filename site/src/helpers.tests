@@ -1,5 +1,6 @@
 // Reads the pictures back, for the page tests.
 import test_tabs { BrowserTab, css, open_tab }
+import url
 import vectors { vec2 }
 import ./drawing/points { Point }
 import ./rules/link
@@ -9,6 +10,14 @@ import ./rules/working { Step }
 pub fn open_scene(scene: Scene) -> BrowserTab {
   address: Href = "/?setup={link.write(scene)}"
   open_tab("{address}")
+}
+
+// The whole of the setup that was last touched, as its link gives it.
+pub fn copied_scene(tab: BrowserTab) -> Scene {
+  tab.click("Copy link")
+  address = tab.copied() else panic("nothing was copied")
+  text = url.find_param(address.cut('?').1 else "", "setup") else panic("the link has no setup")
+  link.read(text) else panic("the link is damaged")
 }
 
 pub fn overhead() -> Text { css(".overhead > svg") }

@@ -1,7 +1,7 @@
 import random
 import test_tabs { BrowserTab, css, open_tab }
 import ../helpers {
-  amounts, carry, drawn_at, from_metres, open_scene, overhead, place_of, points_of,
+  amounts, carry, copied_scene, drawn_at, from_metres, open_scene, overhead, place_of, points_of,
 }
 import ../words
 
@@ -132,6 +132,72 @@ test "two fingers that drag A and B at once can each be undone" {
     tab.press("ctrl+z")
     expect place_of(tab, receiver_in(slot)) == at
   }
+}
+
+// Everything that can be dragged.
+table Grip  | selector: Str {
+  player    | "[aria-label='Defender 3']"
+  assistant | "[aria-label='Assistant']"
+  passer    | ".passer"
+  arrow     | ".run-handle"
+  slider    | "[aria-label='Run across']"
+}
+
+// None of these changes a setup during a drag. The last few would take the focus elsewhere.
+const idle_keys: List<Text> = [
+  "s", "shift", "enter", "ctrl+shift+z", "3", "x", "p", "1", "shift+tab", "tab", "tab",
+]
+
+// Takes hold, and moves on a little after each interruption. It doesn't let go.
+fn drag_through_interruptions(tab: BrowserTab, grip: Grip) {
+  page = tab.bounding_box(css("main"))
+  box = tab.bounding_box(css(grip.selector))
+  (x, y) = (box.x + box.width / 2.0 - page.x, box.y + box.height / 2.0 - page.y)
+  tab.hover(css(grip.selector))
+  tab.pointer_down()
+  for index, key in idle_keys {
+    tab.point_at(css("main"), x + 4.0 * F64(index + 1), y - 2.0 * F64(index))
+    tab.press(key)
+  }
+
+  tab.tap(css("h1"))
+  tab.point_at(css("main"), x + 55.0, y)
+}
+
+test "any drag is one step, or none if it's cancelled, whatever else is pressed during it" {
+  set_time_limit(120s)
+  grip = Grip.all[each(0..Grip.all.size)]
+
+  // No drag can set this speed, so a cancelled one has to put back just what was there.
+  var before = Lesson.miles_off.scene()
+  before.play.attackers[0].along = 704
+  tab = open_scene(before)
+  tab.resize(1280, 1000)
+  tab.press_in("Attacker 9", "up")
+  tab.click("Undo")
+
+  // A browser's slider can't be cancelled.
+  if grip != :slider {
+    drag_through_interruptions(tab, grip)
+    tab.press("escape")
+    tab.pointer_up()
+    expect tab.is_disabled("Undo") and tab.is_enabled("Redo")
+    expect copied_scene(tab) == before
+  }
+
+  drag_through_interruptions(tab, grip)
+  tab.pointer_up()
+  after = copied_scene(tab)
+  expect after != before
+  tab.click("Undo")
+  expect tab.is_disabled("Undo") and copied_scene(tab) == before
+  tab.click("Redo")
+  expect tab.is_disabled("Redo") and copied_scene(tab) == after
+
+  // The drag is over, so the next change is a step of its own.
+  tab.press_in("Attacker 7", "up")
+  tab.click("Undo")
+  expect copied_scene(tab) == after
 }
 
 // Every version of a setup that the coach can get back to, each known by its true margin.
