@@ -39,11 +39,7 @@ pub view Compare() {
           aria-label="Vary {slot.letter}"
         >
           <h2>"{spotlight.step.title} in {slot.letter}"</h2>
-          <StepSliders
-            scene={board.scene_in(slot)}
-            step={spotlight.step}
-            on.change={board.apply(slot, value)}
-          />
+          <StepSliders slot={slot} step={spotlight.step}/>
         </section>
       }
     </div>
@@ -76,11 +72,7 @@ view Side(slot: Slot) {
     <Pictures slot={slot} height={280.0}/>
     <details>
       <summary>"Speeds and teams in {slot.letter}"</summary>
-      <Inspector
-        scene={@scene}
-        piece={board.setup(slot).selected}
-        on.change={board.apply(slot, value)}
-      />
+      <Inspector slot={slot}/>
     </details>
   </section>
 }

@@ -13,15 +13,13 @@ pub view Explore() {
 
 // One setup, with its pictures, its controls and its working.
 pub view Bench(slot: Slot) {
-  live setup = board.setup(slot)
-
   <div class="bench single">
     <div class="stage">
       <Pictures slot={slot} height={480.0}/>
-      <Timeline scenes={[@setup.scene]}/>
-      <Inspector scene={@setup.scene} piece={@setup.selected} on.change={board.apply(slot, value)}/>
+      <Timeline scenes={[board.scene_in(slot)]}/>
+      <Inspector slot={slot}/>
     </div>
-    <Steps scene={@setup.scene} on.change={board.apply(slot, value)}/>
+    <Steps slot={slot}/>
   </div>
 }
 

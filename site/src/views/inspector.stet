@@ -2,12 +2,14 @@
 import icons { Icon }
 import ./slider { Slider }
 import ../dials
-import ../rules/changes { Change }
-import ../rules/scene { Piece, Scene }
 import ../rules/squads { can_add, can_remove }
+import ../state/board { Slot }
 import ../words
 
-pub view Inspector(scene: Scene, piece: Piece, on.change: Change) {
+pub view Inspector(slot: Slot) {
+  scene = board.scene_in(slot)
+  piece = board.setup(slot).selected
+
   <section class="panel inspector" aria-label="The selected piece">
     <header>
       <h2>{words.piece_name(scene, piece)}</h2>
@@ -15,33 +17,33 @@ pub view Inspector(scene: Scene, piece: Piece, on.change: Change) {
         <button
           class="small"
           disabled={index == scene.play.receiver}
-          on.click={on.change(:pass_to(index))}
+          on.click={board.apply(slot, :pass_to(index))}
         >
           if index == scene.play.receiver { "The pass is for him" } else { "Pass to him" }
         </button>
       }
       if can_remove(scene.play, piece) {
-        <button class="small" on.click={on.change(:remove(piece))}>"Take off"</button>
+        <button class="small" on.click={board.apply(slot, :remove(piece))}>"Take off"</button>
       }
       <small>"Drag any piece, or the ring on its arrow."</small>
       <button
         class="small"
         disabled={not can_add(scene.play, :attack)}
-        on.click={on.change(:add(:attack))}
+        on.click={board.apply(slot, :add(:attack))}
       >
         <Icon name={icons.plus}/>"Add attacker"
       </button>
       <button
         class="small"
         disabled={not can_add(scene.play, :defence)}
-        on.click={on.change(:add(:defence))}
+        on.click={board.apply(slot, :add(:defence))}
       >
         <Icon name={icons.plus}/>"Add defender"
       </button>
     </header>
     <div class="speeds">
       for dial in dials.speeds_of(piece) key dial {
-        <Slider scene={scene} dial={dial} on.change={on.change(value)}/>
+        <Slider slot={slot} dial={dial}/>
       }
     </div>
   </section>

@@ -1,9 +1,10 @@
 import ../dials { Dial, dials_for, zero_label }
-import ../rules/changes { Change }
-import ../rules/scene { Scene }
 import ../rules/working { Step }
+import ../state/board { Slot }
 
-pub view Slider(scene: Scene, dial: Dial, on.change: Change) {
+pub view Slider(slot: Slot, dial: Dial) {
+  scene = board.scene_in(slot)
+
   <div class="slider">
     <span>{dial.label(scene)}</span>
     <input
@@ -14,26 +15,27 @@ pub view Slider(scene: Scene, dial: Dial, on.change: Change) {
       max={dial.limits(scene).1}
       step="10"
       value={dial.value(scene)}
-      on.input={on.change(dial.turn(scene, value))}
+      on.input={board.apply(slot, dial.turn(scene, value))}
     />
     <b class="reading">{dial.reading(scene)}</b>
   </div>
 }
 
 // The controls that vary one step of the working.
-pub view StepSliders(scene: Scene, step: Step, on.change: Change) {
-  live shown = dials_for(scene, step)
+pub view StepSliders(slot: Slot, step: Step) {
+  live scene = board.scene_in(slot)
+  live shown = dials_for(@scene, step)
 
   for dial in @shown key dial {
-    <Slider scene={scene} dial={dial} on.change={on.change(value)}/>
+    <Slider slot={slot} dial={dial}/>
   }
   <div class="zeroes">
     for dial in @shown key dial {
       label = zero_label(dial) else continue
       <button
         class="small"
-        disabled={dial.value(scene) == 0}
-        on.click={on.change(dial.turn(scene, 0))}
+        disabled={dial.value(@scene) == 0}
+        on.click={board.apply(slot, dial.turn(@scene, 0))}
       >
         {label}
       </button>

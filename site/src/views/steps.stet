@@ -2,14 +2,14 @@
 import icons { Icon }
 import ./slider { StepSliders }
 import ../explanation { explain }
-import ../rules/changes { Change }
-import ../rules/scene { Scene }
 import ../rules/working { Step, Working, work_out }
+import ../state/board { Slot }
 import ../state/spotlight
 import ../words
 
-pub view Steps(scene: Scene, on.change: Change) {
-  live working = work_out(scene)
+pub view Steps(slot: Slot) {
+  live scene = board.scene_in(slot)
+  live working = work_out(@scene)
 
   <section class="panel working" aria-label="The working">
     <header><h2>"The working"</h2><small>"Touch a step to see it and vary it"</small></header>
@@ -30,7 +30,7 @@ pub view Steps(scene: Scene, on.change: Change) {
             <Bar working={@working} step={step}/>
           </button>
           if step == spotlight.step {
-            <Detail scene={scene} step={step} on.change={on.change(value)}/>
+            <Detail slot={slot} step={step}/>
           }
         </li>
       }
@@ -39,7 +39,7 @@ pub view Steps(scene: Scene, on.change: Change) {
       <Icon name={if @working.apparent > 0 { icons.flag } else { icons.flag_off }}/>
       <span>
         <strong>"{words.outcome_name(@working.outcome())}."</strong>
-        " {words.attacker_name(scene.play)} is {words.margin(@working.truth)}, "
+        " {words.attacker_name(@scene.play)} is {words.margin(@working.truth)}, "
         "{if @working.is_right() { "and" } else { "but" }} looks {words.margin(@working.apparent)}."
       </span>
     </p>
@@ -69,12 +69,12 @@ view Bar(working: Working, step: Step) {
   </span>
 }
 
-view Detail(scene: Scene, step: Step, on.change: Change) {
-  live explanation = explain(scene, step)
+view Detail(slot: Slot, step: Step) {
+  live explanation = explain(board.scene_in(slot), step)
 
   // The sliders come first, so that they hold still while the words below them change length.
   <div class="detail">
-    <StepSliders scene={scene} step={step} on.change={on.change(value)}/>
+    <StepSliders slot={slot} step={step}/>
     <p>{@explanation.summary}</p>
     for index, term in @explanation.terms key index {
       <p class="term"><span>{term.label}</span>" "<b>{words.signed_metres(term.amount)}</b></p>
