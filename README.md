@@ -17,6 +17,9 @@ timing can make an onside player look offside:
   keys that light a step do nothing. You can give a clue or replay the pass, but the picture only
   stands still at the glance, since one that's frozen at the kick could show the truth.
 
+A drag is one step for Undo, whatever keys or fingers come during it, unless one of them is Undo
+itself or loads another scene. Escape cancels a drag on the pitch, which is then no step at all.
+
 Nothing is saved between visits, so use *Copy link* to keep a setup. *Help* lists the keys.
 
 It's written in Stet, whose pages are experimental. It has no server, and has only been tried in
@@ -122,6 +125,7 @@ shirt that's worn twice on a side, or a delay that's finer than 0.01 s.
   in the overhead picture at the kick and at the glance.
 - That any piece's controls can be reached by the keyboard, and that Tab alone changes nothing.
 - That Undo and Redo keep every version of both setups, against a plain list of them.
+- That a drag of a piece, an arrow or a slider is one step, through other keys and a second finger.
 - That made-up calls have all four outcomes about equally.
 - The rest of the page: its words, both pictures, the shading as it's drawn, dragging, playback,
   bringing players on and off, comparing, the quiz's score and links.

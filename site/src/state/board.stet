@@ -22,6 +22,9 @@ var histories = Slot.all.map(_ => History<Scene>.new())
 // cancelled, so a gesture only becomes a step of the history when the next one begins.
 var settled = Slot.all.map(_ => Lesson.miles_off.scene())
 
+// How many drags each setup has under way. Until they're over, all that changes it is one gesture.
+var drags = Slot.all.map(_ => 0)
+
 // The slot that was last touched, which is the one that Undo acts on.
 pub var active = Slot.a
 pub live can_undo = is_unsettled(@active) or @histories[Int(@active)].can_undo()
@@ -44,12 +47,32 @@ pub fn select(slot: Slot, piece: Piece) {
   @active = slot
 }
 
+fn is_dragged(slot: Slot) -> Bool { @drags[Int(slot)] > 0 }
+
+// Whatever can be dragged has one of these, so that no key or second finger can split its drag.
+pub helper one_gesture(slot: Slot, is_dragging: Bool) {
+  task hold {
+    run while is_dragging
+
+    begin_gesture()
+    @drags[Int(slot)] += 1
+    on_exit(() => @drags[Int(slot)] -= 1)
+    await until false
+  }
+}
+
 pub fn begin_gesture() {
   for slot in Slot.all {
-    if not is_unsettled(slot) { continue }
-    @histories[Int(slot)].record(@settled[Int(slot)])
-    @settled[Int(slot)] = scene_in(slot)
+    if not is_dragged(slot) { settle(slot) }
   }
+}
+
+pub fn cancel_gesture(slot: Slot) { show(slot, @settled[Int(slot)]) }
+
+fn settle(slot: Slot) {
+  if not is_unsettled(slot) { return }
+  @histories[Int(slot)].record(@settled[Int(slot)])
+  @settled[Int(slot)] = scene_in(slot)
 }
 
 // Loads a scene that has no past to go back to.
@@ -60,21 +83,21 @@ pub fn reset(slot: Slot, scene: Scene) {
 
 // A load is a step of its own.
 pub fn load(slot: Slot, scene: Scene) {
-  begin_gesture()
+  settle(slot)
   show(slot, scene)
-  begin_gesture()
+  settle(slot)
   select(slot, :attacker(scene.play.receiver))
   @setups[Int(slot)].loads += 1
 }
 
 pub fn step_back() {
-  begin_gesture()
+  settle(@active)
   @histories[Int(@active)].undo(edit @settled[Int(@active)])
   show(@active, @settled[Int(@active)])
 }
 
 pub fn step_forward() {
-  begin_gesture()
+  if not @can_redo { return }
   @histories[Int(@active)].redo(edit @settled[Int(@active)])
   show(@active, @settled[Int(@active)])
 }

@@ -143,7 +143,7 @@ table Grip  | selector: Str {
   slider    | "[aria-label='Run across']"
 }
 
-// None of these changes a setup during a drag. The last few would take the focus elsewhere.
+// None of these changes a setup during a drag. The last few take the focus elsewhere.
 const idle_keys: List<Text> = [
   "s", "shift", "enter", "ctrl+shift+z", "3", "x", "p", "1", "shift+tab", "tab", "tab",
 ]
@@ -153,10 +153,12 @@ fn drag_through_interruptions(tab: BrowserTab, grip: Grip) {
   page = tab.bounding_box(css("main"))
   box = tab.bounding_box(css(grip.selector))
   (x, y) = (box.x + box.width / 2.0 - page.x, box.y + box.height / 2.0 - page.y)
-  tab.hover(css(grip.selector))
+
+  // The ball's reach covers the passer's right half.
+  tab.point_at(css("main"), x - 3.0, y)
   tab.pointer_down()
   for index, key in idle_keys {
-    tab.point_at(css("main"), x + 4.0 * F64(index + 1), y - 2.0 * F64(index))
+    tab.point_at(css("main"), x + 4.0 * F64(index + 1), y - 4.0 * F64(index))
     tab.press(key)
   }
 

@@ -20,9 +20,13 @@ pub live commands: List<Command<Shortcut>> = [
 
 var listener = shortcuts.Listener()
 
+// Each Escape cancels any drag. It's counted here, since the focus may have left the piece by then.
+pub var escapes = 0
+
 pub fn hear(press: KeyEvent) {
   // A key that's held down is one gesture.
   if not press.repeat { board.begin_gesture() }
+  if press.key == "Escape" { @escapes += 1 }
   shortcut = @listener.press(press, @commands) else return
   match shortcut {
     // Lighting a step can take the picture to the kick, which could show the room the answer.

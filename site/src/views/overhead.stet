@@ -10,6 +10,7 @@ import ../drawing/plan { Plan }
 import ../drawing/points { Point, picture_width, spot_point }
 import ../rules/scene { Piece }
 import ../state/board { Slot }
+import ../state/keys
 import ../state/playback
 import ../state/spotlight
 import ../words
@@ -22,6 +23,7 @@ pub view Overhead(slot: Slot, height: F64) {
   var close_up = Plan.close_up(board.scene_in(slot), height)
   var is_wide = false
   var drag: Drag? = none
+  live gesture = board.one_gesture(slot, @drag is not none)
   live plan = if @is_wide { Plan.wide(height) } else { @close_up }
 
   // The camera holds still under a drag, and afterwards moves only if it has lost a piece.
@@ -37,6 +39,12 @@ pub view Overhead(slot: Slot, height: F64) {
     restart on @pieces
 
     @drag = none
+  }
+
+  task cancel_on_escape {
+    restart on keys.escapes
+
+    put_back()
   }
 
   fn toggle_zoom() {
@@ -67,8 +75,7 @@ pub view Overhead(slot: Slot, height: F64) {
   }
 
   fn put_back() {
-    held = @drag.take() else return
-    board.apply(slot, held.change(vec2(0.0, 0.0), @plan))
+    if @drag.take() is not none { board.cancel_gesture(slot) }
   }
 
   <figure class="picture overhead">
@@ -93,7 +100,6 @@ pub view Overhead(slot: Slot, height: F64) {
       on.pointermove={follow(event)}
       on.pointerup={if @drag?.pointer == event.id { @drag = none }}
       on.pointercancel={if @drag?.pointer == event.id { put_back() }}
-      on.keydown.escape={put_back()}
     >
       <Ground camera={:overhead(@plan)}/>
       if spotlight.shows_safe_zone { <Shading scene={@scene} time={@time} plan={@plan}/> }

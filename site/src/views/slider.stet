@@ -3,6 +3,9 @@ import ../rules/working { Step }
 import ../state/board { Slot }
 
 pub view Slider(slot: Slot, dial: Dial) {
+  var is_held = false
+  live gesture = board.one_gesture(slot, @is_held)
+
   scene = board.scene_in(slot)
 
   <div class="slider">
@@ -16,6 +19,9 @@ pub view Slider(slot: Slot, dial: Dial) {
       step="10"
       value={dial.value(scene)}
       on.input={board.apply(slot, dial.turn(scene, value))}
+      on.pointerdown={@is_held = event.button == 0}
+      on.pointerup={@is_held = false}
+      on.pointerleave={@is_held = false}
     />
     <b class="reading">{dial.reading(scene)}</b>
   </div>
