@@ -7,20 +7,20 @@ timing can make an onside player look offside:
 
 - **Explore.** Start from one of eight teaching scenes. Drag the players, the ball and the
   assistant, set their runs, and scrub through the pass, from above and from the touchline. Touch a
-  step of the working to light up its geometry and vary it. *Where to stand* shades every place
-  from which the call would be right. The shading moves along with an assistant who's running.
+  step of the working to light up its geometry and vary it. *Where to stand* shades each place
+  as good, right by luck or wrong.
 - **Compare** two setups, with their workings side by side. The second starts as the first with a
-  perfect assistant, and is made afresh on each visit until you change it. *Undo* and *Copy link*
-  act on the setup that you last touched.
+  perfect assistant, and is made afresh whenever you open Compare, until you change it. *Undo* and
+  *Copy link* act on the setup that you last touched.
 - **Quiz** the room, on your own setup or on made-up calls, with only the assistant's view showing.
   Until the room answers, there are no lines, shading or margins, even for a screen reader, and the
-  keys that light a step do nothing. You can give a clue or replay the pass, but the picture only
-  stands still at the glance, since one that's frozen at the kick could show the truth.
+  keys that light a step do nothing. You can give a clue or replay the pass, but a replay can't be
+  paused. The picture only stands still at the glance, since one at the kick could show the truth.
 
 A drag is one step for Undo, whatever keys or fingers come during it, unless one of them is Undo
 itself or loads another scene. Escape cancels a drag on the pitch, which is then no step at all.
 
-Nothing is saved between visits, so use *Copy link* to keep a setup. *Help* lists the keys.
+*Copy link* shares a setup, or puts one by for later. *Help* lists the keys.
 
 It's written in Stet, whose pages are experimental. It has no server, and has only been tried in
 Chromium.
@@ -30,17 +30,33 @@ Chromium.
     stet test           # needs Node 22.15 or later, and Chromium
     stet release        # writes the site to site/dist
 
-## Questions for the owner
+## What's kept
 
-- **Should a reload keep the coach's work?** It now loses both setups and the score, with no
-  warning. The page could save them, or ask before it's left. Likewise, changes to an answered quiz
-  scene go at the next call, unless its link has been copied.
-- **Is "in line" level with the offside line?** The brief says the second-last defender. Here the
-  ball or the halfway line takes over when it's nearer the goal. So in *Behind the ball*, an
-  assistant who's level with that defender and on time still gets it wrong.
-- **Should a hidden question have a replay?** It can't be paused, but it does pass through the kick,
-  in slow motion if that's on. Without it, the room would only see the glance.
-- **Should places that are right by luck be shaded?** They are, since the call from them is right.
+This browser keeps setup A, setup B if you've changed it, and both quiz scores. A reload or a later
+visit opens on Explore with exactly those. Undo's history, the current question and changes to an
+answered quiz scene aren't kept. A drag is kept once it's let go, so a cancelled one never is.
+
+- **A kept B still counts as changed,** so Compare doesn't replace it. *A, seen perfectly* makes it
+  A with a perfect assistant, as one step for Undo.
+- **A link opens its setup as A,** and one Undo brings back any different A that was kept. The
+  link's setup is then the kept A, and the link leaves the address bar, so a reload keeps any later
+  change. A damaged link leaves the kept A showing, and says so.
+- **With two tabs,** the latest change to each of A, B and the scores wins, and neither tab alters
+  what the other is showing. The two scores are kept together, since they count the same calls.
+- **If one of those three can't be read,** it starts as on a first visit, and the page says so, on
+  that visit only. Any that can be read still comes back.
+- **If the browser won't save,** the page says so once, and goes on working.
+
+## Where to stand
+
+- A place is **good** if it's at most 2 m along the touchline from the offside line at the kick, and
+  the call is right from every place in its lane from there to that line, both ends included. With
+  no delay, standing in line is always good.
+- Every other place with a right call is **lucky,** and the rest are **wrong.** Good places are dark
+  green, lucky ones are pale and striped, and wrong ones are pink.
+- While the shading is on, a sentence gives the good stretch of the assistant's own lane, or says
+  that there's none.
+- The shading moves along with an assistant who's running, and a hidden question shows none of it.
 
 ## The model
 
@@ -56,8 +72,8 @@ The brief left these things open:
   and the law is applied to that picture. So from a bad enough angle, the wrong defender looks
   second-last, and the shading can include places that are right only by luck. The halfway line is
   painted, so it's never misplaced.
-- **Perfect alignment** means level with the offside line. That's the second-last defender, unless
-  the ball or the halfway line is nearer the goal.
+- **"In line"** means level with the offside line. That's the second-last defender, unless the
+  ball or the halfway line is nearer the goal.
 - **The glance.** During the delay everyone runs on, the assistant too, so any further drift out of
   line belongs to this step. The ball still counts from where it was played.
 - **The assistant** stands between halfway and the goal line, 0.5 m to 3 m outside the touchline, in
