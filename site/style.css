@@ -53,7 +53,7 @@ button[aria-pressed="true"] { background: var(--sun); color: var(--ink); }
 
 .picture, .panel { margin: 0; border: 1px solid var(--edge); border-radius: 14px; background: white; }
 .panel { padding: 0.6rem 0.9rem; }
-.picture { overflow: hidden; }
+.picture { overflow: hidden; container-type: inline-size; }
 .picture > svg { display: block; width: 100%; background: var(--run-off); user-select: none; }
 .picture h2, .panel h2 { margin: 0; color: var(--ink); font-size: 1rem; font-weight: 700; }
 

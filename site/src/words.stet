@@ -1,5 +1,7 @@
 // How the page words its figures and names.
 import ./rules/law { Marker }
+import ./rules/pitch { grid }
+import ./rules/safe_zone { good_stretch }
 import ./rules/scene { Piece, Play, Player, Scene }
 import ./rules/working { Outcome }
 
@@ -49,6 +51,17 @@ pub fn margin(centimetres: Int) -> Text {
 pub fn offset(centimetres: Int) -> Text {
   if centimetres == 0 { return "in line" }
   "{metres(centimetres.abs())} {if centimetres > 0 { "goal-side" } else { "upfield" }}"
+}
+
+// The good stretch of the assistant's own lane.
+pub fn advice(scene: Scene) -> Text {
+  good = good_stretch(scene, scene.assistant.eye.back) else {
+    return "No good place: even in line, the glance is too late."
+  }
+
+  if good.first == good.last { return "Good only in line." }
+  line = scene.play.line().x
+  "Good from {offset(good.first * grid - line)} to {offset(good.last * grid - line)}."
 }
 
 pub fn attacker_name(play: Play) -> Text { "No. {play.attacker().shirt}" }

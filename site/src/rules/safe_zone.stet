@@ -9,6 +9,9 @@ import ./working { work_out }
 // The places in a lane are numbered from the halfway line, a grid step apart.
 const last_place = goal_line / grid
 
+// No good place is further than this from the offside line.
+const good_reach = 200 / grid
+
 pub type Place = Int where 0 <= it <= last_place
 
 // A run of neighbouring places, with both ends included.
@@ -22,6 +25,47 @@ pub fn Stretch.has(self, place: Int) -> Bool { @first <= place <= @last }
 pub spec fn is_right_from(scene: Scene, place: Place, back: Setback) -> Bool {
   assistant = Assistant { ..scene.assistant, eye: Eye { x: place * grid, back } }
   work_out(Scene { play: scene.play, assistant }).is_right()
+}
+
+// A place is good if it's within 2 m of the offside line, and the call is right all the way there.
+pub spec fn is_good(scene: Scene, place: Place, back: Setback) -> Bool {
+  (x, line) = (place * grid, scene.play.line().x)
+  -200 <= x - line <= 200 and every other in 0..=last_place {
+    if min(x, line) <= other * grid <= max(x, line) { is_right_from(scene, other, back) }
+  }
+}
+
+// The good places in one lane, which are always all together.
+pub fn good_stretch(scene: Scene, back: Setback) -> Stretch? {
+  claim every place in 0..=last_place {
+    (result?.has(place) == true) == is_good(scene, place, back)
+  }
+
+  // With no delay, standing in line is always good. So if no place is, the glance is to blame.
+  spec level = scene.play.line().x / grid
+  claim if scene.assistant.delay == 0 { result?.has(level) == true }
+  claim (result is none) == not is_right_from(scene, level, back)
+
+  truth = scene.play.verdict()
+  in_line = scene.play.line().x / grid
+  if call_from(scene, in_line, back) != truth { return none }
+
+  var first = in_line, last = in_line
+  while first > max(in_line - good_reach, 0) and call_from(scene, first - 1, back) == truth {
+    invariant max(in_line - good_reach, 0) <= first <= in_line
+    invariant every place in first..=in_line { is_right_from(scene, place, back) }
+
+    first -= 1
+  }
+
+  while last < min(in_line + good_reach, last_place) and call_from(scene, last + 1, back) == truth {
+    invariant in_line <= last <= min(in_line + good_reach, last_place)
+    invariant every place in in_line..=last { is_right_from(scene, place, back) }
+
+    last += 1
+  }
+
+  Stretch { first, last }
 }
 
 // Tries every place in one lane, since the safe ones needn't be all together.

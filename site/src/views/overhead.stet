@@ -4,7 +4,7 @@ import vectors { vec2 }
 import ./geometry { Lines, Measures }
 import ./ground { Ground }
 import ./movable { Movable, Passer, RunArrow, RunHandle, Trail }
-import ./shading { Shading }
+import ./shading { Advice, Shading }
 import ../drawing/dragging { Drag, Handle }
 import ../drawing/plan { Plan }
 import ../drawing/points { Point, picture_width, spot_point }
@@ -131,6 +131,7 @@ pub view Overhead(slot: Slot, height: F64) {
       }
       <Measures scene={@scene} step={spotlight.step} camera={:overhead(@plan)} lift={26.0}/>
     </svg>
+    if spotlight.shows_safe_zone { <Advice scene={@scene}/> }
     <p class="key step-truth">
       <span>"Offside line"</span><b>"At the kick: {words.margin(@scene.play.margin())}"</b>
     </p>

@@ -59,7 +59,7 @@ test "new calls are scored by their working, and skipped ones aren't scored" {
 // Every part of the page that tells the truth, or helps to work it out.
 const telltales: List<Text> = [
   ".answer", ".overhead", ".working", ".inspector", ".key", ".measure", ".true-line", ".sight-line",
-  ".earlier-sight", ".triangles", ".safe", ".unsafe",
+  ".earlier-sight", ".triangles", ".safe", ".unsafe", ".advice",
 ]
 
 const shortcut_keys: List<Text> = ["s", "1", "2", "3", "4", "ctrl+z", "ctrl+shift+z", "s"]

@@ -7,6 +7,7 @@ import ../drawing/points { Point, picture_width }
 import ../rules/pitch { Time, goal_line, grid }
 import ../rules/safe_zone { safe_stretches }
 import ../rules/scene { Scene, lane_width, last_lane }
+import ../words
 
 // Each place is shaded halfway to its neighbours.
 fn patch(from_x: Int, to_x: Int, inner_lane: Int, outer_lane: Int) -> List<Point> {
@@ -52,4 +53,8 @@ pub view Shading(scene: Scene, time: Time, plan: Plan) {
     <circle class="unsafe" cx="16" cy="11" r="6"/>
     <text x="28" y="16">"Wrong call from here"</text>
   </g>
+}
+
+pub view Advice(scene: Scene) {
+  <p class="advice">{words.advice(scene)}</p>
 }

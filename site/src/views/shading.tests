@@ -114,3 +114,42 @@ test "at any moment of any scene, the assistant stands on the colour of the call
     tab.close()
   }
 }
+
+fn advice(tab: BrowserTab) -> List<Text> { tab.texts(css(".advice")) }
+
+const no_good_place = "No good place: even in line, the glance is too late."
+
+test "while the shading is on, a sentence gives the good stretch of the assistant's own lane" {
+  tab = open_tab("/")
+  tab.click("The wrong angle")
+  expect advice(tab) == []
+  tab.click("Where to stand")
+  expect advice(tab) == ["Good from 2.00 m upfield to 1.00 m goal-side."]
+  for _ in 0..2 { tab.press_in("Assistant", "down") }
+  expect advice(tab) == ["Good from 2.00 m upfield to 1.10 m goal-side."]
+  tab.click("Behind the ball")
+  expect advice(tab) == ["Good from 2.00 m upfield to 2.00 m goal-side."]
+  tab.click("Dead level")
+  expect advice(tab) == ["Good from 2.00 m upfield to in line."]
+  tab.click("Two wrongs")
+  expect advice(tab) == [no_good_place]
+}
+
+test "it says so when a single step either way would be wrong" {
+  // He's level with two defenders, one nearer than him and one further.
+  var scene = sample(Assistant { eye: Eye { x: 3000 } })
+  scene.play.attackers[0].spot.x = 3600
+  scene.play.defenders[0].spot.x = 3600
+  expect words.advice(scene) == "Good only in line."
+}
+
+test "each setup in Compare has its own sentence, and so does an answered question" {
+  tab = open_tab("/")
+  tab.click("Where to stand")
+  tab.click("Compare")
+  expect advice(tab) == [no_good_place, "Good from 2.00 m upfield to 0.40 m goal-side."]
+  tab.click("Quiz")
+  expect advice(tab) == []
+  tab.click("Onside")
+  expect advice(tab) == [no_good_place]
+}
