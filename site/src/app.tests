@@ -22,7 +22,7 @@ test "the keys do what the help says" {
   tab.press("3")
   expect tab.texts(css(".lit .amount")) == ["+1.80 m"]
   tab.press("s")
-  expect tab.is_visible("Right call from here")
+  expect tab.is_visible("Good place")
   tab.press_in("Attacker 9", "shift+right")
   tab.press("ctrl+z")
   expect amounts(tab)[0] == "−0.40 m"

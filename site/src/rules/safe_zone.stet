@@ -1,5 +1,5 @@
 // Everywhere that the assistant could stand and still make the right call, with the same running
-// speed and the same delay.
+// speed and the same delay. Each such place is either good, or right only by luck.
 import ./law { Verdict }
 import ./pitch { goal_line, grid }
 import ./scene { Assistant, Eye, Scene, Setback }
@@ -68,15 +68,22 @@ pub fn good_stretch(scene: Scene, back: Setback) -> Stretch? {
   Stretch { first, last }
 }
 
-// Tries every place in one lane, since the safe ones needn't be all together.
-pub fn safe_stretches(scene: Scene, back: Setback) -> List<Stretch> {
+// Tries every place in one lane, since the lucky ones needn't be all together.
+pub fn lucky_stretches(scene: Scene, back: Setback) -> List<Stretch> {
+  // Good and lucky places together are just those with a right call, and no place is both.
   claim every place in 0..=last_place {
-    result.any(it => it.has(place)) == is_right_from(scene, place, back)
+    is_in_good = good_stretch(scene, back)?.has(place) == true
+    is_in_lucky = result.any(it => it.has(place))
+    (is_in_good or is_in_lucky) == is_right_from(scene, place, back)
+      and not (is_in_good and is_in_lucky)
   }
 
   // This runs throughout a drag, so it finds just the call from each place, and not its working.
   truth = scene.play.verdict()
-  gather(List.filled_by(last_place + 1, place => call_from(scene, place, back) == truth))
+  good = good_stretch(scene, back)
+  gather(List.filled_by(last_place + 1, place => {
+    good?.has(place) != true and call_from(scene, place, back) == truth
+  }))
 }
 
 fn call_from(scene: Scene, place: Place, back: Setback) -> Verdict {
@@ -86,17 +93,17 @@ fn call_from(scene: Scene, place: Place, back: Setback) -> Verdict {
   law.verdict(look(Scene { play: scene.play, assistant }, assistant.delay).margin())
 }
 
-fn gather(is_safe: [Bool]) -> List<Stretch> {
-  require is_safe.size == last_place + 1
-  claim every place in 0..=last_place { result.any(it => it.has(place)) == is_safe[place] }
+fn gather(is_lucky: [Bool]) -> List<Stretch> {
+  require is_lucky.size == last_place + 1
+  claim every place in 0..=last_place { result.any(it => it.has(place)) == is_lucky[place] }
 
   var stretches = List<Stretch>(), first = 0
   for place in 0..=last_place {
-    invariant 0 <= first <= place and every open in first..place { is_safe[open] }
+    invariant 0 <= first <= place and every open in first..place { is_lucky[open] }
     invariant every stretch in stretches { stretch.last < first }
-    invariant every done in 0..first { stretches.any(it => it.has(done)) == is_safe[done] }
+    invariant every done in 0..first { stretches.any(it => it.has(done)) == is_lucky[done] }
 
-    if is_safe[place] { continue }
+    if is_lucky[place] { continue }
     if first < place { stretches.push(Stretch { first, last: place - 1 }) }
     first = place + 1
   }

@@ -59,7 +59,7 @@ test "new calls are scored by their working, and skipped ones aren't scored" {
 // Every part of the page that tells the truth, or helps to work it out.
 const telltales: List<Text> = [
   ".answer", ".overhead", ".working", ".inspector", ".key", ".measure", ".true-line", ".sight-line",
-  ".earlier-sight", ".triangles", ".safe", ".unsafe", ".advice",
+  ".earlier-sight", ".triangles", ".good", ".lucky", ".wrong", ".legend", ".advice",
 ]
 
 const shortcut_keys: List<Text> = ["s", "1", "2", "3", "4", "ctrl+z", "ctrl+shift+z", "s"]
@@ -115,7 +115,7 @@ test "each way to a new call hides it, whatever was lit, shaded or moved before"
   tab.click("Offside")
   tab.press_in("Attacker 9", "right")
   tab.press(each("1", "2", "3", "4"))
-  expect tab.count(css("path.unsafe")) == 1
+  expect tab.count(css("path.wrong")) == 1
   for control in ["Next call", "Skip", "Ask my setup", "Start again"] {
     tab.click(control)
     expect_hidden_after_each_key(tab)

@@ -1,12 +1,13 @@
-// Shades the assistant's lanes by whether the call from there would be right.
+// Shades the assistant's lanes as good, right by luck or wrong.
 import vectors { vec2 }
 import ../drawing/camera { Camera }
 import ../drawing/markings { rectangle }
 import ../drawing/plan { Plan }
 import ../drawing/points { Point, picture_width }
 import ../rules/pitch { Time, goal_line, grid }
-import ../rules/safe_zone { safe_stretches }
-import ../rules/scene { Scene, lane_width, last_lane }
+import ../rules/safe_zone { Stretch, good_stretch, lucky_stretches }
+import ../rules/scene { Scene, Setback, lane_width, last_lane }
+import ../state/board { Slot }
 import ../words
 
 // Each place is shaded halfway to its neighbours.
@@ -19,10 +20,10 @@ fn patch(from_x: Int, to_x: Int, inner_lane: Int, outer_lane: Int) -> List<Point
   )
 }
 
-fn safe_patches(scene: Scene) -> List<List<Point>> {
+fn patches_of(stretches_in: fn(Setback) -> List<Stretch>) -> List<List<Point>> {
   var patches = List<List<Point>>()
   for back in lane_width..=last_lane by lane_width {
-    for stretch in safe_stretches(scene, back) {
+    for stretch in stretches_in(back) {
       patches.push(patch(stretch.first * grid, stretch.last * grid, back, back))
     }
   }
@@ -35,23 +36,48 @@ fn slide(corners: [Point], run: Int) -> List<Point> {
   corners.map(it => vec2((it.x + F64(run)).clamp(F64(-grid / 2), F64(goal_line + grid / 2)), it.y))
 }
 
-pub view Shading(scene: Scene, time: Time, plan: Plan) {
-  live camera = Camera.overhead(plan)
-  live patches = safe_patches(scene)
+fn outline(patches: [List<Point>], run: Int, plan: Plan) -> Text {
+  patches.map(it => Camera.overhead(plan).area(slide(it, run))).join("")
+}
+
+// The slot gives each picture's stripes an id of their own.
+pub view Shading(slot: Slot, scene: Scene, time: Time, plan: Plan) {
+  live lanes = [patch(0, goal_line, lane_width, last_lane)]
+  live lucky = patches_of(back => lucky_stretches(scene, back))
+  live good = patches_of(back => if good_stretch(scene, back) is some(it) { [it] } else { [] })
 
   // The places are those at the kick, so they have to keep up with an assistant who's running.
   live run = scene.assistant.at(time).x - scene.assistant.eye.x
 
-  <path class="unsafe" d={@camera.area(slide(patch(0, goal_line, lane_width, last_lane), @run))}/>
-  <path class="safe" d={@patches.map(it => @camera.area(slide(it, @run))).join("")}/>
+  <pattern
+    id="stripes-{Int(slot)}"
+    width="6"
+    height="6"
+    patternUnits="userSpaceOnUse"
+    patternTransform="rotate(45)"
+  >
+    <rect class="between-stripes" width="6" height="6"/>
+    <rect class="stripe" width="2" height="6"/>
+  </pattern>
+  <path class="wrong" d={outline(@lanes, @run, plan)}/>
+  <path class="lucky" fill="url(#stripes-{Int(slot)})" d={outline(@lucky, @run, plan)}/>
+  <path class="good" d={outline(@good, @run, plan)}/>
   <g class="legend" transform="translate({picture_width / 2.0} {plan.height - 22.0})">
-    <rect x="-190" width="380" height="30" rx="8" fill="white"/>
-    <circle class="safe" cx="-172" cy="11" r="6"/>
-    <text x="-160" y="16">
-      if @patches.is_empty() { "Right from nowhere" } else { "Right call from here" }
-    </text>
-    <circle class="unsafe" cx="16" cy="11" r="6"/>
-    <text x="28" y="16">"Wrong call from here"</text>
+    <rect x="-235" width="470" height="30" rx="8" fill="white"/>
+    <rect class="good" x="-225" y="4" width="22" height="15" rx="3"/>
+    <text x="-197" y="17">"Good place"</text>
+    <rect
+      class="lucky"
+      fill="url(#stripes-{Int(slot)})"
+      x="-76"
+      y="4"
+      width="22"
+      height="15"
+      rx="3"
+    />
+    <text x="-48" y="17">"Right by luck"</text>
+    <rect class="wrong" x="92" y="4" width="22" height="15" rx="3"/>
+    <text x="120" y="17">"Wrong call"</text>
   </g>
 }
 

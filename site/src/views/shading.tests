@@ -8,7 +8,11 @@ import ../rules/working { work_out }
 with test_tabs
 
 fn is_assistant_in_shade(tab: BrowserTab) -> Bool {
-  is_inside(points_of(tab, "path.safe"), place_of(tab, "Assistant"))
+  is_assistant_on(tab, "path.good") or is_assistant_on(tab, "path.lucky")
+}
+
+fn is_assistant_on(tab: BrowserTab, shade: Str) -> Bool {
+  is_inside(points_of(tab, shade), place_of(tab, "Assistant"))
 }
 
 fn is_inside(shade: [Point], at: Point) -> Bool {
@@ -32,19 +36,20 @@ test "the call goes wrong just as the assistant walks out of the shade" {
   for _ in 0..2 { tab.press("down") }
   expect is_assistant_in_shade(tab) and tab.is_visible("Rightly played on.")
   tab.click("Where to stand")
-  expect tab.count(css("path.safe")) == 0
+  expect tab.count(css(".good, .lucky, .wrong")) == 0
 }
 
 test "it says so when no place will do" {
   tab = open_tab("/")
   tab.click("Own half")
   tab.click("Where to stand")
-  expect tab.is_visible("Right call from here")
+  expect not points_of(tab, "path.lucky").is_empty()
 
   // He's offside at the kick, and back in his own half by the glance.
   for _ in 0..2 { tab.press_in("Attacker 9", "shift+right") }
   tab.type("Attacker 9’s run", "-800")
-  expect tab.is_visible("Right from nowhere") and points_of(tab, "path.safe").is_empty()
+  expect advice(tab) == [no_good_place]
+  expect points_of(tab, "path.good").is_empty() and points_of(tab, "path.lucky").is_empty()
 }
 
 test "the shading keeps up with a drag" {
@@ -67,21 +72,30 @@ test "an assistant who's in line and on time is in the shade in every lane" {
   }
 }
 
-test "every place in every lane is shaded by its call, when the safe ones are in two parts" {
+test "every place in every lane is shaded by its call, when the lucky ones are in two parts" {
   set_time_limit(120s)
-  var scene = sample(Assistant { eye: Eye { x: 3600 }, speed: 300, delay: 200 })
+  var scene = sample(Assistant { eye: Eye { x: 3600 }, speed: 300, delay: each(0, 200) })
   scene.play.defenders.push(Player { shirt: 5, spot: Spot { x: 3000, y: 3900 } })
   tab = open_scene(scene)
   tab.click("Where to stand")
-  shade = points_of(tab, "path.safe")
-  expect shade.chunks(5).list().size == 2 * 6
+  (good, lucky) = (points_of(tab, "path.good"), points_of(tab, "path.lucky"))
+  expect lucky.chunks(5).list().size == 2 * 6
   corner = from_metres(tab, 0.0, 0.0)
   centimetre = (from_metres(tab, 1.0, 0.0).x - corner.x) / 100.0
   for back in 50..=300 by 50 {
+    var is_right = List<Bool>()
     for x in 0..=5250 by 10 {
       scene.assistant.eye = Eye { x, back }
-      expect is_inside(shade, corner + points.point(x, back) * centimetre)
-        == work_out(scene).is_right()
+      is_right.push(work_out(scene).is_right())
+    }
+
+    // The offside line is at place 360.
+    for place in 0..=525 {
+      way = is_right[min(place, 360)..max(place, 360) + 1]
+      is_good = (place - 360).abs() <= 20 and not way.has(false)
+      at = corner + points.point(place * 10, back) * centimetre
+      expect is_inside(good, at) == is_good
+      expect is_inside(lucky, at) == (is_right[place] and not is_good)
     }
   }
 }
@@ -107,8 +121,8 @@ test "at any moment of any scene, the assistant stands on the colour of the call
       tab.type("Scrub through the pass", "{time}")
       expect is_assistant_in_shade(tab) == work_out(scene).is_right()
 
-      // The pale colour lies under the dark one.
-      expect is_inside(points_of(tab, "path.unsafe"), place_of(tab, "Assistant"))
+      // The pink lies under the other two.
+      expect is_assistant_on(tab, "path.wrong")
     }
 
     tab.close()
@@ -152,4 +166,36 @@ test "each setup in Compare has its own sentence, and so does an answered questi
   expect advice(tab) == []
   tab.click("Onside")
   expect advice(tab) == [no_good_place]
+}
+
+test "two wrongs make a right call, from a place that's only lucky" {
+  tab = open_tab("/")
+  tab.click("Two wrongs")
+  tab.click("Where to stand")
+  expect is_assistant_on(tab, "path.lucky") and points_of(tab, "path.good").is_empty()
+  expect tab.is_visible("Rightly played on.")
+}
+
+test "on a phone the key is inside the picture and below the shading, and the sentence fits" {
+  set_time_limit(120s)
+  tab = open_tab("/")
+  tab.resize(360, 740)
+  tab.click("Where to stand")
+  expect tab.texts(css(".legend text")) == ["Good place", "Right by luck", "Wrong call"]
+  for control in ["Explore", "Wide", "Compare"] {
+    tab.click(control)
+    picture = tab.bounding_boxes(overhead())[0]
+    lanes = tab.bounding_boxes(css("path.wrong"))[0]
+    expect tab.bounding_boxes(css(".legend"))[0].y >= lanes.y + lanes.height
+
+    // After its backing come three swatches, each with its words.
+    var edge = picture.x
+    for part in tab.bounding_boxes(css(".legend > *"))[1..7] {
+      expect part.x > edge
+      edge = part.x + part.width
+    }
+
+    expect edge < picture.x + picture.width
+    expect not tab.overflows_horizontally(css("html, .advice"))
+  }
 }
