@@ -6,7 +6,7 @@ import ./inspector { Inspector }
 import ./slider { StepSliders }
 import ./timeline { Timeline }
 import ../rules/lessons { Lesson, lesson_of }
-import ../rules/working { Step, Working, work_out }
+import ../rules/working { Step, Working, perfectly_watched, work_out }
 import ../state/board { Slot }
 import ../state/spotlight
 import ../words { signed_metres }
@@ -65,6 +65,11 @@ view Side(slot: Slot) {
       <button class="small" on.click={board.load(slot, board.scene_in(@other))}>
         "Copy from {@other.letter}"
       </button>
+      if slot == :b {
+        <button class="small" on.click={board.load(:b, perfectly_watched(board.scene_in(:a)))}>
+          "A, seen perfectly"
+        </button>
+      }
       <strong class="call" class.right={@working.is_right()}>
         {words.outcome_name(@working.outcome())}
       </strong>

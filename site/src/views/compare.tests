@@ -67,3 +67,19 @@ test "B and its past are kept, even when it looks just as it was first suggested
   tab.click("Undo")
   expect tab.texts(css("tbody tr"))[0] == "True margin −1.00 m +0.10 m +1.10 m"
 }
+
+test "B can be made A with a perfect assistant again, as one step" {
+  tab = open_tab("/")
+  tab.click("The wrong angle")
+  tab.click("Compare")
+  tab.type("Scene for B", "Own half")
+  tab.click("A, seen perfectly")
+  expect tab.texts(css("tbody tr")) == [
+    "True margin −1.00 m −1.00 m 0.00 m",
+    "Out of line +3.00 m 0.00 m −3.00 m",
+    "Late glance 0.00 m 0.00 m 0.00 m",
+    "Apparent margin +2.00 m −1.00 m −3.00 m",
+  ]
+  tab.click("Undo")
+  expect tab.value("Scene for B") == "own_half"
+}
