@@ -5,14 +5,11 @@ import ./spotlight
 import ../rules/law { Verdict }
 import ../rules/questions { question }
 import ../rules/scene { Scene }
-import ../rules/working { Working, work_out }
+import ../rules/score { Answer, no_score }
+import ../rules/working { work_out }
 
-// The working is kept as it was, since the scene can be changed once its answer is showing.
-pub data Answer { guess: Verdict, working: Working }
-
-pub fn Answer.is_right(self) -> Bool { @guess == law.verdict(@working.truth) }
-
-pub var answers: List<Answer> = []
+pub var scores = no_score
+pub var last_answer: Answer? = none
 pub var is_hidden = true
 
 var last_own_setup: Scene? = none
@@ -41,12 +38,14 @@ fn ask(scene: Scene) {
 
 pub fn answer(guess: Verdict) {
   if not @is_hidden { return }
-  @answers.push(Answer { guess, working: work_out(board.scene_in(:quiz)) })
+  given = Answer { guess, working: work_out(board.scene_in(:quiz)) }
+  @scores.add(given)
+  @last_answer = given
   @is_hidden = false
   spotlight.light(:truth)
 }
 
 pub fn start_again() {
-  @answers = []
+  @scores = no_score
   ask_new()
 }

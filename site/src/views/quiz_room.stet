@@ -3,12 +3,13 @@ import icons { Icon }
 import ./explore { Bench }
 import ./timeline { Timeline }
 import ./touchline { Touchline }
+import ../rules/score { Answer }
 import ../state/board
-import ../state/quiz { Answer }
+import ../state/quiz
 import ../words
 
 pub view QuizRoom() {
-  if not quiz.is_hidden and quiz.answers.last() is some(answer) {
+  if not quiz.is_hidden and quiz.last_answer is some(answer) {
     <Reveal answer={answer}/>
     <Bench slot={:quiz}/>
   } else {
@@ -25,7 +26,7 @@ view Question() {
       <Timeline scenes={[@scene]}/>
     </div>
     <section class="panel question" aria-label="The question">
-      <small>"Call {quiz.answers.size + 1}"</small>
+      <small>"Call {quiz.scores.asked + 1}"</small>
       <h2 id="question" tabindex="-1">
         "Hands up: where was {words.attacker_name(@scene.play)} really, when the ball was played?"
       </h2>
@@ -45,7 +46,7 @@ view Question() {
       <div class="row">
         <button class="small" on.click={quiz.ask_new()}>"Skip"</button>
         <button class="small" on.click={quiz.ask_own_setup()}>"Ask my setup"</button>
-        <button class="small" disabled={quiz.answers.is_empty()} on.click={quiz.start_again()}>
+        <button class="small" disabled={quiz.scores.asked == 0} on.click={quiz.start_again()}>
           "Start again"
         </button>
       </div>
@@ -83,12 +84,10 @@ view Reveal(answer: Answer) {
 }
 
 view Score() {
-  live asked = quiz.answers.size
+  live asked = quiz.scores.asked
 
   <p class="score">
-    <span>"The room "<b>"{quiz.answers.count(it => it.is_right())} of {@asked}"</b></span>
-    <span>
-      "The assistant "<b>"{quiz.answers.count(it => it.working.is_right())} of {@asked}"</b>
-    </span>
+    <span>"The room "<b>"{quiz.scores.room} of {@asked}"</b></span>
+    <span>"The assistant "<b>"{quiz.scores.assistant} of {@asked}"</b></span>
   </p>
 }
