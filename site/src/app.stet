@@ -1,12 +1,19 @@
 import widgets/tabs
 import widgets/toasts
 import ./state/board
+import ./state/keeping
 import ./state/keys
 import ./state/screens
+import ./state/sharing
 import ./views/compare { Compare }
 import ./views/explore { Explore }
 import ./views/masthead { Masthead }
 import ./views/quiz_room { QuizRoom }
+
+task start {
+  keeping.restore()
+  sharing.open_link()
+}
 
 view Page() {
   <main class="page light" on.pointerdown={board.begin_gesture()} on.keydown={keys.hear(event)}>

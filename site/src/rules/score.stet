@@ -1,4 +1,5 @@
 // How the room and the assistant have done, on the same calls.
+import json { Json }
 import ./law { Verdict }
 import ./working { Working }
 
@@ -8,6 +9,8 @@ pub data Answer { guess: Verdict, working: Working }
 pub fn Answer.is_right(self) -> Bool { @guess == law.verdict(@working.truth) }
 
 pub data Score { asked: Size, room: Size, assistant: Size } where room <= asked and assistant <= asked
+
+pub Score is Json
 
 pub const no_score = Score { asked: 0, room: 0, assistant: 0 }
 

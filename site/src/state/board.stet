@@ -30,14 +30,31 @@ pub var active = Slot.a
 pub live can_undo = is_unsettled(@active) or @histories[Int(@active)].can_undo()
 pub live can_redo = not is_unsettled(@active) and @histories[Int(@active)].can_redo()
 
+var was_b_kept = false
+pub live is_b_changed = @was_b_kept or has_history(:b)
+
 pub fn setup(slot: Slot) -> Setup { @setups[Int(slot)] }
 
 pub fn scene_in(slot: Slot) -> Scene { @setups[Int(slot)].scene }
 
 fn is_unsettled(slot: Slot) -> Bool { scene_in(slot) != @settled[Int(slot)] }
 
-pub fn has_history(slot: Slot) -> Bool {
-  is_unsettled(slot) or @histories[Int(slot)].can_undo() or @histories[Int(slot)].can_redo()
+// A scene without any drag that's still under way, and so may yet be cancelled.
+pub fn finished(slot: Slot) -> Scene {
+  if is_dragged(slot) { @settled[Int(slot)] } else { scene_in(slot) }
+}
+
+fn has_history(slot: Slot) -> Bool {
+  history = @histories[Int(slot)]
+  finished(slot) != @settled[Int(slot)] or history.can_undo() or history.can_redo()
+}
+
+// Starts from whichever setups were kept.
+pub fn restore(a: Scene?, b: Scene?) {
+  if a is some(scene) { reset(:a, scene) }
+  if b is some(scene) { reset(:b, scene) }
+  @was_b_kept = b is not none
+  activate(:a)
 }
 
 pub fn activate(slot: Slot) { @active = slot }

@@ -5,7 +5,7 @@ import ./spotlight
 import ../rules/law { Verdict }
 import ../rules/questions { question }
 import ../rules/scene { Scene }
-import ../rules/score { Answer, no_score }
+import ../rules/score { Answer, Score, no_score }
 import ../rules/working { work_out }
 
 pub var scores = no_score
@@ -13,6 +13,8 @@ pub var last_answer: Answer? = none
 pub var is_hidden = true
 
 var last_own_setup: Scene? = none
+
+pub fn restore(kept: Score) { @scores = kept }
 
 // Coming back to the quiz carries on with it, unless there's a new setup to ask about.
 pub fn resume() {

@@ -17,7 +17,7 @@ pub fn open(screen: Screen) {
   if screen == @current { return }
 
   // Setup B follows A until someone has changed it.
-  if screen == :compare and not board.has_history(:b) {
+  if screen == :compare and not board.is_b_changed {
     board.reset(:b, perfectly_watched(board.scene_in(:a)))
   }
 

@@ -24,7 +24,7 @@ pub action copy_link() {
   }
 }
 
-task open_link {
+pub fn open_link() {
   text = router.query("setup") else return
   if link.read(text) is some(scene) {
     board.reset(:a, scene)

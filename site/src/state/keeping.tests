@@ -1,0 +1,110 @@
+import test_tabs { BrowserTab, css, open_tab }
+import ../helpers { amounts, carry, copied_scene, place_of }
+
+with test_tabs
+
+fn scores(tab: BrowserTab) -> List<Text> {
+  tab.click("Quiz")
+  tab.texts(css(".score b"))
+}
+
+// The teaching scene that Explore is showing, if any.
+fn lesson(tab: BrowserTab) -> Text? { tab.texts(css(".lessons [aria-pressed='true']")).first() }
+
+test "a reload opens on Explore, with both setups and both scores but no history or question" {
+  tab = open_tab("/")
+  tab.click("Dead level")
+  tab.press_in("Attacker 9", "right")
+  tab.click("Compare")
+  tab.type("Scene for B", "Own half")
+  tab.click("Quiz")
+  tab.click("Offside")
+  tab.press_in("Attacker 9", "right")
+  tab.reload()
+  expect amounts(tab) == ["+0.10 m", "0.00 m", "0.00 m", "+0.10 m"] and tab.is_disabled("Undo")
+  expect copied_scene(tab).play.margin() == 10
+  tab.click("Compare")
+  expect tab.value("Scene for B") == "own_half"
+  expect scores(tab) == ["1 of 1", "1 of 1"] and amounts(tab) == [] and tab.is_visible("Call 2")
+  tab.click("Onside")
+  expect amounts(tab)[0] == "+0.10 m" and scores(tab) == ["1 of 2", "2 of 2"]
+}
+
+test "a later visit has the scores, until the quiz is started again" {
+  first = open_tab("/")
+  first.click("Quiz")
+  first.click("Onside")
+  first.close()
+  later = open_tab("/")
+  expect scores(later) == ["1 of 1", "0 of 1"]
+  later.click("Start again")
+  later.reload()
+  expect scores(later) == ["0 of 0", "0 of 0"]
+}
+
+test "a kept B can be made A, seen perfectly, and brought back by Undo" {
+  tab = open_tab("/")
+  tab.click("The wrong angle")
+  tab.click("Compare")
+  tab.type("Scene for B", "Own half")
+  tab.reload()
+  tab.click("Compare")
+  tab.click("A, seen perfectly")
+  expect tab.texts(css("tbody tr > :nth-child(3)")) == ["−1.00 m", "0.00 m", "0.00 m", "−1.00 m"]
+  tab.click("Undo")
+  expect tab.value("Scene for B") == "own_half"
+}
+
+test "a B that has only had a cancelled drag isn't kept, and still follows A" {
+  tab = open_tab("/")
+  tab.click("Compare")
+  (pitch, receiver) = (css(".setup-b .overhead > svg"), css(".setup-b [aria-label='Attacker 9']"))
+  at = place_of(tab, receiver)
+  tab.point_at(pitch, at.x, at.y)
+  tab.pointer_down()
+  tab.point_at(pitch, at.x + 30.0, at.y)
+  expect place_of(tab, receiver) != at
+  tab.press("escape")
+  tab.pointer_up()
+  tab.reload()
+  tab.click("Dead level")
+  tab.click("Compare")
+  expect tab.value("Scene for B") == "dead_level"
+}
+
+test "a drag is kept as soon as it's let go, even if that's far from its slider" {
+  tab = open_tab("/")
+  carry(tab, "Attacker 9", 40.0, 19.0)
+  tab.pointer_up()
+  tab.reload()
+  expect amounts(tab)[0] == "+8.00 m"
+  tab.hover("Assistant is")
+  tab.pointer_down()
+  tab.point_at("Assistant is", -200.0, 200.0)
+
+  // Lighting another step takes the slider away from under the pointer.
+  tab.press(each("s", "1"))
+  tab.pointer_up()
+  tab.reload()
+  expect tab.value("Assistant is") == "-800"
+}
+
+test "with two tabs, the latest change to each thing wins, and neither alters the other" {
+  (one, other) = (open_tab("/"), open_tab("/"))
+  one.click("Dead level")
+  other.click("Two wrongs")
+  expect lesson(one) == "Dead level"
+  other.click("Quiz")
+  other.click("Offside")
+  carry(one, "Attacker 9", 40.0, 19.0)
+  one.press("escape")
+  one.pointer_up()
+  one.click("Compare")
+  one.type("Scene for B", "Own half")
+  other.click("Compare")
+  expect other.value("Scene for B") == "" and scores(one) == ["0 of 0", "0 of 0"]
+  one.reload()
+  expect lesson(one) == "Two wrongs" and scores(one) == ["0 of 1", "1 of 1"]
+  one.click("Compare")
+  expect one.value("Scene for B") == "own_half"
+}
