@@ -5,15 +5,15 @@ import ./scene { Player, Scene }
 
 pub fn write(scene: Scene) -> Text { json.encode(scene) }
 
-pub fn read(text: Str) -> Scene? {
-  scene = try json.try_decode<Scene>(text)
-  if has_twins(scene.play.attackers) or has_twins(scene.play.defenders) { return none }
-  if scene.play.attackers.any(it => it.shirt == passer_shirt) { return none }
+pub fn read(text: Str) -> Scene? { try json.try_decode<SoundScene>(text) }
 
-  // Times are shown to a hundredth of a second.
-  if scene.assistant.delay % 10 != 0 { return none }
-  scene
-}
+// What's asked of any scene that comes from outside the page. Times are shown to a hundredth of a
+// second.
+pub type SoundScene = Scene
+  where not has_twins(it.play.attackers)
+    and not has_twins(it.play.defenders)
+    and it.play.attackers.all(player => player.shirt != passer_shirt)
+    and it.assistant.delay % 10 == 0
 
 // The page names players by their shirts.
 fn has_twins(team: [Player]) -> Bool { Set.of(team.map(it => it.shirt)).size < team.size }

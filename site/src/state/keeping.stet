@@ -1,15 +1,21 @@
 // Keeps the coach's work in this browser. It's read only as the page opens, so that another tab
 // never alters what this one shows.
 import storage
+import widgets/toasts
 import ./board
 import ./quiz
+import ../rules/link { SoundScene }
 import ../rules/scene { Scene }
 import ../rules/score { Score, no_score }
 
 // Each has its own key, so that a tab which changes one doesn't put back its old copy of another.
-live kept_a = storage.slot<Scene?>("offside-setup-a", none)
-live kept_b = storage.slot<Scene?>("offside-setup-b", none)
-live kept_scores = storage.slot("offside-scores", no_score)
+const a_key = "offside-setup-a"
+const b_key = "offside-setup-b"
+const scores_key = "offside-scores"
+
+live kept_a = storage.slot<SoundScene?>(a_key, none, shows_notice: false)
+live kept_b = storage.slot<SoundScene?>(b_key, none, shows_notice: false)
+live kept_scores = storage.slot(scores_key, no_score, shows_notice: false)
 
 data Work { a: Scene, b: Scene?, scores: Score }
 
@@ -22,11 +28,27 @@ live work = Work {
 // The work as this tab last restored or saved it.
 var previous: Work? = none
 
+var has_warned = false
+
 pub fn restore() {
+  if @kept_a.is_unreadable or @kept_b.is_unreadable or @kept_scores.is_unreadable {
+    toasts.show(
+      "Your kept work couldn’t be read, so whatever was lost starts afresh.",
+      kind: :warning,
+    )
+  }
+
+  // Otherwise every later visit would be warned too.
+  if @kept_a.is_unreadable { forget(a_key) }
+  if @kept_b.is_unreadable { forget(b_key) }
+  if @kept_scores.is_unreadable { forget(scores_key) }
+
   board.restore(@kept_a.value, @kept_b.value)
   quiz.restore(@kept_scores.value)
   @previous = @work
 }
+
+fn forget(key: Str) { _ = Storage.set(:local, key, none) }
 
 task save_changes {
   restart on @work
@@ -36,4 +58,15 @@ task save_changes {
   if @work.b != before.b { @kept_b.set(@work.b) }
   if @work.scores != before.scores { @kept_scores.set(@work.scores) }
   @previous = @work
+}
+
+task warn_once {
+  run while @kept_a.has_failed or @kept_b.has_failed or @kept_scores.has_failed
+
+  if @has_warned { return }
+  @has_warned = true
+  toasts.show(
+    "This browser won’t save your work, so use Copy link to keep a setup.",
+    kind: :warning,
+  )
 }

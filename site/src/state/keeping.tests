@@ -1,4 +1,4 @@
-import test_tabs { BrowserTab, css, open_tab }
+import test_tabs { BrowserTab, css, open_tab, wait }
 import ../helpers { amounts, carry, copied_scene, place_of }
 
 with test_tabs
@@ -107,4 +107,68 @@ test "with two tabs, the latest change to each thing wins, and neither alters th
   expect lesson(one) == "Two wrongs" and scores(one) == ["0 of 1", "1 of 1"]
   one.click("Compare")
   expect one.value("Scene for B") == "own_half"
+}
+
+const unreadable = "Your kept work couldn’t be read, so whatever was lost starts afresh."
+const unsaved = "This browser won’t save your work, so use Copy link to keep a setup."
+
+fn tab_with_work() -> BrowserTab {
+  tab = open_tab("/")
+  tab.click("Dead level")
+  tab.click("Compare")
+  tab.type("Scene for B", "Two wrongs")
+  tab.click("Quiz")
+  tab.click("Onside")
+  tab
+}
+
+test "if what was kept is nonsense, the page starts afresh, and says so on that visit only" {
+  tab = tab_with_work()
+  for key in tab.stored_keys(:local) { tab.store(:local, key, "nonsense") }
+  tab.reload()
+  expect tab.is_visible(unreadable)
+  expect lesson(tab) == "Miles off!" and scores(tab) == ["0 of 0", "0 of 0"]
+  tab.click("Explore")
+  tab.click("Own half")
+  tab.reload()
+  expect lesson(tab) == "Own half" and not tab.is_visible(unreadable)
+}
+
+test "a kept thing that the page couldn't have made is refused, and the others still come back" {
+  set_time_limit(120s)
+  (key, from, to) = each(
+    ("offside-setup-a", `"shirt":7`, `"shirt":9`),
+    ("offside-setup-b", `"receiver":0`, `"receiver":2`),
+    ("offside-scores", `"room":1`, `"room":2`),
+  )
+  tab = tab_with_work()
+  text = tab.stored(:local, key) else panic("it wasn't kept")
+  tab.store(:local, key, text.replace(from, to))
+  tab.reload()
+  expect tab.is_visible(unreadable)
+  expect lesson(tab) == (if key == "offside-setup-a" { "Miles off!" } else { "Dead level" })
+  expect scores(tab)[0] == (if key == "offside-scores" { "0 of 0" } else { "1 of 1" })
+  tab.click("Compare")
+  expect tab.value("Scene for B")
+    == (if key == "offside-setup-b" { "dead_level" } else { "two_wrongs" })
+}
+
+test "if the browser won't save, the page says so once and goes on working" {
+  tab = open_tab("/")
+  tab.set_storage_full(true)
+  tab.click("Dead level")
+  expect tab.is_visible(unsaved)
+  wait(1m)
+  tab.press_in("Attacker 9", "right")
+  expect amounts(tab)[0] == "+0.10 m" and not tab.is_visible(unsaved)
+
+  // It saves again as soon as it can, and a later failure isn't news.
+  tab.set_storage_full(false)
+  tab.click("Own half")
+  tab.set_storage_full(true)
+  tab.click("Quiz")
+  tab.click("Onside")
+  expect scores(tab) == ["1 of 1", "0 of 1"] and not tab.screen().contains("save")
+  tab.reload()
+  expect lesson(tab) == "Own half"
 }
