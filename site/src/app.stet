@@ -4,11 +4,13 @@ import ./state/board
 import ./state/keeping
 import ./state/keys
 import ./state/screens
-import ./state/sharing
+import ./state/sharing { BrowserCopier, Copier }
 import ./views/compare { Compare }
 import ./views/explore { Explore }
 import ./views/masthead { Masthead }
 import ./views/quiz_room { QuizRoom }
+
+with Copier = BrowserCopier {}
 
 task start {
   keeping.restore()

@@ -7,10 +7,12 @@ import ./rules/link
 import ./rules/scene { Scene }
 import ./rules/working { Step }
 
-pub fn open_scene(scene: Scene) -> BrowserTab {
+pub fn link_to(scene: Scene) -> Text {
   address: Href = "/?setup={link.write(scene)}"
-  open_tab("{address}")
+  "{address}"
 }
+
+pub fn open_scene(scene: Scene) -> BrowserTab { open_tab(link_to(scene)) }
 
 // The whole of the setup that was last touched, as its link gives it.
 pub fn copied_scene(tab: BrowserTab) -> Scene {

@@ -28,6 +28,9 @@ live work = Work {
 // The work as this tab last restored or saved it.
 var previous: Work? = none
 
+pub live has_a = @kept_a.value is not none
+pub live is_a_saved = @previous?.a == @work.a and not @kept_a.has_failed
+
 var has_warned = false
 
 pub fn restore() {

@@ -157,9 +157,7 @@ test "an onside and an offside that look the same are asked in the same way" {
 
   for key in shortcut_keys {
     for tab in [onside, offside] { tab.press(key) }
-
-    // The first line is the address, which has the setup in it.
-    expect onside.screen().cut('\n').1 == offside.screen().cut('\n').1
+    expect onside.screen() == offside.screen()
     expect onside.count(css("main *")) == offside.count(css("main *"))
     expect points_of(onside, ".paint") == points_of(offside, ".paint")
     expect place_of(onside, css(".pointer")) == place_of(offside, css(".pointer"))
