@@ -17,3 +17,8 @@ pub type SoundScene = Scene
 
 // The page names players by their shirts.
 fn has_twins(team: [Player]) -> Bool { Set.of(team.map(it => it.shirt)).size < team.size }
+
+// A setup is kept in this form.
+pub proof fn a_kept_setup_reads_back(scene: SoundScene?) {
+  claim json.try_decode<SoundScene?>(json.encode(scene)) == some(scene)
+}

@@ -1,6 +1,7 @@
 import ./lessons { Lesson }
 import ./pass { passer_shirt }
 import ./samples { many_scenes }
+import ./squads { Team }
 
 test "every teaching scene reads back" (lesson: Lesson) {
   expect read(write(lesson.scene())) == lesson.scene()
@@ -35,5 +36,16 @@ test "a player may wear any shirt that nobody else on his side does, counting th
         expect read(write(changed)) == (if is_taken { none } else { some(changed) })
       }
     }
+  }
+}
+
+test "filling both teams leaves a scene that can be kept" {
+  var scenes = many_scenes(count: 200)
+  for edit scene in scenes {
+    for team in Team.all {
+      while squads.can_add(scene.play, team) { squads.add(edit scene.play, team) }
+    }
+
+    expect read(write(scene)) == scene
   }
 }

@@ -20,3 +20,7 @@ pub fn Score.add(edit self, answer: Answer) {
   if answer.is_right() { @room += 1 }
   if answer.working.is_right() { @assistant += 1 }
 }
+
+pub proof fn a_kept_score_reads_back(score: Score) {
+  claim json.try_decode<Score>(json.encode(score)) == score
+}

@@ -278,4 +278,10 @@ test "whatever is done in Compare, Undo and Redo keep every version of both setu
     expect tab.texts(css(".overhead .key b"))
       == model.map(it => "At the kick: {words.margin(it.margin())}")
   }
+
+  // A reload has the version of each that was showing.
+  tab.reload()
+  perform(tab, edit model, :a, :leave_and_return)
+  expect tab.texts(css(".overhead .key b"))
+    == model.map(it => "At the kick: {words.margin(it.margin())}")
 }

@@ -1,5 +1,7 @@
 import test_tabs { BrowserTab, css, open_tab, wait }
-import ../helpers { amounts, carry, copied_scene, place_of }
+import ../helpers { amounts, carry, copied_scene, link_to, place_of }
+import ../rules/samples { many_scenes }
+import ../words
 
 with test_tabs
 
@@ -28,6 +30,18 @@ test "a reload opens on Explore, with both setups and both scores but no history
   expect scores(tab) == ["1 of 1", "1 of 1"] and amounts(tab) == [] and tab.is_visible("Call 2")
   tab.click("Onside")
   expect amounts(tab)[0] == "+0.10 m" and scores(tab) == ["1 of 2", "2 of 2"]
+}
+
+test "any setup comes back exactly, with its receiver selected" {
+  set_time_limit(120s)
+  tab = open_tab("/")
+  for scene in many_scenes(count: 20) {
+    tab.visit(link_to(scene))
+    tab.visit("/")
+    expect copied_scene(tab) == scene
+    expect tab.texts(css(".inspector h2"))
+      == [words.piece_name(scene, :attacker(scene.play.receiver))]
+  }
 }
 
 test "a later visit has the scores, until the quiz is started again" {
