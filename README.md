@@ -40,12 +40,14 @@ answered quiz scene aren't kept. A drag is kept once it's let go, so a cancelled
   A with a perfect assistant, as one step for Undo.
 - **A link opens its setup as A,** and one Undo brings back any different A that was kept. The
   link's setup is then the kept A, and the link leaves the address bar, so a reload keeps any later
-  change. A damaged link leaves the kept A showing, and says so.
+  change. A damaged link leaves the kept A showing, and says so. If the browser won't copy a link,
+  it's put in the address bar, and reloading that tab doesn't open it.
 - **With two tabs,** the latest change to each of A, B and the scores wins, and neither tab alters
   what the other is showing. The two scores are kept together, since they count the same calls.
 - **If one of those three can't be read,** it starts as on a first visit, and the page says so, on
   that visit only. Any that can be read still comes back.
-- **If the browser won't save,** the page says so once, and goes on working.
+- **If the browser won't save,** the page says so once a visit, and goes on working. A link then
+  stays in the address bar, so a reload opens it again.
 
 ## Where to stand
 
@@ -108,8 +110,11 @@ These hold for every scene. Each file that's named is under site/src, and most a
   glance adds nothing if nobody moves (working.stet).
 - A call is classed as a right or wrong flag, or a right or wrong play-on, by the signs of the true
   and apparent margins (working.stet).
-- The safe stretches of a lane hold just those places from which the working gives the right call
-  (safe_zone.stet).
+- **Good and lucky places together are just those from which the working gives the right call,** and
+  no place is both. The good ones are as defined above. With no delay, standing in line is good, and
+  a lane has no good place just when the call from in line is wrong (safe_zone.stet).
+- The scores, and any setup that's within the limits below, read back exactly from the JSON that
+  they're kept as (link.stet, score.stet). Saving and restoring them is only tested.
 - The smaller sums inside a step add up to it, and so do the distances that are to be drawn for it
   (explanation.stet, diagram.stet).
 - A piece that's put on a spot that it's allowed, or given a run that it's allowed, gets just that
@@ -124,7 +129,8 @@ about calls that return.
 
 The limits on a scene: the sizes of the teams, and that pieces are on the pitch and on the grid,
 with speeds and a delay that are in range. A link that breaks one is refused, and so is one with a
-shirt that's worn twice on a side, or a delay that's finer than 0.01 s.
+shirt that's worn twice on a side, or a delay that's finer than 0.01 s. A kept setup is held to the
+same limits, and a kept score can't have more right calls than were asked.
 
 ## What's only tested
 
@@ -142,9 +148,12 @@ shirt that's worn twice on a side, or a delay that's finer than 0.01 s.
 - That any piece's controls can be reached by the keyboard, and that Tab alone changes nothing.
 - That Undo and Redo keep every version of both setups, against a plain list of them.
 - That a drag of a piece, an arrow or a slider is one step, through other keys and a second finger.
-- That made-up calls have all four outcomes about equally.
-- The rest of the page: its words, both pictures, the shading as it's drawn, dragging, playback,
-  bringing players on and off, comparing, the quiz's score and links.
+- That a reload gives back the setups and scores, and the other rules under *What's kept*.
+- That each place is drawn in its own shade, that the sentence gives the good stretch, and that the
+  key fits a phone and covers no shading.
+ have all four outcomes about equally.
+- The rest of the page: its words, both pictures, dragging, playback, bringing players on and off,
+  comparing, the quiz's score and links.
 
 As a check on the claims themselves, the true margin and the margins that are seen at the kick and
 at the glance are compared, to the centimetre, with a separate model that uses compass bearings.
@@ -152,10 +161,11 @@ at the glance are compared, to the centimetre, with a separate model that uses c
 ## The code
 
 In site/src, rules/ has the football and drawing/ has the cameras and shapes, both as plain
-functions. state/ has the vars, and views/ has the markup, with its styles and tests beside it.
+functions. state/ has the vars, and views/ has the markup, with its styles and tests beside it. At the
+top, saved/ records the types that are kept, and `stet check` compares any change with them.
 
-The page uses Stet's look, icons, tabs, dialog, toasts, shortcuts, extra/data_table and extra/undo.
-It leaves these:
+The page uses Stet's look, icons, tabs, dialog, toasts, shortcuts, storage, extra/data_table and
+extra/undo. It leaves these:
 
 - extra/zoomable, because a drag here moves a piece, and pieces and labels have to keep their size
   when the pitch is zoomed.
