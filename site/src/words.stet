@@ -55,9 +55,8 @@ pub fn offset(centimetres: Int) -> Text {
 
 // The good stretch of the assistant's own lane.
 pub fn advice(scene: Scene) -> Text {
-  good = good_stretch(scene, scene.assistant.eye.back) else {
-    return "No good place: even in line, the glance is too late."
-  }
+  good = good_stretch(scene, scene.assistant.eye.back)
+    else return "No good place: even in line, the glance is too late."
 
   if good.first == good.last { return "Good only in line." }
   line = scene.play.line().x

@@ -102,7 +102,9 @@ pub view Overhead(slot: Slot, height: F64) {
       on.pointercancel={if @drag?.pointer == event.id { put_back() }}
     >
       <Ground camera={:overhead(@plan)}/>
-      if spotlight.shows_safe_zone { <Shading slot={slot} scene={@scene} time={@time} plan={@plan}/> }
+      if spotlight.shows_safe_zone {
+        <Shading slot={slot} scene={@scene} time={@time} plan={@plan}/>
+      }
       <Lines scene={@scene} step={spotlight.step} time={@time} camera={:overhead(@plan)}/>
       for piece in @pieces key piece {
         <Trail from={@plan.locate(@scene, piece, 0)} to={@plan.locate(@scene, piece, @time)}/>
