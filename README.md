@@ -16,9 +16,13 @@ timing can make an onside player look offside:
   Until the room answers, there are no lines, shading or margins, even for a screen reader, and the
   keys that light a step do nothing. You can give a clue or replay the pass, but a replay can't be
   paused. The picture only stands still at the glance, since one at the kick could show the truth.
+- **Evening** lists the calls that you've prepared, to run in Quiz and then go over.
 
 A drag is one step for Undo, whatever keys or fingers come during it, unless one of them is Undo
 itself or loads another scene. Escape cancels a drag on the pitch, which is then no step at all.
+
+A figure's label moves aside so as not to hide a player, and from the touchline the receiver shows
+through anyone who's in front of him.
 
 *Copy link* shares a setup, or puts one by for later. *Help* lists the keys.
 
@@ -30,21 +34,60 @@ Chromium.
     stet test           # needs Node 22.15 or later, and Chromium
     stet release        # writes the site to site/dist
 
+## An evening
+
+**Plan it.** Evening lists up to 20 calls in order, each with its name and outcome.
+
+- *Add to evening*, in Explore and on an answered question, appends a copy of the setup as it's
+  showing. It's named as its teaching scene, or else "My setup". A full list refuses, and says so.
+- You can rename, move or remove a call, replace its setup with A, which keeps its name, or open it
+  in Explore as A, which Undo there takes back. Changing A never changes a call.
+- A name has 1 to 40 characters after trimming, or is refused. They're counted as a reader would, so
+  a flag or an accented letter is one. Names may repeat.
+- On Evening, *Undo* and *Redo* act on the list alone, with one step for each change.
+- There, *Copy link* gives one link to the whole list. The list comes after the `#`, so none of it is
+  sent to the host. The link opens on Evening, and replaces only the list, as one step. One that's
+  damaged or breaks a limit leaves the list as it is, and says so.
+
+**Run it.** *Run the evening*, in Quiz, asks each call once, in order, as the list stood when the
+run began.
+
+- Until a call is answered or the run ends, Quiz gives away neither its name nor its answer.
+- *Skip* moves on, and counts for nobody. *End the run* skips all that remain. So each call counts
+  exactly once, as right, wrong or skipped.
+- A run has its own two scores, which always agree with its rows. It leaves the ordinary scores and
+  the ordinary question alone.
+- Changing an answered scene alters neither the call nor its result.
+- Returning to Quiz carries on, even if A has changed. After a reload, Quiz asks the first call
+  that's neither answered nor skipped, or else shows the debrief.
+
+**Go over it.** The debrief has both scores, and a row for each call: its name, the room's answer,
+the true margin and the assistant's outcome.
+
+- Where the assistant was wrong, the row names a cure, which always gives the right call. It's "Get
+  in line" or "Look on time" if just that one of those two buttons would do alone, "Either would do"
+  if each would, and "Needs both" if neither would.
+- *Ask the missed ones* starts a new run of those that the room got wrong or skipped, in order.
+- *Done* returns to the ordinary quiz. Until then no setup is showing, so there's none to link to.
+
 ## What's kept
 
-This browser keeps setup A, setup B if you've changed it, and both quiz scores. A reload or a later
-visit opens on Explore with exactly those. Undo's history, the current question and changes to an
-answered quiz scene aren't kept. A drag is kept once it's let go, so a cancelled one never is.
+This browser keeps setup A, setup B if you've changed it, both quiz scores, the evening's list and
+any run. A reload or a later visit opens on Explore with exactly those. Undo's history, the ordinary
+quiz's question and changes to an answered quiz scene aren't kept. A drag is kept once it's let go,
+so a cancelled one never is.
 
 - **A kept B still counts as changed,** so Compare doesn't replace it. *A, seen perfectly* makes it
   A with a perfect assistant, as one step for Undo.
 - **A link opens its setup as A,** and one Undo brings back any different A that was kept. The
   link's setup is then the kept A, and the link leaves the address bar, so a reload keeps any later
   change. A damaged link leaves the kept A showing, and says so. If the browser won't copy a link,
-  it's put in the address bar, and reloading that tab doesn't open it.
-- **With two tabs,** the latest change to each of A, B and the scores wins, and neither tab alters
-  what the other is showing. The two scores are kept together, since they count the same calls.
-- **If one of those three can't be read,** it starts as on a first visit, and the page says so, on
+  it's put in the address bar, and reloading that tab doesn't open it. An evening's link comes and
+  goes from the address bar by the same rules.
+- **With two tabs,** the latest change to each of A, B, the scores, the list and the run wins, and
+  neither tab alters what the other is showing. The two scores are kept together, since they count
+  the same calls.
+- **If one of those five can't be read,** it starts as on a first visit, and the page says so, on
   that visit only. Any that can be read still comes back.
 - **If the browser won't save,** the page says so once a visit, and goes on working. A link then
   stays in the address bar, so a reload opens it again.
