@@ -194,7 +194,7 @@ same limits, and a kept score can't have more right calls than were asked.
 - That a reload gives back the setups and scores, and the other rules under *What's kept*.
 - That each place is drawn in its own shade, that the sentence gives the good stretch, and that the
   key fits a phone and covers no shading.
- have all four outcomes about equally.
+- That made-up calls have all four outcomes about equally.
 - The rest of the page: its words, both pictures, dragging, playback, bringing players on and off,
   comparing, the quiz's score and links.
 
