@@ -8,6 +8,7 @@ import ./state/sharing { BrowserCopier, Copier }
 import ./views/compare { Compare }
 import ./views/explore { Explore }
 import ./views/masthead { Masthead }
+import ./views/planner { Planner }
 import ./views/quiz_room { QuizRoom }
 
 with Copier = BrowserCopier {}
@@ -25,6 +26,7 @@ view Page() {
         :explore => <Explore/>
         :compare => <Compare/>
         :quiz => <QuizRoom/>
+        :evening => <Planner/>
       }
     </tabs.Panel>
     <toasts.ToastList/>

@@ -79,3 +79,27 @@ pub fn walk_to(tab: BrowserTab, target: Str, key: Str = "tab") {
 
   panic("the keyboard never gets there")
 }
+
+pub const the_five: List<Text> = [
+  "Miles off!", "The one that got away", "A blink late", "Dead level", "Two wrongs",
+]
+
+// Adds these teaching scenes to the evening, from Explore.
+pub fn add_calls(tab: BrowserTab, titles: [Text]) {
+  for title in titles {
+    tab.click(title)
+    tab.click("Add to evening")
+  }
+}
+
+pub fn open_the_five() -> BrowserTab {
+  tab = open_tab("/")
+  add_calls(tab, the_five)
+  tab
+}
+
+// Opens Evening, and reads its names.
+pub fn listed(tab: BrowserTab) -> List<Text> {
+  tab.click("Evening")
+  tab.texts(css(".entry .name"))
+}

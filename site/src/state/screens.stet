@@ -8,6 +8,7 @@ pub table Screen | title: Str {
   explore        | "Explore"
   compare        | "Compare"
   quiz           | "Quiz"
+  evening        | "Evening"
 }
 
 pub var current = Screen.explore

@@ -1,3 +1,4 @@
+import ./planner { AddToEvening }
 import ../rules/lessons { Lesson, lesson_of }
 import ../state/board
 
@@ -17,11 +18,14 @@ pub view LessonPicker() {
     }
   </div>
 
-  // They all take up room, so that the pitch doesn't jump when a drag changes which one shows.
-  <div class="stories">
-    for lesson in Lesson.all { <p class.shown={@shown == lesson}>{lesson.story}</p> }
-    <p class.shown={@shown is none}>
-      "This is your own setup. Drag anyone, or touch a step of the working to vary it."
-    </p>
+  <div class="caption">
+    // They all take up room, so that the pitch doesn't jump when a drag changes which one shows.
+    <div class="stories">
+      for lesson in Lesson.all { <p class.shown={@shown == lesson}>{lesson.story}</p> }
+      <p class.shown={@shown is none}>
+        "This is your own setup. Drag anyone, or touch a step of the working to vary it."
+      </p>
+    </div>
+    <AddToEvening slot={:a}/>
   </div>
 }

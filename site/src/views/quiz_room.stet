@@ -1,6 +1,7 @@
 // The quiz. Until the room has answered, it gets only what the assistant had to go on.
 import icons { Icon }
 import ./explore { Bench }
+import ./planner { AddToEvening }
 import ./timeline { Timeline }
 import ./touchline { Touchline }
 import ../rules/score { Answer }
@@ -77,6 +78,7 @@ view Reveal(answer: Answer) {
       " He was {words.margin(answer.working.truth)}."
     </p>
     <Score/>
+    <AddToEvening slot={:quiz}/>
     <button class="primary" autofocus on.click={go_on()}>
       "Next call"<Icon name={icons.arrow_right}/>
     </button>

@@ -1,0 +1,18 @@
+// The calls that a coach prepares for an evening.
+import json { Json }
+import unicode
+import ./lessons { lesson_of }
+import ./link { SoundScene }
+
+pub const most_calls = 20
+pub const longest_name = 40
+
+// Characters are counted as a reader would count them, so a flag or an accented letter is one.
+pub type Name = Text where it == unicode.trim(it) and 1 <= unicode.grapheme_count(it) <= longest_name
+
+pub data Call { name: Name, scene: SoundScene }
+pub Call is Json
+
+pub fn Call.new(scene: SoundScene) -> Call {
+  Call { name: lesson_of(scene)?.title else "My setup", scene }
+}
