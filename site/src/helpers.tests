@@ -81,7 +81,11 @@ pub fn walk_to(tab: BrowserTab, target: Str, key: Str = "tab") {
 }
 
 pub const the_five: List<Text> = [
-  "Miles off!", "The one that got away", "A blink late", "Dead level", "Two wrongs",
+  "Miles off!",
+  "The one that got away",
+  "A blink late",
+  "Dead level",
+  "Two wrongs",
 ]
 
 // Adds these teaching scenes to the evening, from Explore.
@@ -102,4 +106,18 @@ pub fn open_the_five() -> BrowserTab {
 pub fn listed(tab: BrowserTab) -> List<Text> {
   tab.click("Evening")
   tab.texts(css(".entry .name"))
+}
+
+pub const the_four: List<Text> = ["The one that got away", "Zoë's 50% & #1", "A blink late", "Two wrongs"]
+
+// Turns the five into the four, by three changes.
+pub fn make_the_four(tab: BrowserTab) {
+  tab.click("Evening")
+  tab.click("Rename: Dead level")
+  tab.type("Name", "  Zoë's 50% & #1  ")
+  tab.press("enter")
+  tab.press_in("Move Zoë's 50% & #1", "enter")
+  tab.press("up")
+  tab.press("enter")
+  tab.click("Remove: Miles off!")
 }

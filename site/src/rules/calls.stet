@@ -8,7 +8,10 @@ pub const most_calls = 20
 pub const longest_name = 40
 
 // Characters are counted as a reader would count them, so a flag or an accented letter is one.
-pub type Name = Text where it == unicode.trim(it) and 1 <= unicode.grapheme_count(it) <= longest_name
+pub type Name = Text
+  where it == unicode.trim(it) and 1 <= unicode.grapheme_count(it) <= longest_name
+
+pub fn name_from(typed: Str) -> Name? { Name.of(unicode.trim(typed)) }
 
 pub data Call { name: Name, scene: SoundScene }
 pub Call is Json

@@ -1,6 +1,8 @@
 // The list of calls for the evening.
+import extra/sortable
+import extra/undo { History }
 import widgets/toasts
-import ../rules/calls { Call, most_calls }
+import ../rules/calls { Call, Name, most_calls }
 import ../rules/scene { Scene }
 
 // Two calls can be alike in every way, so a row needs an id to keep its focus as it moves.
@@ -9,6 +11,10 @@ pub type Entries = List<Entry> where it.size <= most_calls
 
 pub var entries: Entries = []
 
+var history = History<Entries>.new()
+pub live can_undo = @history.can_undo()
+pub live can_redo = @history.can_redo()
+
 var last_id = 0
 
 fn new_entry(call: Call) -> Entry {
@@ -16,15 +22,44 @@ fn new_entry(call: Call) -> Entry {
   Entry { id: @last_id, call }
 }
 
+// Every change comes through here, and is one step for Undo.
+fn set(changed: Entries) { @history.change(edit @entries, it => it = copy changed) }
+
+pub fn step_back() { @history.undo(edit @entries) }
+
+pub fn step_forward() { @history.redo(edit @entries) }
+
 pub fn add(scene: Scene) {
   if @entries.size == most_calls {
     toasts.show("The evening is full, at {most_calls} calls. Remove one first.", kind: :warning)
     return
   }
 
-  entry = new_entry(Call(scene))
-  @entries.push(entry)
+  entry = new_entry(Call(copy scene))
+  set(@entries + [entry])
 
   // This may still be showing when a run begins, so it mustn't name the call.
-  toasts.show("Added to the evening, which has {@entries.size.with_noun("call", "calls")}.", kind: :success)
+  toasts.show(
+    "Added to the evening, as call {@entries.size}.",
+    kind: :success,
+  )
+}
+
+pub fn remove(id: Int) { set(@entries.filter(it => it.id != id)) }
+
+pub fn reorder(move: sortable.Move<Int>) {
+  var moved: List<Entry> = copy @entries
+  move.apply(edit moved, it => it.id)
+  set(moved)
+}
+
+pub fn rename(id: Int, name: Name) { change_call(id, call => Call { ..call, name }) }
+
+pub fn replace_setup(id: Int, scene: Scene) { change_call(id, call => Call { ..call, scene }) }
+
+fn change_call(id: Int, changed: fn(Call) -> Call) {
+  set(@entries.map(it => Entry {
+    ..it,
+    call: if it.id == id { changed(it.call) } else { it.call },
+  }))
 }

@@ -33,7 +33,7 @@ pub fn hear(press: KeyEvent) {
     :light(step) => if not screens.is_asking { spotlight.light(step) }
     :play => screens.play_or_stop()
     :shade => spotlight.toggle_safe_zone()
-    :undo => board.step_back()
-    :redo => board.step_forward()
+    :undo => screens.step_back()
+    :redo => screens.step_forward()
   }
 }

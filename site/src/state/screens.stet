@@ -1,5 +1,6 @@
 // Which of the page's screens is showing.
 import ./board
+import ./evening
 import ./playback
 import ./quiz
 import ../rules/working { perfectly_watched }
@@ -13,6 +14,18 @@ pub table Screen | title: Str {
 
 pub var current = Screen.explore
 pub live is_asking = @current == :quiz and quiz.is_hidden
+
+// On Evening, Undo and Redo act on the list. Elsewhere they act on the setup that was last touched.
+pub live can_undo = if @current == :evening { evening.can_undo } else { board.can_undo }
+pub live can_redo = if @current == :evening { evening.can_redo } else { board.can_redo }
+
+pub fn step_back() {
+  if @current == :evening { evening.step_back() } else { board.step_back() }
+}
+
+pub fn step_forward() {
+  if @current == :evening { evening.step_forward() } else { board.step_forward() }
+}
 
 pub fn open(screen: Screen) {
   if screen == @current { return }

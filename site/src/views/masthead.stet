@@ -1,12 +1,11 @@
 import icons { Icon }
 import widgets/tabs
 import ./help { Help }
-import ../state/board
 import ../state/screens { Screen }
 import ../state/sharing
 
 pub view Masthead() {
-  <header class="masthead">
+  <header id="masthead" class="masthead">
     <h1><img src="/flag.svg" alt="" width="36" height="36"/>"Offside From the Touchline"</h1>
     <tabs.Tabs
       id="screens"
@@ -18,10 +17,10 @@ pub view Masthead() {
       view label(screen) { {screen.title} }
     </tabs.Tabs>
     <div class="tools">
-      <button class="ghost small" disabled={not board.can_undo} on.click={board.step_back()}>
+      <button class="ghost small" disabled={not screens.can_undo} on.click={screens.step_back()}>
         <Icon name={icons.undo_2}/>"Undo"
       </button>
-      <button class="ghost small" disabled={not board.can_redo} on.click={board.step_forward()}>
+      <button class="ghost small" disabled={not screens.can_redo} on.click={screens.step_forward()}>
         <Icon name={icons.redo_2}/>"Redo"
       </button>
       <button class="ghost small" on.click={sharing.copy_link()}>
