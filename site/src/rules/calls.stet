@@ -16,6 +16,8 @@ pub fn name_from(typed: Str) -> Name? { Name.of(unicode.trim(typed)) }
 pub data Call { name: Name, scene: SoundScene }
 pub Call is Json
 
+pub type Calls = List<Call> where it.size <= most_calls
+
 pub fn Call.new(scene: SoundScene) -> Call {
   Call { name: lesson_of(scene)?.title else "My setup", scene }
 }

@@ -2,7 +2,7 @@
 import extra/sortable
 import extra/undo { History }
 import widgets/toasts
-import ../rules/calls { Call, Name, most_calls }
+import ../rules/calls { Call, Calls, Name, most_calls }
 import ../rules/scene { Scene }
 
 // Two calls can be alike in every way, so a row needs an id to keep its focus as it moves.
@@ -10,6 +10,7 @@ pub data Entry { key id: Int, call: Call }
 pub type Entries = List<Entry> where it.size <= most_calls
 
 pub var entries: Entries = []
+pub live list: Calls = @entries.map(it => it.call)
 
 var history = History<Entries>.new()
 pub live can_undo = @history.can_undo()
@@ -21,6 +22,8 @@ fn new_entry(call: Call) -> Entry {
   @last_id += 1
   Entry { id: @last_id, call }
 }
+
+pub fn restore(kept: Calls) { @entries = kept.map(call => new_entry(call)) }
 
 // Every change comes through here, and is one step for Undo.
 fn set(changed: Entries) { @history.change(edit @entries, it => it = copy changed) }

@@ -3,7 +3,9 @@
 import storage
 import widgets/toasts
 import ./board
+import ./evening
 import ./quiz
+import ../rules/calls { Calls }
 import ../rules/link { SoundScene }
 import ../rules/scene { Scene }
 import ../rules/score { Score, no_score }
@@ -12,17 +14,20 @@ import ../rules/score { Score, no_score }
 const a_key = "offside-setup-a"
 const b_key = "offside-setup-b"
 const scores_key = "offside-scores"
+const list_key = "offside-evening"
 
 live kept_a = storage.slot<SoundScene?>(a_key, none, shows_notice: false)
 live kept_b = storage.slot<SoundScene?>(b_key, none, shows_notice: false)
 live kept_scores = storage.slot(scores_key, no_score, shows_notice: false)
+live kept_list = storage.slot<Calls>(list_key, [], shows_notice: false)
 
-data Work { a: Scene, b: Scene?, scores: Score }
+data Work { a: Scene, b: Scene?, scores: Score, list: Calls }
 
 live work = Work {
   a: board.finished(:a),
   b: if board.is_b_changed { board.finished(:b) } else { none },
   scores: quiz.scores,
+  list: evening.list,
 }
 
 // The work as this tab last restored or saved it.
@@ -34,7 +39,10 @@ pub live is_a_saved = @previous?.a == @work.a and not @kept_a.has_failed
 var has_warned = false
 
 pub fn restore() {
-  if @kept_a.is_unreadable or @kept_b.is_unreadable or @kept_scores.is_unreadable {
+  if @kept_a.is_unreadable
+      or @kept_b.is_unreadable
+      or @kept_scores.is_unreadable
+      or @kept_list.is_unreadable {
     toasts.show(
       "Your kept work couldn’t be read, so whatever was lost starts afresh.",
       kind: :warning,
@@ -45,9 +53,11 @@ pub fn restore() {
   if @kept_a.is_unreadable { forget(a_key) }
   if @kept_b.is_unreadable { forget(b_key) }
   if @kept_scores.is_unreadable { forget(scores_key) }
+  if @kept_list.is_unreadable { forget(list_key) }
 
   board.restore(@kept_a.value, @kept_b.value)
   quiz.restore(@kept_scores.value)
+  evening.restore(@kept_list.value)
   @previous = @work
 }
 
@@ -60,11 +70,15 @@ task save_changes {
   if @work.a != before.a { @kept_a.set(@work.a) }
   if @work.b != before.b { @kept_b.set(@work.b) }
   if @work.scores != before.scores { @kept_scores.set(@work.scores) }
+  if @work.list != before.list { @kept_list.set(@work.list) }
   @previous = @work
 }
 
 task warn_once {
-  run while @kept_a.has_failed or @kept_b.has_failed or @kept_scores.has_failed
+  run while @kept_a.has_failed
+    or @kept_b.has_failed
+    or @kept_scores.has_failed
+    or @kept_list.has_failed
 
   if @has_warned { return }
   @has_warned = true

@@ -1,5 +1,7 @@
 import test_tabs { BrowserTab, css, open_tab, wait }
-import ../helpers { amounts, carry, copied_scene, link_to, place_of }
+import ../helpers {
+  add_calls, amounts, carry, copied_scene, link_to, listed, open_the_five, place_of, the_five,
+}
 import ../rules/samples { many_scenes }
 import ../words
 
@@ -185,4 +187,38 @@ test "if the browser won't save, the page says so once and goes on working" {
   expect scores(tab) == ["1 of 1", "0 of 1"] and not tab.screen().contains("save")
   tab.reload()
   expect lesson(tab) == "Own half"
+}
+
+test "a reload keeps the evening's list, but not its history" {
+  tab = open_the_five()
+  tab.reload()
+  expect listed(tab) == the_five and tab.is_disabled("Undo")
+}
+
+test "with two tabs, the latest change to the list wins, and no other change touches it" {
+  (one, other) = (open_tab("/"), open_tab("/"))
+  add_calls(one, ["Dead level"])
+  add_calls(other, ["Own half"])
+  one.click("Two wrongs")
+  expect listed(one) == ["Dead level"] and listed(other) == ["Own half"]
+  one.reload()
+  expect lesson(one) == "Two wrongs" and listed(one) == ["Own half"]
+}
+
+test "a list that can't be read starts afresh by itself, and is warned of once" {
+  tab = open_tab("/")
+  add_calls(tab, ["Dead level"])
+  text = tab.stored(:local, "offside-evening") else panic("it wasn't kept")
+  tab.store(:local, "offside-evening", text.replace("Dead level", ""))
+  tab.reload()
+  expect tab.is_visible(unreadable) and lesson(tab) == "Dead level" and listed(tab) == []
+  tab.reload()
+  expect not tab.is_visible(unreadable)
+}
+
+test "if the browser won't save the list, the page says so and goes on working" {
+  tab = open_tab("/")
+  tab.set_storage_full(true)
+  tab.click("Add to evening")
+  expect tab.is_visible(unsaved) and listed(tab) == ["Miles off!"]
 }
