@@ -3,6 +3,7 @@ import test_tabs { BrowserTab, css, open_tab }
 import url
 import vectors { vec2 }
 import ./drawing/points { Point }
+import ./rules/calls { Calls }
 import ./rules/link
 import ./rules/scene { Scene }
 import ./rules/working { Step }
@@ -11,6 +12,8 @@ pub fn link_to(scene: Scene) -> Text {
   address: Href = "/?setup={link.write(scene)}"
   "{address}"
 }
+
+pub fn link_to_evening(list: Calls) -> Text { "/#evening={calls.to_link(list)}" }
 
 pub fn open_scene(scene: Scene) -> BrowserTab { open_tab(link_to(scene)) }
 

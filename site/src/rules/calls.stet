@@ -1,4 +1,5 @@
 // The calls that a coach prepares for an evening.
+import codec
 import json { Json }
 import unicode
 import ./lessons { lesson_of }
@@ -20,4 +21,13 @@ pub type Calls = List<Call> where it.size <= most_calls
 
 pub fn Call.new(scene: SoundScene) -> Call {
   Call { name: lesson_of(scene)?.title else "My setup", scene }
+}
+
+// A list as text for a link. It's base64, so that no name has anything for a mail program to
+// mangle.
+pub fn to_link(calls: Calls) -> Text { codec.base64_url(json.encode(calls)) }
+
+pub fn from_link(text: Str) -> Calls? {
+  bytes = try codec.from_base64(text)
+  json.try_decode<Calls>(try bytes.utf8())
 }

@@ -1,3 +1,5 @@
+import ./lessons { Lesson }
+
 test "a name is trimmed, and has 1 to 40 characters however many bytes they take" {
   character = each("a", "ë", "e\u{308}", "⚽", "🇳🇴")
   for size in [1, 40] {
@@ -8,3 +10,25 @@ test "a name is trimmed, and has 1 to 40 characters however many bytes they take
 }
 
 expect ["", "   ", "\u{a0}\u{3000}"].all(it => name_from(it) is none)
+
+fn link_of(call: Str, count: Int) -> Text {
+  codec.base64_url("[{List.filled(count, call).join(",")}]")
+}
+
+test "a link that breaks any limit is refused" {
+  call = json.encode(Call(Lesson.miles_off.scene()))
+  expect from_link(link_of(call, 20))?.size == 20 and from_link(link_of(call, 21)) is none
+  (from, to) = each(
+    ("Miles off!", ""),
+    ("Miles off!", " Miles off!"),
+    ("Miles off!", "abcdefghijklmnopqrstuvwxyzabcdefghijklmno"),
+    (`"x":3200`, `"x":3201`),
+    (`"shirt":7`, `"shirt":9`),
+  )
+  expect from_link(link_of(call.replace(from, to), 1)) is none
+}
+
+test "a link that's cut off anywhere is refused" {
+  whole = to_link([Call(Lesson.miles_off.scene()), Call(Lesson.own_half.scene())])
+  for size in 0..whole.size { expect from_link(whole.first_bytes(size)) is none }
+}

@@ -48,6 +48,10 @@ pub fn add(scene: Scene) {
   )
 }
 
+pub fn load(calls: Calls) {
+  if calls != @list { set(calls.map(call => new_entry(call))) }
+}
+
 pub fn remove(id: Int) { set(@entries.filter(it => it.id != id)) }
 
 pub fn reorder(move: sortable.Move<Int>) {

@@ -35,6 +35,7 @@ var previous: Work? = none
 
 pub live has_a = @kept_a.value is not none
 pub live is_a_saved = @previous?.a == @work.a and not @kept_a.has_failed
+pub live is_list_saved = @previous?.list == @work.list and not @kept_list.has_failed
 
 var has_warned = false
 

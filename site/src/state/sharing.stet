@@ -1,10 +1,12 @@
-// Links that open the page at a setup, so that a coach can prepare one and keep it.
+// Links that open the page at a setup or an evening, so that a coach can prepare one and keep it.
 import browser { window }
 import router
 import widgets/toasts
 import ./board
+import ./evening
 import ./keeping
 import ./screens
+import ../rules/calls
 import ../rules/link
 
 // The clipboard is behind a port, so that a test can have it refuse.
@@ -25,38 +27,71 @@ const offered_key = "offside-offered-link"
 pub action copy_link() {
   skip if running
 
-  name: Text = if screens.current == :compare {
-    "setup {board.active.letter}"
-  } else {
-    "this setup"
+  name: Text = match screens.current {
+    :compare => "setup {board.active.letter}"
+    :evening => "the evening"
+    :explore | :quiz => "this setup"
   }
 
-  text = link.write(board.scene_in(board.active))
-  address: Href = "?setup={text}"
+  // An evening is too long for some hosts, so it goes after the #, which they're never sent.
+  is_evening = screens.current == :evening
+  text = if is_evening {
+    calls.to_link(evening.list)
+  } else {
+    link.write(board.scene_in(board.active))
+  }
+
+  address: Href = if is_evening { "#evening={text}" } else { "?setup={text}" }
   if await Copier.write("{window.origin}{window.location.pathname}{address}") is :ok(true) {
     toasts.show("Copied a link to {name}.", kind: :success)
   } else {
     _ = Storage.set(:session, offered_key, text)
+
+    // An evening's address would otherwise be added to any setup's that's there.
+    router.replace("/")
     router.replace(address)
     toasts.show("This browser wouldn’t copy it, so the link is in the address bar.", kind: :warning)
   }
 }
 
+// A browser doesn't reload the page for an address that differs only after the #.
+task open_pasted_link {
+  restart on router.fragment()
+
+  if router.arrival == :back_forward and linked_evening() is not none { open_link() }
+}
+
+fn linked_evening() -> Text? { try router.fragment().strip_prefix("evening=") }
+
 pub action open_link() {
-  skip if running
+  restart if running
 
   offered = Storage.get(:session, offered_key)
   _ = Storage.set(:session, offered_key, none)
-  text = router.query("setup") else return
-  if text != offered { show_link(text) }
+  if linked_evening() is some(text) {
+    if text != offered { show_evening(text) }
+    await until keeping.is_list_saved
+  } else {
+    text = router.query("setup") else return
+    if text != offered { show_setup(text) }
+    await until keeping.is_a_saved
+  }
 
-  // A reload would open the link again, over any change. But if A can't be saved, that's the best
-  // that it can do.
-  await until keeping.is_a_saved
+  // A reload would open the link again, over any change. But until what it holds has been saved,
+  // that's the best that it can do.
   router.replace("/")
 }
 
-fn show_link(text: Str) {
+fn show_evening(text: Str) {
+  screens.open(:evening)
+  if calls.from_link(text) is some(list) {
+    evening.load(list)
+  } else {
+    toasts.show("That link is damaged, so your evening is as it was.", kind: :warning)
+  }
+}
+
+fn show_setup(text: Str) {
   if link.read(text) is some(scene) {
     if keeping.has_a { board.load(:a, scene) } else { board.reset(:a, scene) }
   } else {

@@ -1,6 +1,11 @@
-import test_tabs { open_blank_tab, open_tab }
-import ../helpers { amounts, copied_scene, link_to, open_scene }
+import test_tabs { BrowserTab, css, open_blank_tab, open_tab }
+import ../helpers {
+  add_calls, amounts, copied_scene, link_to, link_to_evening, listed, make_the_four, open_scene,
+  open_the_five, the_four,
+}
+import ../rules/calls { Call, Calls }
 import ../rules/lessons { Lesson }
+import ../rules/squads
 
 with test_tabs
 
@@ -81,4 +86,92 @@ test "a reload doesn't open a link that's only there to be copied" with Copier =
   expect amounts(tab)[0] == "+0.10 m"
   tab.visit(offered)
   expect amounts(tab)[0] == "0.00 m"
+}
+
+// The address of the evening's link, without its host.
+fn copied_evening(tab: BrowserTab) -> Text {
+  tab.click("Evening")
+  tab.click("Copy link")
+  copied = tab.copied() else panic("nothing was copied")
+  "/{copied.cut_last('/').1 else panic("the link has no path")}"
+}
+
+fn calls_in(address: Str) -> Calls? { calls.from_link(try address.strip_prefix("/#evening=")) }
+
+fn link_to_own_half() -> Text { link_to_evening([Call(Lesson.own_half.scene())]) }
+
+test "an evening's link replaces only the list, as one step, and a cut one changes nothing" {
+  set_time_limit(120s)
+  sender = open_the_five()
+  make_the_four(sender)
+  address = copied_evening(sender)
+  tab = open_tab("/", browser: "another")
+  add_calls(tab, ["Behind the ball"])
+  tab.click("Own half")
+  tab.close()
+
+  opened = open_tab(address, browser: "another")
+  expect opened.texts(css(".entry .name")) == the_four and opened.address() == "/"
+  expect (calls_in(copied_evening(opened)) else []).map(it => it.scene)
+    == [Lesson.got_away, :dead_level, :late_glance, :two_wrongs].map(it => it.scene())
+  opened.click("Explore")
+  expect copied_scene(opened) == Lesson.own_half.scene() and opened.is_disabled("Undo")
+  opened.click("Evening")
+  opened.click("Undo")
+  expect listed(opened) == ["Behind the ball"] and opened.is_disabled("Undo")
+  opened.reload()
+  expect listed(opened) == ["Behind the ball"]
+
+  cut = open_tab(address.first_bytes(address.size / 2), browser: "another")
+  expect cut.is_visible("That link is damaged, so your evening is as it was.")
+  expect listed(cut) == ["Behind the ball"] and cut.is_disabled("Undo") and cut.address() == "/"
+}
+
+test "the largest evening comes back exactly from its link, none of which goes to the host" {
+  set_time_limit(120s)
+  largest = List.filled_by(20, index => {
+    var scene = Lesson.miles_off.scene()
+    scene.assistant.delay = index * 10
+    for team in [squads.Team.attack, :attack, :defence, :defence] {
+      squads.add(edit scene.play, team)
+    }
+
+    Call { name: "{index.zero_pad(2)}{"🥅".repeat(38)}", scene }
+  })
+
+  tab = open_tab(link_to_evening(largest))
+  tab.reload()
+  tab.click("Add to evening")
+  address = copied_evening(tab)
+  expect calls_in(address) == largest and address.cut('#').0 == "/"
+  expect listed(open_tab(address, browser: "another")) == largest.map(it => it.name)
+}
+
+test "an evening's link opens when it's pasted into an open page, and twice is one step" {
+  tab = open_tab("/")
+  add_calls(tab, ["Dead level"])
+  for _ in 0..2 { tab.visit(link_to_own_half()) }
+  expect tab.texts(css(".entry .name")) == ["Own half"] and tab.address() == "/"
+  tab.click("Undo")
+
+  // There's still the first step to undo, so the page wasn't reloaded.
+  expect listed(tab) == ["Dead level"] and tab.is_enabled("Undo")
+}
+
+test "if the browser won't save, a reload still opens the evening's link" {
+  tab = open_blank_tab()
+  tab.set_storage_full(true)
+  tab.visit(link_to_own_half())
+  tab.reload()
+  expect listed(tab) == ["Own half"]
+}
+
+test "a reload doesn't open an evening that's only there to be copied"
+    with Copier = RefusingCopier {} {
+  tab = open_tab("/")
+  add_calls(tab, ["Own half"])
+  for control in ["Copy link", "Evening", "Copy link", "Remove: Own half"] { tab.click(control) }
+  expect tab.address() == link_to_own_half()
+  tab.reload()
+  expect listed(tab) == [] and tab.address() == "/"
 }
