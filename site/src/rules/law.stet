@@ -1,7 +1,9 @@
 // The offside position of Law 11. It knows only how far along the pitch things are, in centimetres
 // from the halfway line, so it serves both for where they are and for where they seem to be.
+import json { Json }
 
 pub type Verdict = onside | offside
+pub Verdict is Json
 
 // What sets the offside line. A defender is given by his place in the list.
 pub type Marker = defender(Size) | ball | halfway

@@ -1,0 +1,84 @@
+// A run through an evening's calls. It holds only the calls and what the room said, so its rows and
+// its scores can't drift apart.
+import json { Json }
+import ./calls { Call, Calls }
+import ./law { Verdict }
+import ./score { Answer, Score, no_score }
+import ./working { work_out }
+
+pub type Reply = answered(Verdict) | skipped
+pub Reply is Json
+
+// There's a reply for each call that's been dealt with, in the same order.
+pub type Run { pub readonly calls: Calls, pub readonly replies: List<Reply> }
+  where calls.size >= 1 and replies.size <= calls.size
+
+pub Run is Json
+
+pub type Mark = right | wrong | skipped
+
+pub data Row { call: Call, reply: Reply }
+
+pub fn Row.mark(self) -> Mark {
+  match @reply {
+    :answered(guess) => if guess == @call.scene.play.verdict() { :right } else { :wrong }
+    :skipped => :skipped
+  }
+}
+
+pub fn Run.through(calls: Calls) -> Run? {
+  claim (result is none) == calls.is_empty()
+  claim if result is some(run) { run.calls == calls and run.replies.is_empty() }
+
+  if calls.is_empty() { none } else { Run { calls, replies: [] } }
+}
+
+// The first call that's neither answered nor skipped.
+pub fn Run.next_call(self) -> Call? { @calls.get(@replies.size) }
+
+pub fn Run.is_over(self) -> Bool { @replies.size == @calls.size }
+
+pub fn Run.reply(edit self, reply: Reply) {
+  require not @is_over()
+  claim identical(@calls, old @calls) and @replies == old @replies + [reply]
+
+  @replies.push(reply)
+}
+
+pub fn Run.end(edit self) {
+  claim identical(@calls, old @calls) and @replies.size == @calls.size
+  claim every index, reply in @replies { reply == ((old @replies).get(index) else Reply.skipped) }
+
+  @replies.grow_by(@calls.size - @replies.size, :skipped)
+}
+
+pub fn Run.rows(self) -> List<Row> {
+  claim result.size == @replies.size
+  claim every index, row in result { row.call == @calls[index] and row.reply == @replies[index] }
+
+  List.filled_by(@replies.size, index => Row { call: @calls[index], reply: @replies[index] })
+}
+
+pub fn Run.score(self) -> Score {
+  spec right = @rows().count(it => it.mark() == :right)
+  spec wrong = @rows().count(it => it.mark() == :wrong)
+  spec skipped = @rows().count(it => it.mark() == :skipped)
+
+  // Each call counts exactly once, and the scores agree with the rows.
+  claim right + wrong + skipped == @replies.size
+  claim result.room == right and result.asked == right + wrong
+  claim result.assistant
+    == @rows().count(it => it.mark() != :skipped and work_out(it.call.scene).is_right())
+
+  var score = no_score
+  for row in @rows() {
+    if row.reply is :answered(guess) {
+      score.add(Answer { guess, working: work_out(row.call.scene) })
+    }
+  }
+
+  score
+}
+
+// The calls that the room got wrong or skipped, in order.
+pub fn Run.missed(self) -> Calls { @rows().filter(it => it.mark() != :right).map(it => it.call) }
