@@ -124,3 +124,11 @@ pub fn make_the_four(tab: BrowserTab) {
   tab.press("enter")
   tab.click("Remove: Miles off!")
 }
+
+pub fn run_the_evening(tab: BrowserTab) {
+  tab.click("Quiz")
+  tab.click("Run the evening")
+}
+
+// The room's and then the assistant's.
+pub fn shown_scores(tab: BrowserTab) -> List<Text> { tab.texts(css(".score b")) }

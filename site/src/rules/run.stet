@@ -26,6 +26,11 @@ pub fn Row.mark(self) -> Mark {
   }
 }
 
+pub fn Row.answer(self) -> Answer? {
+  :answered(guess) = @reply else return none
+  Answer { guess, working: work_out(@call.scene) }
+}
+
 pub fn Run.through(calls: Calls) -> Run? {
   claim (result is none) == calls.is_empty()
   claim if result is some(run) { run.calls == calls and run.replies.is_empty() }
@@ -72,9 +77,7 @@ pub fn Run.score(self) -> Score {
 
   var score = no_score
   for row in @rows() {
-    if row.reply is :answered(guess) {
-      score.add(Answer { guess, working: work_out(row.call.scene) })
-    }
+    if row.answer() is some(answer) { score.add(answer) }
   }
 
   score

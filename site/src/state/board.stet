@@ -4,11 +4,13 @@ import ../rules/changes { Change }
 import ../rules/lessons { Lesson }
 import ../rules/scene { Piece, Scene }
 
-// A is the setup that's explored, and B is the one that it's compared with. The quiz has its own.
+// A is the setup that's explored, and B is the one that it's compared with. The ordinary quiz has
+// its own, and so does an evening's run.
 pub table Slot | letter: Str {
   a            | "A"
   b            | "B"
   quiz         | "Q"
+  run          | "R"
 }
 
 // `loads` goes up whenever the whole scene is replaced, so that its pictures can start afresh.

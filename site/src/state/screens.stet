@@ -3,6 +3,7 @@ import ./board
 import ./evening
 import ./playback
 import ./quiz
+import ./running
 import ../rules/working { perfectly_watched }
 
 pub table Screen | title: Str {
@@ -13,7 +14,8 @@ pub table Screen | title: Str {
 }
 
 pub var current = Screen.explore
-pub live is_asking = @current == :quiz and quiz.is_hidden
+live has_run = running.current is not none
+pub live is_asking = @current == :quiz and (if @has_run { running.is_hidden } else { quiz.is_hidden })
 
 // On Evening, Undo and Redo act on the list. Elsewhere they act on the setup that was last touched.
 pub live can_undo = if @current == :evening { evening.can_undo } else { board.can_undo }
@@ -35,10 +37,19 @@ pub fn open(screen: Screen) {
     board.reset(:b, perfectly_watched(board.scene_in(:a)))
   }
 
-  if screen == :quiz { quiz.resume() }
+  if screen == :quiz { resume_quiz() } else { board.activate(:a) }
   @current = screen
-  board.activate(if screen == :quiz { :quiz } else { :a })
   playback.pause()
+}
+
+fn resume_quiz() {
+  if @has_run { running.resume() } else { quiz.resume() }
+  board.activate(if @has_run { :run } else { :quiz })
+}
+
+pub fn close_run() {
+  running.close()
+  resume_quiz()
 }
 
 // A question can be replayed but not paused, since a still picture of the kick could answer it.

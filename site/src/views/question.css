@@ -2,7 +2,8 @@ p { margin: 0; }
 
 .question { display: grid; gap: 1rem; padding: 1.2rem; }
 .question small { margin-bottom: -0.7rem; color: var(--angle); font-weight: 700; text-transform: uppercase; }
-#question { outline: none; font-size: 1.6rem; line-height: 1.2; }
+#quiz-heading { outline: none; }
+.question #quiz-heading { font-size: 1.6rem; line-height: 1.2; }
 
 .votes { display: grid; grid-template-columns: 1fr 1fr; gap: 0.7rem; }
 .votes button { height: 4.5rem; border-radius: 14px; color: white; font-size: 1.35rem; font-weight: 700; }
@@ -15,3 +16,4 @@ p { margin: 0; }
 
 .answer { display: flex; flex-wrap: wrap; align-items: center; gap: 0.6rem 1rem; padding: 0.7rem 1rem; border-radius: 14px; }
 .answer [role="status"] { margin-right: auto; font-size: 1.4rem; }
+.answer h2 { width: 100%; margin: 0 0 -0.5rem; color: inherit; font-size: 1rem; font-weight: 700; overflow-wrap: anywhere; }

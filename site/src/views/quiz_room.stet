@@ -1,10 +1,21 @@
 // The Quiz screen.
-import ./question { Question, Reveal }
+import ./debrief { Debrief }
+import ./question { NextCall, Onward, Question, Reveal }
+import ../rules/run { Run }
+import ../state/evening
 import ../state/quiz
+import ../state/running
 
 pub view QuizRoom() {
+  if running.current is some(run) { <EveningQuiz run={run}/> } else { <OrdinaryQuiz/> }
+}
+
+view OrdinaryQuiz() {
   if not quiz.is_hidden and quiz.last_answer is some(answer) {
-    <Reveal slot={:quiz} answer={answer} score={quiz.scores} on.next={quiz.ask_new()}/>
+    <Reveal slot={:quiz} answer={answer} score={quiz.scores}>
+      <RunButton/>
+      <NextCall on.press={quiz.ask_new()}/>
+    </Reveal>
   } else {
     <Question
       slot={:quiz}
@@ -17,6 +28,48 @@ pub view QuizRoom() {
       <button class="small" disabled={quiz.scores.asked == 0} on.click={quiz.start_again()}>
         "Start again"
       </button>
+      <RunButton/>
     </Question>
   }
+}
+
+view RunButton() {
+  <Onward class="small" disabled={evening.list.is_empty()} on.press={running.begin(evening.list)}>
+    "Run the evening"
+  </Onward>
+}
+
+view EveningQuiz(run: Run) {
+  live done = run.replies.size
+
+  if not running.is_hidden and run.rows().last() is some(row) and row.answer() is some(answer) {
+    <Reveal
+      slot={:run}
+      answer={answer}
+      score={run.score()}
+      title="Call {@done} of {run.calls.size}: {row.call.name}"
+    >
+      if not run.is_over() { <EndButton/> }
+      <NextCall
+        label={if run.is_over() { "See the debrief" } else { "Next call" }}
+        on.press={running.move_on()}
+      />
+    </Reveal>
+  } else if run.is_over() {
+    <Debrief run={run}/>
+  } else {
+    <Question
+      slot={:run}
+      title="Call {@done + 1} of {run.calls.size}"
+      score={run.score()}
+      on.answer={running.answer(value)}
+    >
+      <Onward class="small" on.press={running.skip_call()}>"Skip"</Onward>
+      <EndButton/>
+    </Question>
+  }
+}
+
+view EndButton() {
+  <Onward class="small" on.press={running.end()}>"End the run"</Onward>
 }

@@ -1,6 +1,8 @@
 import test_tabs { BrowserTab, css, open_tab, role, wait }
 import ../drawing/points { Point }
-import ../helpers { amounts, open_scene, place_of, points_of }
+import ../helpers {
+  amounts, open_scene, open_the_five, place_of, points_of, run_the_evening, the_five,
+}
 import ../rules/lessons { Lesson }
 
 with test_tabs
@@ -215,5 +217,38 @@ test "whatever is pressed, a hidden picture only ever stands still at the glance
     }
 
     tab.press("tab")
+  }
+}
+
+// It looks in what's written for a screen reader too, and in any notice that's still showing.
+fn names_shown(tab: BrowserTab) -> List<Text> {
+  the_five.filter(
+    name => tab.screen().contains(name)
+      or tab.count(css("[aria-label*='{name}'], [aria-description*='{name}'], [title*='{name}']"))
+        > 0
+  )
+}
+
+test "a run hides each call's answer and name until it's answered" {
+  set_time_limit(120s)
+  tab = open_the_five()
+  tab.click("Where to stand")
+
+  // A move is announced by name.
+  tab.click("Evening")
+  tab.press_in("Move Miles off!", "enter")
+  tab.press("enter")
+  run_the_evening(tab)
+  for index, name in the_five {
+    expect tab.is_visible("Call {index + 1} of 5") and names_shown(tab) == []
+    expect_hidden_after_each_key(tab)
+    if index % 2 == 0 {
+      tab.click("Skip")
+    } else {
+      tab.click("Onside")
+      expect names_shown(tab) == [name]
+      tab.press_in("Ball", "right")
+      tab.click("Next call")
+    }
   }
 }
