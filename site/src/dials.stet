@@ -1,5 +1,6 @@
 // The quantities that a slider can vary, and how each is read from a scene and written back.
 import ./rules/changes { Change, is_to_assistant }
+import ./rules/cure { cure_for }
 import ./rules/pitch { far_touchline, top_speed }
 import ./rules/scene { Piece, Scene, longest_delay }
 import ./rules/working { Step, work_out }
@@ -110,6 +111,30 @@ pub proof fn each_zero_button_removes_its_step(scene: Scene) {
   claim work_out(zeroed(scene, :margin)).truth == 0
   claim work_out(zeroed(scene, :offset)).angle == 0
   claim work_out(zeroed(scene, :delay)).glance == 0
+}
+
+// A cure is named for just the wrong calls, by which of those buttons would do alone.
+pub proof fn the_named_cure_gives_the_right_call(scene: Scene) {
+  spec is_wrong = not calls_rightly(scene, scene)
+  spec in_line = calls_rightly(zeroed(scene, :offset), scene)
+  spec on_time = calls_rightly(zeroed(scene, :delay), scene)
+
+  claim match cure_for(scene) {
+    none => not is_wrong
+    some(:get_in_line) => is_wrong and in_line and not on_time
+    some(:look_on_time) => is_wrong and on_time and not in_line
+    some(:either) => is_wrong and in_line and on_time
+    some(:both) => is_wrong and not in_line and not on_time
+  }
+
+  // The two together always do, in either order.
+  claim calls_rightly(zeroed(zeroed(scene, :offset), :delay), scene)
+  claim calls_rightly(zeroed(zeroed(scene, :delay), :offset), scene)
+}
+
+// It goes by the original's truth, so that no cure can count by moving a player.
+spec fn calls_rightly(cured: Scene, original: Scene) -> Bool {
+  (work_out(cured).apparent > 0) == (original.play.verdict() == :offside)
 }
 
 spec fn zeroed(scene: Scene, dial: Dial) -> Scene {

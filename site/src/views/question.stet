@@ -16,6 +16,7 @@ pub view Question(slot: Slot, title: Str, score: Score, children: view(), on.ans
   // With autofocus, an answer would also take the focus from the tabs on their way to Evening.
   fn vote(guess: Verdict) {
     on.answer(guess)
+    Window.scroll_into_view("masthead")
     Window.focus("next-call")
   }
 
@@ -79,6 +80,7 @@ pub view Reveal(slot: Slot, answer: Answer, score: Score, children: view(), titl
 pub view Onward(children: view(), on.press, ...button) {
   fn go_on() {
     on.press()
+    Window.scroll_into_view("masthead")
     Window.focus("quiz-heading")
   }
 
