@@ -5,8 +5,10 @@ import widgets/toasts
 import ./board
 import ./evening
 import ./quiz
+import ./running
 import ../rules/calls { Calls }
 import ../rules/link { SoundScene }
+import ../rules/run { Run }
 import ../rules/scene { Scene }
 import ../rules/score { Score, no_score }
 
@@ -15,19 +17,22 @@ const a_key = "offside-setup-a"
 const b_key = "offside-setup-b"
 const scores_key = "offside-scores"
 const list_key = "offside-evening"
+const run_key = "offside-run"
 
 live kept_a = storage.slot<SoundScene?>(a_key, none, shows_notice: false)
 live kept_b = storage.slot<SoundScene?>(b_key, none, shows_notice: false)
 live kept_scores = storage.slot(scores_key, no_score, shows_notice: false)
 live kept_list = storage.slot<Calls>(list_key, [], shows_notice: false)
+live kept_run = storage.slot<Run?>(run_key, none, shows_notice: false)
 
-data Work { a: Scene, b: Scene?, scores: Score, list: Calls }
+data Work { a: Scene, b: Scene?, scores: Score, list: Calls, run: Run? }
 
 live work = Work {
   a: board.finished(:a),
   b: if board.is_b_changed { board.finished(:b) } else { none },
   scores: quiz.scores,
   list: evening.list,
+  run: running.current,
 }
 
 // The work as this tab last restored or saved it.
@@ -43,7 +48,8 @@ pub fn restore() {
   if @kept_a.is_unreadable
       or @kept_b.is_unreadable
       or @kept_scores.is_unreadable
-      or @kept_list.is_unreadable {
+      or @kept_list.is_unreadable
+      or @kept_run.is_unreadable {
     toasts.show(
       "Your kept work couldn’t be read, so whatever was lost starts afresh.",
       kind: :warning,
@@ -55,7 +61,10 @@ pub fn restore() {
   if @kept_b.is_unreadable { forget(b_key) }
   if @kept_scores.is_unreadable { forget(scores_key) }
   if @kept_list.is_unreadable { forget(list_key) }
+  if @kept_run.is_unreadable { forget(run_key) }
 
+  // The run comes first, so that A is the setup that was last touched.
+  running.restore(@kept_run.value)
   board.restore(@kept_a.value, @kept_b.value)
   quiz.restore(@kept_scores.value)
   evening.restore(@kept_list.value)
@@ -72,6 +81,7 @@ task save_changes {
   if @work.b != before.b { @kept_b.set(@work.b) }
   if @work.scores != before.scores { @kept_scores.set(@work.scores) }
   if @work.list != before.list { @kept_list.set(@work.list) }
+  if @work.run != before.run { @kept_run.set(@work.run) }
   @previous = @work
 }
 
@@ -80,6 +90,7 @@ task warn_once {
     or @kept_b.has_failed
     or @kept_scores.has_failed
     or @kept_list.has_failed
+    or @kept_run.has_failed
 
   if @has_warned { return }
   @has_warned = true

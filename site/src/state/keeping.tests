@@ -1,6 +1,7 @@
 import test_tabs { BrowserTab, css, open_tab, wait }
 import ../helpers {
-  add_calls, amounts, carry, copied_scene, link_to, listed, open_the_five, place_of, the_five,
+  add_calls, amounts, carry, copied_scene, link_to, listed, open_the_five, place_of,
+  run_the_evening, the_five,
 }
 import ../rules/samples { many_scenes }
 import ../words
@@ -221,4 +222,64 @@ test "if the browser won't save the list, the page says so and goes on working" 
   tab.set_storage_full(true)
   tab.click("Add to evening")
   expect tab.is_visible(unsaved) and listed(tab) == ["Miles off!"]
+}
+
+test "a reload carries on with the run as it began, and then keeps its debrief until Done" {
+  set_time_limit(120s)
+  tab = open_the_five()
+  run_the_evening(tab)
+  tab.click("Onside")
+  for _ in 0..2 { tab.press_in("Attacker 9", "shift+right") }
+  tab.click("Evening")
+  tab.click("Remove: The one that got away")
+  tab.reload()
+  expect lesson(tab) == "Two wrongs" and copied_scene(tab).play.margin() == -50
+  expect scores(tab) == ["1 of 1", "0 of 1"] and tab.is_visible("Call 2 of 5")
+  expect tab.has_text(css(".question h2"), "No. 7")
+  tab.click("End the run")
+  tab.reload()
+  expect listed(tab).size == 4 and scores(tab) == ["1 of 1", "0 of 1"]
+  expect tab.texts(css(".debrief .name")) == the_five
+  expect tab.texts(css(".mark")) == ["Onside, right", "Skipped", "Skipped", "Skipped", "Skipped"]
+  expect tab.has_text(css("tbody tr:first-child"), "−0.40 m")
+  tab.click("Done")
+  tab.reload()
+  expect scores(tab) == ["0 of 0", "0 of 0"] and tab.is_visible("Call 1")
+}
+
+test "with two tabs, the latest change to the run wins, apart from any to the list" {
+  one = open_the_five()
+  run_the_evening(one)
+  other = open_tab("/")
+  one.click("Offside")
+  other.click("Quiz")
+  other.click("Onside")
+  expect scores(one) == ["0 of 1", "0 of 1"]
+  one.click("Evening")
+  one.click("Remove: Dead level")
+  other.click("End the run")
+  one.reload()
+  expect scores(one) == ["1 of 1", "0 of 1"] and listed(one).size == 4
+}
+
+test "a run with more replies than calls is dropped by itself, and is warned of once" {
+  tab = open_tab("/")
+  add_calls(tab, ["Dead level"])
+  run_the_evening(tab)
+  tab.click("Skip")
+  text = tab.stored(:local, "offside-run") else panic("it wasn't kept")
+  tab.store(:local, "offside-run", text.replace(`"skipped"`, `"skipped","skipped"`))
+  tab.reload()
+  tab.click("Quiz")
+  expect tab.is_visible(unreadable) and tab.is_enabled("Run the evening")
+  tab.reload()
+  expect not tab.is_visible(unreadable)
+}
+
+test "if the browser won't save the run, the page says so and goes on working" {
+  tab = open_the_five()
+  tab.set_storage_full(true)
+  run_the_evening(tab)
+  tab.click("Skip")
+  expect tab.is_visible(unsaved) and tab.is_visible("Call 2 of 5")
 }

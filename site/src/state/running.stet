@@ -14,6 +14,11 @@ pub var is_hidden = true
 
 pub live is_debriefing = @is_hidden and @current?.is_over() == true
 
+pub fn restore(kept: Run?) {
+  @current = kept
+  load_next_call()
+}
+
 pub fn begin(calls: Calls) {
   @current = Run.through(calls)
   move_on()
@@ -23,10 +28,15 @@ pub fn resume() {
   if @is_hidden { playback.go_to(:glance) }
 }
 
-// Goes to the next question, or else to the debrief, which has nothing to undo.
-pub fn move_on() {
+// If none is left, it still clears the history, so that the debrief has nothing to undo.
+fn load_next_call() {
   run = @current else return
   board.reset(:run, run.next_call()?.scene else board.scene_in(:run))
+}
+
+// Goes to the next question, or else to the debrief.
+pub fn move_on() {
+  load_next_call()
   @is_hidden = true
   playback.go_to(:glance)
 }
