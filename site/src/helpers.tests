@@ -111,7 +111,12 @@ pub fn listed(tab: BrowserTab) -> List<Text> {
   tab.texts(css(".entry .name"))
 }
 
-pub const the_four: List<Text> = ["The one that got away", "Zoë's 50% & #1", "A blink late", "Two wrongs"]
+pub const the_four: List<Text> = [
+  "The one that got away",
+  "Zoë's 50% & #1",
+  "A blink late",
+  "Two wrongs",
+]
 
 // Turns the five into the four, by three changes.
 pub fn make_the_four(tab: BrowserTab) {

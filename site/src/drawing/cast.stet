@@ -1,5 +1,6 @@
 // Who is in the view from the touchline, and how each is posed.
 import vectors { vec2 }
+import ./labels { Patch }
 import ./perspective { Perspective }
 import ./points { Point, path, spot_point }
 import ../rules/pass { ball_at, passer_shirt }
@@ -17,6 +18,12 @@ pub data Pose { faces_goal: Bool, effort: F64, phase: F64 }
 
 pub type Role = player(shirt: Int, kit: Kit, pose: Pose) | ball
 pub data Actor { at: Point, role: Role }
+
+// The room that it takes up in the picture. A player's allows for his longest stride.
+pub fn Actor.patch(self, lens: Perspective) -> Patch {
+  reach = if @role is :ball { vec2(16.0, 16.0) } else { vec2(72.0, 92.0) }
+  Patch { middle: lens.to_screen(@at, above: reach.y), reach: reach * lens.scale_at(@at) }
+}
 
 // They're in the order to paint them, with the furthest first.
 pub fn actors(play: Play, time: Time, lens: Perspective) -> List<Actor> {

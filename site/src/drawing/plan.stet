@@ -1,5 +1,6 @@
 // The overhead camera.
 import vectors { vec2 }
+import ./labels { Patch }
 import ./points { Point, eye_point, picture_width, point, spot_point }
 import ../rules/pass { ball_at }
 import ../rules/pitch { Time, far_touchline, goal_line, rear_edge }
@@ -23,6 +24,16 @@ pub fn Plan.to_screen(self, at: Point) -> Point {
 
 pub fn Plan.locate(self, scene: Scene, piece: Piece, time: Time) -> Point {
   @to_screen(on_grass(scene, piece, time))
+}
+
+// The passer's counter is drawn this far to the left of where the ball is played from.
+pub const passer_gap = 18.0
+
+// The room that the counters take up.
+pub fn Plan.counters(self, scene: Scene, time: Time) -> List<Patch> {
+  passer = @to_screen(spot_point(scene.play.ball)) - vec2(passer_gap, 0.0)
+  middles = scene.pieces().map(piece => @locate(scene, piece, time)) + [passer]
+  middles.map(middle => Patch { middle, reach: vec2(14.0, 14.0) })
 }
 
 fn on_grass(scene: Scene, piece: Piece, time: Time) -> Point {

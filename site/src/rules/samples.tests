@@ -18,6 +18,23 @@ pub fn sample(assistant: Assistant) -> Scene {
   Scene { play, assistant }
 }
 
+// Full width and a flat back four, so that players are close together in both pictures.
+pub fn crowded() -> Scene {
+  play = Play {
+    attackers: standing([(9, 3150, 3400), (7, 3290, 800), (11, 3100, 5800)]),
+    defenders: standing([
+      (1, 4900, 3400), (3, 3100, 1000), (5, 3200, 2700), (6, 3180, 4100), (2, 3120, 5700),
+    ]),
+    ball: Spot { x: 1500, y: 3000 },
+  }
+
+  Scene { play, assistant: Assistant { eye: Eye { x: 3350 } } }
+}
+
+fn standing(team: [(Int, Int, Int)]) -> List<Player> {
+  team.map(((shirt, x, y)) => Player { shirt, spot: Spot { x, y } })
+}
+
 // What's generated for one piece. Where that puts it depends on the scene's spread.
 pub data Dice { x: u8, y: u8, along: Speed, across: Speed }
 

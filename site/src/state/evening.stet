@@ -42,10 +42,7 @@ pub fn add(scene: Scene) {
   set(@entries + [entry])
 
   // This may still be showing when a run begins, so it mustn't name the call.
-  toasts.show(
-    "Added to the evening, as call {@entries.size}.",
-    kind: :success,
-  )
+  toasts.show("Added to the evening, as call {@entries.size}.", kind: :success)
 }
 
 pub fn load(calls: Calls) {

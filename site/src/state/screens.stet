@@ -15,7 +15,9 @@ pub table Screen | title: Str {
 
 pub var current = Screen.explore
 live has_run = running.current is not none
-pub live is_asking = @current == :quiz and (if @has_run { running.is_hidden } else { quiz.is_hidden })
+
+pub live is_asking =
+  @current == :quiz and (if @has_run { running.is_hidden } else { quiz.is_hidden })
 
 // On Evening, Undo and Redo act on the list. Elsewhere they act on the setup that was last touched.
 pub live can_undo = if @current == :evening { evening.can_undo } else { board.can_undo }

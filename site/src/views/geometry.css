@@ -9,7 +9,8 @@ path { fill: none; stroke-linecap: round; stroke-linejoin: round; }
 .triangles { fill: #ffdf3bcc; }
 
 .measure { pointer-events: none; }
-.uprights { stroke: var(--step); stroke-width: 1.5; }
+.uprights, .leader { stroke: var(--step); stroke-width: 1.5; }
+.leader { stroke-dasharray: 0.1 3; }
 .halo { stroke: white; stroke-width: 6; }
 .arrow { stroke: var(--step); stroke-width: 2.5; }
 .measure rect { fill: var(--step); stroke: white; stroke-width: 1.5; }

@@ -1,5 +1,6 @@
 import test_tabs { BrowserTab, css, open_tab }
-import ../helpers { in_metres, light, place_of, points_of }
+import ../helpers { in_metres, light, link_to, open_scene, place_of, points_of }
+import ../rules/samples { crowded, many_scenes }
 
 with test_tabs
 
@@ -42,4 +43,44 @@ test "the line of sight goes with an assistant who's running" {
   light(tab, :glance)
   expect on_grass(tab, ".earlier-sight") == ["32.0, -1.0", "32.0, 68.0"]
   expect on_grass(tab, ".sight-line") == ["31.1, -1.0", "31.1, 68.0"]
+}
+
+// It goes by where the browser draws them, and not by the room that was allowed for them.
+fn expect_labels_clear(tab: BrowserTab, picture: Str, players: Str) {
+  labels = tab.bounding_boxes(css("{picture} .measure rect"))
+  others = tab.bounding_boxes(css("{picture} :is({players})"))
+  for index, label in labels {
+    expect others.all(it => not label.overlaps(it))
+    expect labels[..index].all(it => not label.overlaps(it))
+  }
+}
+
+test "in a crowd, no step's label covers a player in either picture" {
+  tab = open_scene(crowded())
+  expect tab.texts(css(".overhead .measure")) == ["−0.11 m"]
+  for key in ["1", "2", "3", "4"] {
+    tab.press(key)
+    expect_labels_clear(tab, ".overhead", ".counter")
+    expect_labels_clear(tab, ".touchline", ".hair, .shirt, .leg")
+  }
+}
+
+test "a label below the receiver's feet keeps off a nearer defender" {
+  tab = open_tab("/")
+  tab.click("A blink late")
+  light(tab, :glance)
+  for time in ["0", "100", "300"] {
+    tab.type("Scrub through the pass", time)
+    expect_labels_clear(tab, ".touchline", ".hair, .shirt, .leg")
+  }
+}
+
+test "from above, no label covers a piece or the other label in a generated scene" {
+  set_time_limit(120s)
+  tab = open_tab("/")
+  for scene in many_scenes(count: 12) {
+    tab.visit(link_to(scene))
+    tab.press("3")
+    expect_labels_clear(tab, ".overhead", ".counter, .ball, .assistant")
+  }
 }

@@ -24,7 +24,11 @@ pub view Masthead() {
       <button class="ghost small" disabled={not screens.can_redo} on.click={screens.step_forward()}>
         <Icon name={icons.redo_2}/>"Redo"
       </button>
-      <button class="ghost small" disabled={screens.current == :quiz and running.is_debriefing} on.click={sharing.copy_link()}>
+      <button
+        class="ghost small"
+        disabled={screens.current == :quiz and running.is_debriefing}
+        on.click={sharing.copy_link()}
+      >
         <Icon name={icons.link}/>"Copy link"
       </button>
       <Help/>

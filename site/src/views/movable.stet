@@ -1,6 +1,7 @@
 // The parts of the overhead picture that can be picked up.
 import ./pieces { Counter, PieceShape }
 import ../drawing/dragging { arrow_tip, nudge }
+import ../drawing/plan { passer_gap }
 import ../drawing/points { Point, arrow, path, translate }
 import ../rules/changes { Change }
 import ../rules/pass { passer_shirt }
@@ -62,7 +63,7 @@ pub view Passer(ball: Point, on.press: PointerEvent) {
   <g
     class="movable passer"
     tabindex="-1"
-    transform="{translate(ball)} translate(-18 0)"
+    transform="{translate(ball)} translate({-passer_gap} 0)"
     on.pointerdown={on.press(event)}
     on.pointermove={}
   >

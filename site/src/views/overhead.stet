@@ -110,6 +110,15 @@ pub view Overhead(slot: Slot, height: F64) {
         <Trail from={@plan.locate(@scene, piece, 0)} to={@plan.locate(@scene, piece, @time)}/>
         <RunArrow scene={@scene} piece={piece} at={@plan.locate(@scene, piece, @time)}/>
       }
+      // They go under the counters, so that an arrow hides nobody either.
+      <Measures
+        scene={@scene}
+        step={spotlight.step}
+        camera={:overhead(@plan)}
+        lift={26.0}
+        players={@plan.counters(@scene, @time)}
+        height={height}
+      />
       <Passer
         ball={@plan.to_screen(spot_point(@scene.play.ball))}
         on.press={pick_up(:ball, :body, value)}
@@ -131,7 +140,6 @@ pub view Overhead(slot: Slot, height: F64) {
           on.change={board.apply(slot, value)}
         />
       }
-      <Measures scene={@scene} step={spotlight.step} camera={:overhead(@plan)} lift={26.0}/>
     </svg>
     if spotlight.shows_safe_zone { <Advice scene={@scene}/> }
     <p class="key step-truth">

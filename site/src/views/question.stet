@@ -1,4 +1,5 @@
-// A question, and its answer. Until the room has answered, it gets only what the assistant had to go on.
+// A question, and its answer. Until the room has answered, it gets only what the assistant had to
+// go on.
 import icons { Icon }
 import ./explore { Bench }
 import ./planner { AddToEvening }

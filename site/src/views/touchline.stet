@@ -18,6 +18,7 @@ pub view Touchline(scene: Scene, height: F64, is_bare: Bool = false) {
   live time = playback.playhead.time(scene)
   live lens = Perspective.of_assistant(scene, @time, height)
   live sight = look(scene, @time)
+  live figures = actors(scene.play, @time, @lens)
   live feet = @lens.to_screen(spot_point(@sight.attacker))
   live head = @lens.to_screen(spot_point(@sight.attacker), above: 190.0)
   live looks: Text = if is_bare {
@@ -37,7 +38,7 @@ pub view Touchline(scene: Scene, height: F64, is_bare: Bool = false) {
       if not is_bare {
         <Lines scene={scene} step={spotlight.step} time={@time} camera={:touchline(@lens)}/>
       }
-      for index, actor in actors(scene.play, @time, @lens) key index {
+      for index, actor in @figures key index {
         <Figure actor={actor} lens={@lens}/>
       }
       <path class="pointer" transform={translate(@head)} d="M0 -2l-7 -11h14Z"/>
@@ -47,6 +48,8 @@ pub view Touchline(scene: Scene, height: F64, is_bare: Bool = false) {
           step={spotlight.step}
           camera={:touchline(@lens)}
           lift={@feet.y - @head.y + 24.0}
+          players={@figures.map(it => it.patch(@lens))}
+          height={height}
         />
       }
     </svg>
