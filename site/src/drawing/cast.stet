@@ -19,6 +19,10 @@ pub data Pose { faces_goal: Bool, effort: F64, phase: F64 }
 pub type Role = player(shirt: Int, kit: Kit, pose: Pose) | ball
 pub data Actor { at: Point, role: Role }
 
+pub fn Actor.is_receiver(self, play: Play) -> Bool {
+  @role is :player(shirt, :attacker, _) and shirt == play.attacker().shirt
+}
+
 // The room that it takes up in the picture. A player's allows for his longest stride.
 pub fn Actor.patch(self, lens: Perspective) -> Patch {
   reach = if @role is :ball { vec2(16.0, 16.0) } else { vec2(72.0, 92.0) }

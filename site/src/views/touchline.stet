@@ -41,6 +41,10 @@ pub view Touchline(scene: Scene, height: F64, is_bare: Bool = false) {
       for index, actor in @figures key index {
         <Figure actor={actor} lens={@lens}/>
       }
+      // A see-through copy of the receiver shows only where someone is in front of him.
+      if @figures.first_where(it => it.is_receiver(scene.play)) is some(receiver) {
+        <Figure actor={receiver} lens={@lens} is_ghost={true}/>
+      }
       <path class="pointer" transform={translate(@head)} d="M0 -2l-7 -11h14Z"/>
       if not is_bare {
         <Measures
@@ -61,10 +65,13 @@ pub view Touchline(scene: Scene, height: F64, is_bare: Bool = false) {
   </figure>
 }
 
-view Figure(actor: Actor, lens: Perspective) {
+view Figure(actor: Actor, lens: Perspective, is_ghost: Bool = false) {
   live placed = "{translate(lens.to_screen(actor.at))} scale({lens.scale_at(actor.at).to_fixed(3)})"
 
   match actor.role {
+    :player(shirt, kit, pose) if is_ghost => <g class="see-through" transform={@placed}>
+      <Footballer shirt={shirt} kit={kit} pose={pose}/>
+    </g>
     :player(shirt, kit, pose) => <g class="player-{kit.name}-{shirt}" transform={@placed}>
       <Footballer shirt={shirt} kit={kit} pose={pose}/>
     </g>

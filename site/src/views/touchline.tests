@@ -1,5 +1,6 @@
 import test_tabs { BrowserTab, css, open_tab }
-import ../helpers { place_of }
+import ../helpers { open_scene, place_of }
+import ../rules/samples { crowded }
 
 with test_tabs
 
@@ -23,4 +24,18 @@ test "the nearer player is painted over the further one" {
   expect tab.count(css(".player-attacker-9 ~ .player-defender-3")) == 1
   tab.type("No. 9 infield", "400")
   expect tab.count(css(".player-defender-3 ~ .player-attacker-9")) == 1
+}
+
+test "the receiver shows through anyone in front of him, in a question too" {
+  var scene = crowded()
+  scene.play.receiver = each(0, 2)
+  shirt = scene.play.attacker().shirt
+  tab = open_scene(scene)
+  for screen in ["Explore", "Quiz"] {
+    tab.click(screen)
+    expect tab.texts(css(".see-through")) == ["{shirt}"]
+    expect tab.attribute(css(".see-through"), "transform")
+      == tab.attribute(css(".player-attacker-{shirt}"), "transform")
+    expect tab.count(css(".see-through ~ [class^='player-']")) == 0
+  }
 }
