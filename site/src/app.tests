@@ -32,10 +32,16 @@ test "the keys do what the help says" {
   expect tab.is_visible("Pause")
 }
 
+test "the help explains an evening" {
+  tab = open_tab("/")
+  tab.click("Help")
+  expect ["Add to evening", "Run the evening", "debrief"].all(it => tab.has_text(role(:dialog), it))
+}
+
 test "every screen fits a phone" {
   tab = open_tab("/")
   tab.resize(360, 740)
-  for control in ["Explore", "Compare", "Quiz", "Onside"] {
+  for control in ["Explore", "Compare", "Quiz", "Onside", "Evening"] {
     tab.click(control)
     expect not tab.overflows_horizontally(css("html, figcaption, .key"))
   }

@@ -31,10 +31,24 @@ pub view Help() {
         "running, the assistant too. The ball still counts from where it was played."
       </p>
       <p>"Real assistants learn to allow for both errors. This one allows for neither."</p>
+      <h3>"Plan an evening"</h3>
+      <p>
+        "“Add to evening” copies a setup to the list on Evening, which holds up to 20 calls. There you "
+        "can rename, move or remove one, open it as A, or replace its setup with A. Undo, Redo and "
+        "Copy link there act on the whole list."
+      </p>
+      <h3>"Run it, and go over it"</h3>
+      <p>
+        "In Quiz, “Run the evening” asks each call once, and hides its name until it’s answered. A "
+        "skipped call counts for nobody. The debrief gives both scores, and says whether getting in "
+        "line or looking on time would cure each of the assistant’s mistakes. Then you can ask the "
+        "missed ones again, or press Done."
+      </p>
       <h3>"Keys"</h3>
       <p>
         "The arrow keys move the piece that has the focus, and Shift takes longer strides. Enter "
-        "selects it, for the controls below the pictures."
+        "selects it, for the controls below the pictures. To move a call on Evening, press Enter on its "
+        "handle, then Up or Down, and Enter again."
       </p>
       <shortcuts.Sheet commands={keys.commands}/>
     </dialog.Dialog>
