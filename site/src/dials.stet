@@ -2,8 +2,8 @@
 import ./rules/changes { Change, is_to_assistant }
 import ./rules/cure { cure_for }
 import ./rules/pitch { far_touchline, top_speed }
-import ./rules/scene { Piece, Scene, longest_delay }
-import ./rules/working { Step, work_out }
+import ./rules/scene { Assistant, Piece, Scene, longest_delay }
+import ./rules/working { Step, perfectly_watched, work_out }
 import ./words
 
 pub type Dial = margin | offset | distance | delay | along(Piece) | across(Piece) | pass_speed
@@ -130,6 +130,17 @@ pub proof fn the_named_cure_gives_the_right_call(scene: Scene) {
   // The two together always do, in either order.
   claim calls_rightly(zeroed(zeroed(scene, :offset), :delay), scene)
   claim calls_rightly(zeroed(zeroed(scene, :delay), :offset), scene)
+
+  spec eye = perfectly_watched(scene).assistant.eye
+  prove identical(zeroed(scene, :offset), Scene {
+    ..scene,
+    assistant: Assistant { ..scene.assistant, eye },
+  })
+
+  prove identical(zeroed(scene, :delay), Scene {
+    ..scene,
+    assistant: Assistant { ..scene.assistant, delay: 0 },
+  })
 }
 
 // It goes by the original's truth, so that no cure can count by moving a player.

@@ -31,3 +31,8 @@ pub fn from_link(text: Str) -> Calls? {
   bytes = try codec.from_base64(text)
   json.try_decode<Calls>(try bytes.utf8())
 }
+
+pub proof fn a_list_reads_back(calls: Calls) {
+  claim json.try_decode<Calls>(json.encode(calls)) == calls
+  claim from_link(to_link(calls)) == calls
+}

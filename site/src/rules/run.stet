@@ -20,6 +20,10 @@ pub type Mark = right | wrong | skipped
 pub data Row { call: Call, reply: Reply }
 
 pub fn Row.mark(self) -> Mark {
+  // The mark agrees with the true margin that's shown beside it.
+  claim (result == :right) == (@reply == :answered(law.verdict(work_out(@call.scene).truth)))
+  claim (result == :skipped) == (@reply == :skipped)
+
   match @reply {
     :answered(guess) => if guess == @call.scene.play.verdict() { :right } else { :wrong }
     :skipped => :skipped
@@ -58,6 +62,7 @@ pub fn Run.end(edit self) {
 }
 
 pub fn Run.rows(self) -> List<Row> {
+  // Each call that's been dealt with has exactly one row.
   claim result.size == @replies.size
   claim every index, row in result { row.call == @calls[index] and row.reply == @replies[index] }
 
@@ -67,16 +72,20 @@ pub fn Run.rows(self) -> List<Row> {
 pub fn Run.score(self) -> Score {
   spec right = @rows().count(it => it.mark() == :right)
   spec wrong = @rows().count(it => it.mark() == :wrong)
-  spec skipped = @rows().count(it => it.mark() == :skipped)
 
-  // Each call counts exactly once, and the scores agree with the rows.
-  claim right + wrong + skipped == @replies.size
+  // The scores agree with the rows, and a skipped call counts for nobody.
   claim result.room == right and result.asked == right + wrong
   claim result.assistant
     == @rows().count(it => it.mark() != :skipped and work_out(it.call.scene).is_right())
 
+  rows = @rows()
   var score = no_score
-  for row in @rows() {
+  for done, row in rows {
+    invariant score.room == rows[..done].count(it => it.mark() == :right)
+    invariant score.asked == score.room + rows[..done].count(it => it.mark() == :wrong)
+    invariant score.assistant
+      == rows[..done].count(it => it.mark() != :skipped and work_out(it.call.scene).is_right())
+
     if row.answer() is some(answer) { score.add(answer) }
   }
 
@@ -85,3 +94,7 @@ pub fn Run.score(self) -> Score {
 
 // The calls that the room got wrong or skipped, in order.
 pub fn Run.missed(self) -> Calls { @rows().filter(it => it.mark() != :right).map(it => it.call) }
+
+pub proof fn a_kept_run_reads_back(run: Run?) {
+  claim json.try_decode<Run?>(json.encode(run)) == some(run)
+}
