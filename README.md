@@ -68,7 +68,8 @@ the true margin and the assistant's outcome.
   in line" or "Look on time" if just that one of those two buttons would do alone, "Either would do"
   if each would, and "Needs both" if neither would.
 - *Ask the missed ones* starts a new run of those that the room got wrong or skipped, in order.
-- *Done* returns to the ordinary quiz. Until then no setup is showing, so there's none to link to.
+- *Done* forgets the run, and returns to the ordinary quiz.
+- The debrief shows no setup, so *Copy link* is off there.
 
 ## What's kept
 
@@ -158,6 +159,14 @@ These hold for every scene. Each file that's named is under site/src, and most a
   a lane has no good place just when the call from in line is wrong (safe_zone.stet).
 - The scores, and any setup that's within the limits below, read back exactly from the JSON that
   they're kept as (link.stet, score.stet). Saving and restoring them is only tested.
+- **Each call of a run has exactly one row, as right, wrong or skipped, and both scores agree with
+  the rows.** A reply goes to the next call and changes no earlier one, and ending a run skips just
+  those that remain. An answer is marked right just when it's the true verdict (run.stet).
+- **The cure that's named always gives the right call.** One is named for just the wrong calls, and
+  says exactly which of the changes that *Get in line* and *Look on time* ask for would do alone.
+  The two together always do (dials.stet).
+- Any list reads back exactly from the text of its link, and any list or run from the JSON that it's
+  kept as (calls.stet, run.stet). Copying, opening, saving and restoring them is only tested.
 - The smaller sums inside a step add up to it, and so do the distances that are to be drawn for it
   (explanation.stet, diagram.stet).
 - A piece that's put on a spot that it's allowed, or given a run that it's allowed, gets just that
@@ -175,12 +184,22 @@ with speeds and a delay that are in range. A link that breaks one is refused, an
 shirt that's worn twice on a side, or a delay that's finer than 0.01 s. A kept setup is held to the
 same limits, and a kept score can't have more right calls than were asked.
 
+A list that's linked or kept is held to 20 calls, each with a name that's allowed and a setup within
+those limits. So is a kept run, which also can't be empty, or have more replies than calls.
+
 ## What's only tested
 
 - **That the quiz hides its answer.** It's tried on every teaching scene, on made-up calls, by each
   way to a new call, with the shading on, after every shortcut and through a replay. An onside and
   an offside that look the same also have to be asked in the same words, from the same camera.
   Whatever is pressed beside the picture, it only stands still at the glance.
+- **That a run hides each call's name and answer,** on five teaching scenes, after every shortcut.
+- That a run asks its calls in order, whatever happens to A, the list or an answered scene, and that
+  the missed ones are just those that were wrong or skipped.
+- The changes to the list and their Undo, what the debrief shows, and that both fit a phone and work
+  by keyboard.
+- That labels keep off the players, and that the receiver is drawn over anyone in front of him. If a
+  picture has no room anywhere, as when one player fills the view, a label stays in its usual place.
 - That the figures and the verdict on the page are the working's, and that the camera, the players
   and the line of sight agree with it. These use generated scenes, with teams of every size, any
   receiver, close calls and ties. A test counts that there are plenty of the awkward cases.
@@ -207,8 +226,8 @@ In site/src, rules/ has the football and drawing/ has the cameras and shapes, bo
 functions. state/ has the vars, and views/ has the markup, with its styles and tests beside it. At the
 top, saved/ records the types that are kept, and `stet check` compares any change with them.
 
-The page uses Stet's look, icons, tabs, dialog, toasts, shortcuts, storage, extra/data_table and
-extra/undo. It leaves these:
+The page uses Stet's look, icons, tabs, dialog, toasts, shortcuts, storage, extra/data_table,
+extra/sortable and extra/undo. It leaves these:
 
 - extra/zoomable, because a drag here moves a piece, and pieces and labels have to keep their size
   when the pitch is zoomed.
