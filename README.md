@@ -71,12 +71,34 @@ the true margin and the assistant's outcome.
 - *Done* forgets the run, and returns to the ordinary quiz.
 - The debrief shows no setup, so *Copy link* is off there.
 
+## Round figures
+
+*Round figures*, beside Help, writes every length to one decimal, on the page and for a screen
+reader. The R key works it too, except in a field or a dialog. It's off on a first visit, isn't in
+any link, and isn't a step for Undo. It never changes a setup, a call, a score, a cure or the shading.
+
+A whole number of tenths is shown as just that. Any other length is shown as one of the two tenths
+on either side of it, and zero has no sign. That's the nearer tenth, with a half going away from
+zero, unless one of these needs the other:
+
+- **The figures still add up.** The steps sum to the apparent margin, and a step's smaller sums, and
+  its labels in the pictures, sum to that step. So +0.80, −1.36, +0.24 and −0.32 m read +0.8, −1.4,
+  +0.2 and −0.4 m. The apparent margin gives way before a step does, and a step's second part before
+  its first. That way a printed sum, such as 6.0 m/s × 0.04 s, usually keeps its nearer tenth.
+- **Level is onside, so an offside never reads 0.0 m.** One of 0.04 m reads 0.1 m, and a step gives
+  way if it has to. An onside of 0.04 m can read "0.0 m onside", but is never called level.
+- **A margin reads the same everywhere.** "Now looks" has the apparent margin's figure at the glance,
+  and the sum of the first two steps at the kick.
+
+Compare's "B − A" is simply the difference of the two figures beside it. Speeds, times and the names
+of calls aren't rounded.
+
 ## What's kept
 
-This browser keeps setup A, setup B if you've changed it, both quiz scores, the evening's list and
-any run. A reload or a later visit opens on Explore with exactly those. Undo's history, the ordinary
-quiz's question and changes to an answered quiz scene aren't kept. A drag is kept once it's let go,
-so a cancelled one never is.
+This browser keeps setup A, setup B if you've changed it, both quiz scores, the evening's list, any
+run and the *Round figures* switch. A reload or a later visit opens on Explore with exactly those.
+Undo's history, the ordinary quiz's question and changes to an answered quiz scene aren't kept. A
+drag is kept once it's let go, so a cancelled one never is.
 
 - **A kept B still counts as changed,** so Compare doesn't replace it. *A, seen perfectly* makes it
   A with a perfect assistant, as one step for Undo.
@@ -85,10 +107,10 @@ so a cancelled one never is.
   change. A damaged link leaves the kept A showing, and says so. If the browser won't copy a link,
   it's put in the address bar, and reloading that tab doesn't open it. An evening's link comes and
   goes from the address bar by the same rules.
-- **With two tabs,** the latest change to each of A, B, the scores, the list and the run wins, and
-  neither tab alters what the other is showing. The two scores are kept together, since they count
-  the same calls.
-- **If one of those five can't be read,** it starts as on a first visit, and the page says so, on
+- **With two tabs,** the latest change to each of A, B, the scores, the list, the run and the switch
+  wins, and neither tab alters what the other is showing. The two scores are kept together, since
+  they count the same calls.
+- **If one of those six can't be read,** it starts as on a first visit, and the page says so, on
   that visit only. Any that can be read still comes back.
 - **If the browser won't save,** the page says so once a visit, and goes on working. A link then
   stays in the address bar, so a reload opens it again.
