@@ -5,4 +5,4 @@ header { display: flex; flex-wrap: wrap; justify-content: space-between; align-i
 .debrief :global(tr) { --row-background: white; }
 .name { white-space: normal; overflow-wrap: anywhere; }
 .mark { padding: 0.15rem 0.7rem; border-radius: 2rem; font-weight: 600; white-space: nowrap; }
-.skipped { background: var(--edge); }
+.skipped { background: #ececec; color: var(--ink); }

@@ -62,7 +62,8 @@ pub view Debrief(run: Run) {
         match field {
           "name" => <b class="name">{row.name}</b>
           "room" => <span
-            class="mark call"
+            class="mark"
+            class.call={row.mark != :skipped}
             class.right={row.mark == :right}
             class.skipped={row.mark == :skipped}
           >

@@ -36,6 +36,13 @@ test "the debrief has both scores and a row for each call" {
   expect shown_scores(tab) == ["0 of 0", "0 of 0"]
 }
 
+test "only an answer gets a call's red or green, and a skipped one is neutral" {
+  tab = debrief_the_five()
+  expect tab.texts(css(".mark.call:not(.right)")) == ["Offside, wrong", "Offside, wrong"]
+  expect tab.texts(css(".mark.call.right")) == ["Offside, right", "Onside, right"]
+  expect tab.texts(css(".mark.skipped")) == ["Skipped"]
+}
+
 test "the missed ones are asked again, in order and unnamed, until none is left" {
   tab = debrief_the_five()
   tab.click("Ask the missed ones")
