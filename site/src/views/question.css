@@ -6,7 +6,7 @@ p { margin: 0; }
 .question #quiz-heading { font-size: 1.6rem; line-height: 1.2; }
 
 .votes { display: grid; grid-template-columns: 1fr 1fr; gap: 0.7rem; }
-.votes button { height: 4.5rem; border-radius: 14px; color: white; font-size: 1.35rem; font-weight: 700; }
+.votes button { height: 4.5rem; padding-inline: 0; border-radius: 14px; color: white; font-size: 1.35rem; font-weight: 700; }
 .votes button:hover { filter: brightness(1.12); }
 .onside { background: #15803d; }
 .offside { background: var(--attack); }
