@@ -2,6 +2,7 @@
 import ./rules/changes { Change, is_to_assistant }
 import ./rules/cure { cure_for }
 import ./rules/pitch { far_touchline, top_speed }
+import ./rules/rounding { Precision }
 import ./rules/scene { Assistant, Piece, Scene, longest_delay }
 import ./rules/working { Step, perfectly_watched, work_out }
 import ./words
@@ -71,12 +72,12 @@ pub fn Dial.value(self, scene: Scene) -> Int {
   }
 }
 
-pub fn Dial.reading(self, scene: Scene) -> Text {
+pub fn Dial.reading(self, scene: Scene, precision: Precision) -> Text {
   value = @value(scene)
   match self {
-    :margin => words.margin(value)
-    :offset => words.offset(value)
-    :distance => words.metres(value)
+    :margin => words.true_margin(value, precision)
+    :offset => words.offset(value, precision)
+    :distance => words.metres(value, precision)
     :delay => words.seconds(value)
     :along(_) | :across(_) | :pass_speed => words.speed(value)
   }

@@ -1,5 +1,6 @@
 // Each step of the working in words, with the smaller sums that make it up.
 import ./rules/pitch { distance_run }
+import ./rules/rounding { Precision }
 import ./rules/scene { Play, Scene }
 import ./rules/sight { look, marker_spot }
 import ./rules/working { Step, work_out }
@@ -8,12 +9,22 @@ import ./words { attacker_name, marker_name, metres }
 pub data Term { label: Text, amount: Int }
 pub data Explanation { summary: Text, terms: List<Term> = [] }
 
-pub fn explain(scene: Scene, step: Step) -> Explanation {
+pub fn explain(scene: Scene, step: Step, precision: Precision) -> Explanation {
+  Explanation { summary, terms } = explain_exactly(scene, step, precision)
+  amounts = precision.round_parts(terms.map(it => it.amount), step, work_out(scene))
+  Explanation {
+    summary,
+    terms: List.filled_by(terms.size, index => Term { ..terms[index], amount: amounts[index] }),
+  }
+}
+
+// Its words are written to this precision, but its amounts aren't rounded yet.
+fn explain_exactly(scene: Scene, step: Step, precision: Precision) -> Explanation {
   claim result.terms.sum(it => it.amount) == work_out(scene).amount(step)
 
   match step {
     :truth => explain_truth(scene.play)
-    :angle => explain_angle(scene)
+    :angle => explain_angle(scene, precision)
     :glance => explain_glance(scene)
     :apparent => explain_apparent(scene)
   }
@@ -37,7 +48,7 @@ fn explain_truth(play: Play) -> Explanation {
   }
 }
 
-fn explain_angle(scene: Scene) -> Explanation {
+fn explain_angle(scene: Scene, precision: Precision) -> Explanation {
   if scene.offset() == 0 {
     return Explanation {
       summary: "The assistant is looking straight along the offside line, so nothing is distorted.",
@@ -48,7 +59,8 @@ fn explain_angle(scene: Scene) -> Explanation {
   sight = look(scene, 0)
   name = marker_name(scene.play, sight.line.marker)
   marker = marker_spot(scene.play, sight.line.marker, 0)
-  var summary = "The assistant is {words.offset(scene.offset())} of the line", terms = List<Term>()
+  var summary = "The assistant is {words.offset(scene.offset(), precision)} of the line"
+  var terms = List<Term>()
   if sight.line.marker != line.marker {
     terms.push(Term {
       label: "Judging by {name}, not {marker_name(scene.play, line.marker)}",
@@ -62,19 +74,19 @@ fn explain_angle(scene: Scene) -> Explanation {
   // These are the sides of two similar triangles, which meet at the marker.
   (out, beyond, away) = (sight.eye.x - spot.x, sight.attacker.y - spot.y, spot.y + sight.eye.back)
   terms.push(Term {
-    label: "{metres(out)} out × {metres(beyond)} beyond ÷ {metres(away)} away",
+    label: "{metres(out, precision)} out × {metres(beyond, precision)} beyond ÷ {metres(away, precision)} away",
     amount: spot.x - sight.line.x,
   })
 
   Explanation {
-    summary: "{summary}, and sights through {name}. {attacker_name(scene.play)} is {side(beyond)}.",
+    summary: "{summary}, and sights through {name}. {attacker_name(scene.play)} is {side(beyond, precision)}.",
     terms,
   }
 }
 
-fn side(beyond: Int) -> Text {
+fn side(beyond: Int, precision: Precision) -> Text {
   if beyond == 0 { return "just as far across" }
-  "{metres(beyond.abs())} {if beyond > 0 { "further across" } else { "nearer the touchline" }}"
+  "{metres(beyond.abs(), precision)} {if beyond > 0 { "further across" } else { "nearer the touchline" }}"
 }
 
 fn explain_glance(scene: Scene) -> Explanation {

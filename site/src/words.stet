@@ -1,9 +1,10 @@
 // How the page words its figures and names.
 import ./rules/law { Marker }
 import ./rules/pitch { grid }
+import ./rules/rounding { Precision }
 import ./rules/safe_zone { good_stretch }
 import ./rules/scene { Piece, Play, Player, Scene }
-import ./rules/working { Outcome }
+import ./rules/working { Outcome, Working }
 
 pub fn defender_name(player: Player) -> Text {
   if player.shirt == 1 { "Goalkeeper" } else { "Defender {player.shirt}" }
@@ -30,10 +31,15 @@ pub fn moment(time: Int) -> Text {
   "{seconds(time.abs())} {if time < 0 { "before" } else { "after" }} the kick"
 }
 
-pub fn metres(centimetres: Int) -> Text { "{hundredths(centimetres)} m" }
+// A length that's part of a sum has to have been rounded along with the rest of that sum.
+pub fn metres(centimetres: Int, precision: Precision) -> Text {
+  figure = hundredths(precision.round(centimetres))
+  "{if precision == :tenths { figure[..figure.size - 1] } else { figure }} m"
+}
 
-pub fn signed_metres(centimetres: Int) -> Text {
-  if centimetres > 0 { "+{metres(centimetres)}" } else { metres(centimetres) }
+pub fn signed_metres(centimetres: Int, precision: Precision) -> Text {
+  sign = if precision.round(centimetres) > 0 { "+" } else { "" }
+  "{sign}{metres(centimetres, precision)}"
 }
 
 // The controls set speeds to a tenth, but a link can hold a finer one.
@@ -42,25 +48,36 @@ pub fn speed(centimetres_a_second: Int) -> Text {
   "{(F64(centimetres_a_second) / 100.0).to_fixed(places).replace("-", "−")} m/s"
 }
 
-pub fn margin(centimetres: Int) -> Text {
+pub fn true_margin(centimetres: Int, precision: Precision) -> Text {
+  margin(centimetres, centimetres, precision)
+}
+
+// A margin that's seen during the pass that has this working.
+pub fn seen_margin(centimetres: Int, working: Working, precision: Precision) -> Text {
+  margin(centimetres, precision.round_margin(centimetres, working), precision)
+}
+
+// The words go by the margin itself, and never by its figure.
+fn margin(centimetres: Int, figure: Int, precision: Precision) -> Text {
   if centimetres == 0 { return "level, so onside" }
-  "{metres(centimetres.abs())} {law.verdict(centimetres).name}"
+  "{metres(figure.abs(), precision)} {law.verdict(centimetres).name}"
 }
 
 // How far the assistant is from the offside line.
-pub fn offset(centimetres: Int) -> Text {
+pub fn offset(centimetres: Int, precision: Precision) -> Text {
   if centimetres == 0 { return "in line" }
-  "{metres(centimetres.abs())} {if centimetres > 0 { "goal-side" } else { "upfield" }}"
+  "{metres(centimetres.abs(), precision)} {if centimetres > 0 { "goal-side" } else { "upfield" }}"
 }
 
 // The good stretch of the assistant's own lane.
-pub fn advice(scene: Scene) -> Text {
+pub fn advice(scene: Scene, precision: Precision) -> Text {
   good = good_stretch(scene, scene.assistant.eye.back)
     else return "No good place: even in line, the glance is too late."
 
   if good.first == good.last { return "Good only in line." }
   line = scene.play.line().x
-  "Good from {offset(good.first * grid - line)} to {offset(good.last * grid - line)}."
+  (first, last) = (good.first * grid - line, good.last * grid - line)
+  "Good from {offset(first, precision)} to {offset(last, precision)}."
 }
 
 pub fn attacker_name(play: Play) -> Text { "No. {play.attacker().shirt}" }
@@ -81,4 +98,8 @@ pub table outcome_name(outcome: Outcome) -> Str {
   :missed_offside => "Offside missed"
 }
 
-expect [-105, -5, 0, 1200].map(signed_metres) == ["−1.05 m", "−0.05 m", "0.00 m", "+12.00 m"]
+expect [-105, -5, 0, 1200].map(it => signed_metres(it, :centimetres))
+  == ["−1.05 m", "−0.05 m", "0.00 m", "+12.00 m"]
+
+expect [-105, -4, 0, 4, 5, 1195].map(it => signed_metres(it, :tenths))
+  == ["−1.1 m", "0.0 m", "0.0 m", "0.0 m", "+0.1 m", "+12.0 m"]

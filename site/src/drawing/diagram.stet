@@ -1,6 +1,7 @@
 // The geometry behind each step of the working, as shapes on the grass.
 import ./points { Point, eye_point, point, spot_point }
 import ../rules/pitch { Time, far_touchline }
+import ../rules/rounding { Precision }
 import ../rules/scene { Scene, last_lane }
 import ../rules/sight { look, marker_spot }
 import ../rules/working { Step, work_out }
@@ -24,6 +25,11 @@ pub fn spans(scene: Scene, step: Step) -> List<Span> {
     }
     :apparent => [Span { from: glance.line.x, to: glance.attacker.x, y: glance.attacker.y }]
   }
+}
+
+// The figure on each span's label.
+pub fn span_figures(scene: Scene, step: Step, precision: Precision) -> List<Int> {
+  precision.round_parts(spans(scene, step).map(it => it.to - it.from), step, work_out(scene))
 }
 
 pub fn true_line(scene: Scene) -> List<Point> { across_at(scene.play.line().x) }

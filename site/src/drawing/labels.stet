@@ -12,9 +12,10 @@ const label_reach = vec2(40.0, 14.0)
 // The arrow runs from `start` to `end`, which are above or below `from` and `to` on the grass.
 pub data Gauge { amount: Int, from: Point, to: Point, start: Point, end: Point, label: Point }
 
-// `lift` is how far up the picture the first is set.
+// `amounts` has a figure for each span. `lift` is how far up the picture the first is set.
 pub fn lay_out(
   spans: [Span],
+  amounts: [Int],
   camera: Camera,
   lift: F64,
   players: [Patch],
@@ -30,7 +31,7 @@ pub fn lay_out(
     wanted = vec2((from.x + to.x) / 2.0, if is_below { level + 20.0 } else { level - 19.0 })
     taken = gauges.map(it => Patch { middle: it.label, reach: label_reach }) + players
     gauges.push(Gauge {
-      amount: span.to - span.from,
+      amount: amounts[row],
       from,
       to,
       start: vec2(from.x, level),

@@ -1,5 +1,3 @@
-import ./working { Step }
-
 fn steps(truth: Int, angle: Int, glance: Int) -> Working {
   Working { truth, angle, glance, apparent: truth + angle + glance }
 }
@@ -36,8 +34,8 @@ test "a margin that's seen has the working's figure at the kick and at the glanc
 }
 
 test "a step's second part gives way before its first, unless it's already round" {
-  expect Precision.tenths.round_parts([14, 4], 20) == [10, 10]
-  expect Precision.tenths.round_parts([35, 0], 30) == [30, 0]
-  expect Precision.tenths.round_parts([-136], -130) == [-130]
-  expect Precision.tenths.round_parts([], 0) == []
+  expect Precision.tenths.round_parts([14, 4], :glance, steps(0, 0, 18)) == [10, 10]
+  expect Precision.tenths.round_parts([35, 0], :glance, steps(-100, 35, 35)) == [30, 0]
+  expect Precision.tenths.round_parts([-136], :angle, steps(80, -136, 60)) == [-130]
+  expect Precision.tenths.round_parts([], :angle, steps(0, 0, 18)) == []
 }

@@ -78,7 +78,7 @@ test "a cancelled drag leaves Redo as it was" {
 test "a key that's pressed during a drag doesn't split it" {
   tab = open_tab("/")
   carry(tab, "Defender 3", 34.0, 9.0)
-  tab.press("s")
+  tab.press(each("s", "r"))
   further = from_metres(tab, 36.0, 9.0)
   tab.point_at(overhead(), further.x, further.y)
   tab.pointer_up()
@@ -276,12 +276,12 @@ test "whatever is done in Compare, Undo and Redo keep every version of both setu
   for _ in 0..16 {
     perform(tab, edit model, Slot.all[dice.below(2)], Deed.all[dice.below(Deed.all.size)])
     expect tab.texts(css(".overhead .key b"))
-      == model.map(it => "At the kick: {words.margin(it.margin())}")
+      == model.map(it => "At the kick: {words.true_margin(it.margin(), :centimetres)}")
   }
 
   // A reload has the version of each that was showing.
   tab.reload()
   perform(tab, edit model, :a, :leave_and_return)
   expect tab.texts(css(".overhead .key b"))
-    == model.map(it => "At the kick: {words.margin(it.margin())}")
+    == model.map(it => "At the kick: {words.true_margin(it.margin(), :centimetres)}")
 }

@@ -1,11 +1,12 @@
 // Keyboard shortcuts, for a coach who is standing beside a projector.
 import widgets/shortcuts { Command }
 import ./board
+import ./figures
 import ./screens
 import ./spotlight
 import ../rules/working { Step }
 
-pub type Shortcut = light(Step) | play | shade | undo | redo
+pub type Shortcut = light(Step) | play | shade | round | undo | redo
 
 pub live commands: List<Command<Shortcut>> = [
   Command { id: :light(:truth), label: "Light up the true margin", keys: "1" },
@@ -14,6 +15,7 @@ pub live commands: List<Command<Shortcut>> = [
   Command { id: :light(:apparent), label: "Light up the apparent margin", keys: "4" },
   Command { id: :play, label: "Play or pause", keys: "p" },
   Command { id: :shade, label: "Shade where to stand", keys: "s" },
+  Command { id: :round, label: "Round figures, on or off", keys: "r" },
   Command { id: :undo, label: "Undo", keys: "mod+z" },
   Command { id: :redo, label: "Redo", keys: "mod+shift+z" },
 ]
@@ -33,6 +35,7 @@ pub fn hear(press: KeyEvent) {
     :light(step) => if not screens.is_asking { spotlight.light(step) }
     :play => screens.play_or_stop()
     :shade => spotlight.toggle_safe_zone()
+    :round => if not press.repeat { figures.toggle() }
     :undo => screens.step_back()
     :redo => screens.step_forward()
   }

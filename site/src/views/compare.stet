@@ -6,8 +6,10 @@ import ./inspector { Inspector }
 import ./slider { StepSliders }
 import ./timeline { Timeline }
 import ../rules/lessons { Lesson, lesson_of }
+import ../rules/rounding { Precision }
 import ../rules/working { Step, Working, perfectly_watched, work_out }
 import ../state/board { Slot }
+import ../state/figures
 import ../state/spotlight
 import ../words { signed_metres }
 
@@ -16,12 +18,13 @@ const compared = [Slot.a, Slot.b]
 data Row { step: Step, a: Text, b: Text, difference: Text }
 Row is fields.Fields
 
-fn rows(a: Working, b: Working) -> List<Row> {
+fn rows(exact_a: Working, exact_b: Working, precision: Precision) -> List<Row> {
+  (a, b) = (precision.round_working(exact_a), precision.round_working(exact_b))
   Step.all.map(step => Row {
     step,
-    a: signed_metres(a.amount(step)),
-    b: signed_metres(b.amount(step)),
-    difference: signed_metres(b.amount(step) - a.amount(step)),
+    a: signed_metres(a.amount(step), precision),
+    b: signed_metres(b.amount(step), precision),
+    difference: signed_metres(b.amount(step) - a.amount(step), precision),
   })
 }
 
@@ -89,7 +92,7 @@ view Workings() {
     data_table.column("b", "B", sortable: false, width: 70, numeric: true),
     data_table.column("difference", "B − A", sortable: false, width: 70, numeric: true),
   ]
-  live steps = rows(work_out(board.scene_in(:a)), work_out(board.scene_in(:b)))
+  live steps = rows(work_out(board.scene_in(:a)), work_out(board.scene_in(:b)), figures.precision)
   live table = data_table.table(@steps, row => row.step.name, @columns, is_paged: false)
 
   <section class="panel workings" aria-label="Both workings">

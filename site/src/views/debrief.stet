@@ -3,8 +3,10 @@ import fields
 import extra/data_table
 import ./question { Onward, Scores }
 import ../rules/cure { cure_for }
+import ../rules/rounding { Precision }
 import ../rules/run { Mark, Row, Run }
 import ../rules/working { work_out }
+import ../state/figures
 import ../state/running
 import ../state/screens
 import ../words
@@ -21,7 +23,7 @@ data Cells {
 
 Cells is fields.Fields
 
-fn cells(index: Int, row: Row) -> Cells {
+fn cells(index: Int, row: Row, precision: Precision) -> Cells {
   working = work_out(row.call.scene)
   Cells {
     index,
@@ -32,7 +34,7 @@ fn cells(index: Int, row: Row) -> Cells {
       :answered(:offside) => "Offside, {row.mark().name}"
       :skipped => "Skipped"
     },
-    margin: words.signed_metres(working.truth),
+    margin: words.signed_metres(working.truth, precision),
     assistant: words.outcome_name(working.outcome()),
     cure: cure_for(row.call.scene)?.title else "",
   }
@@ -47,7 +49,7 @@ pub view Debrief(run: Run) {
     data_table.column("cure", "Cure", sortable: false),
   ]
   live rows = run.rows()
-  live shown = List.filled_by(@rows.size, index => cells(index, @rows[index]))
+  live shown = List.filled_by(@rows.size, index => cells(index, @rows[index], figures.precision))
 
   // A page has room for any run. Without pages, the rows that are out of view wouldn't be drawn.
   live table = data_table.table(@shown, row => "{row.index}", @columns)

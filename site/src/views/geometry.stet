@@ -6,6 +6,7 @@ import ../drawing/points { arrow, path, translate }
 import ../rules/pitch { Time }
 import ../rules/scene { Scene }
 import ../rules/working { Step }
+import ../state/figures
 import ../words
 
 // What lies on the grass, under the players.
@@ -37,8 +38,11 @@ pub view Measures(
   players: [Patch],
   height: F64,
 ) {
+  live spans = diagram.spans(scene, step)
+  live amounts = diagram.span_figures(scene, step, figures.precision)
+
   <g class="step-{step.name}">
-    for row, gauge in lay_out(diagram.spans(scene, step), camera, lift, players, height) key row {
+    for row, gauge in lay_out(@spans, @amounts, camera, lift, players, height) key row {
       <Measure gauge={gauge}/>
     }
   </g>
@@ -54,7 +58,7 @@ view Measure(gauge: Gauge) {
     <path class="arrow" d={arrow(start, end)}/>
     <g transform={translate(gauge.label)}>
       <rect x="-38" y="-12" width="76" height="23" rx="11.5"/>
-      <text y="5">{words.signed_metres(gauge.amount)}</text>
+      <text y="5">{words.signed_metres(gauge.amount, figures.precision)}</text>
     </g>
   </g>
 }

@@ -1,6 +1,7 @@
 import icons { Icon }
 import widgets/tabs
 import ./help { Help }
+import ../state/figures
 import ../state/running
 import ../state/screens { Screen }
 import ../state/sharing
@@ -31,7 +32,14 @@ pub view Masthead() {
       >
         <Icon name={icons.link}/>"Copy link"
       </button>
-      <Help/>
+      // These two stay side by side when the tools wrap.
+      <div class="pair">
+        <label class="rounding">
+          <input type="checkbox" role="switch" checked={figures.are_round} on.change={figures.toggle()}/>
+          "Round figures"
+        </label>
+        <Help/>
+      </div>
     </div>
   </header>
 }

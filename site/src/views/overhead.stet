@@ -10,6 +10,7 @@ import ../drawing/plan { Plan }
 import ../drawing/points { Point, picture_width, spot_point }
 import ../rules/scene { Piece }
 import ../state/board { Slot }
+import ../state/figures
 import ../state/keys
 import ../state/playback
 import ../state/spotlight
@@ -143,7 +144,7 @@ pub view Overhead(slot: Slot, height: F64) {
     </svg>
     if spotlight.shows_safe_zone { <Advice scene={@scene}/> }
     <p class="key step-truth">
-      <span>"Offside line"</span><b>"At the kick: {words.margin(@scene.play.margin())}"</b>
+      <span>"Offside line"</span><b>"At the kick: {words.true_margin(@scene.play.margin(), figures.precision)}"</b>
     </p>
   </figure>
 }

@@ -8,6 +8,7 @@ import ./touchline { Touchline }
 import ../rules/law { Verdict }
 import ../rules/score { Answer, Score }
 import ../state/board { Slot }
+import ../state/figures
 import ../words
 
 // Its children are the buttons that go below the scores.
@@ -54,7 +55,7 @@ view Clue(offset: Int, delay: Int) {
 
   <details>
     <summary>"Give the room a clue"</summary>
-    <p>"The assistant was {words.offset(offset)}, and looked {@timing}."</p>
+    <p>"The assistant was {words.offset(offset, figures.precision)}, and looked {@timing}."</p>
   </details>
 }
 
@@ -66,7 +67,7 @@ pub view Reveal(slot: Slot, answer: Answer, score: Score, children: view(), titl
       <strong>
         if answer.is_right() { "The room is right!" } else { "Not this time." }
       </strong>
-      " He was {words.margin(answer.working.truth)}."
+      " He was {words.true_margin(answer.working.truth, figures.precision)}."
     </p>
     <Scores score={score}/>
     <div class="row">

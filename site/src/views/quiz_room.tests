@@ -82,6 +82,13 @@ fn expect_hidden_after_each_key(tab: BrowserTab) {
     expect is_hidden(tab)
     expect tab.screen() == asked
   }
+
+  // R changes its own switch, and nothing below it.
+  question = tab.texts(css(".stage"))
+  for _ in 0..2 {
+    tab.press("r")
+    expect is_hidden(tab) and tab.texts(css(".stage")) == question
+  }
 }
 
 test "each telltale does show once the room has answered" {
@@ -157,7 +164,7 @@ test "an onside and an offside that look the same are asked in the same way" {
     tab.click("Give the room a clue")
   }
 
-  for key in shortcut_keys {
+  for key in shortcut_keys + ["r", "r"] {
     for tab in [onside, offside] { tab.press(key) }
     expect onside.screen() == offside.screen()
     expect onside.count(css("main *")) == offside.count(css("main *"))

@@ -8,6 +8,7 @@ import ../rules/pitch { Time, goal_line, grid }
 import ../rules/safe_zone { Stretch, good_stretch, lucky_stretches }
 import ../rules/scene { Scene, Setback, lane_width, last_lane }
 import ../state/board { Slot }
+import ../state/figures
 import ../words
 
 // Each place is shaded halfway to its neighbours.
@@ -82,5 +83,5 @@ pub view Shading(slot: Slot, scene: Scene, time: Time, plan: Plan) {
 }
 
 pub view Advice(scene: Scene) {
-  <p class="advice">{words.advice(scene)}</p>
+  <p class="advice">{words.advice(scene, figures.precision)}</p>
 }

@@ -154,7 +154,7 @@ test "it says so when a single step either way would be wrong" {
   var scene = sample(Assistant { eye: Eye { x: 3000 } })
   scene.play.attackers[0].spot.x = 3600
   scene.play.defenders[0].spot.x = 3600
-  expect words.advice(scene) == "Good only in line."
+  expect words.advice(scene, :centimetres) == "Good only in line."
 }
 
 test "each setup in Compare has its own sentence, and so does an answered question" {

@@ -1,19 +1,21 @@
 import ../dials { Dial, dials_for, zero_label }
 import ../rules/working { Step }
 import ../state/board { Slot }
+import ../state/figures
 
 pub view Slider(slot: Slot, dial: Dial) {
   var is_held = false
   live gesture = board.one_gesture(slot, @is_held)
 
   scene = board.scene_in(slot)
+  reading = dial.reading(scene, figures.precision)
 
   <div class="slider">
     <span>{dial.label(scene)}</span>
     <input
       type="range"
       aria-label={dial.label(scene)}
-      aria-valuetext={dial.reading(scene)}
+      aria-valuetext={reading}
       min={dial.limits(scene).0}
       max={dial.limits(scene).1}
       step="10"
@@ -23,7 +25,7 @@ pub view Slider(slot: Slot, dial: Dial) {
       on.pointerup={@is_held = false}
       on.pointerleave={@is_held = false}
     />
-    <b class="reading">{dial.reading(scene)}</b>
+    <b class="reading">{reading}</b>
   </div>
 }
 

@@ -4,12 +4,16 @@ import ./slider { StepSliders }
 import ../explanation { explain }
 import ../rules/working { Step, Working, work_out }
 import ../state/board { Slot }
+import ../state/figures
 import ../state/spotlight
 import ../words
 
 pub view Steps(slot: Slot) {
   live scene = board.scene_in(slot)
   live working = work_out(@scene)
+  live shown = figures.precision.round_working(@working)
+  live truth = words.true_margin(@working.truth, figures.precision)
+  live looks = words.seen_margin(@working.apparent, @working, figures.precision)
 
   <section class="panel working" aria-label="The working">
     <header><h2>"The working"</h2><small>"Touch a step to see it and vary it"</small></header>
@@ -26,7 +30,9 @@ pub view Steps(slot: Slot) {
               if step == :apparent { "=" } else { "{Int(step) + 1}" }
             </span>
             <span>{step.title}</span>
-            <span class="amount">{words.signed_metres(@working.amount(step))}</span>
+            <span class="amount">
+              {words.signed_metres(@shown.amount(step), figures.precision)}
+            </span>
             <Bar working={@working} step={step}/>
           </button>
           if step == spotlight.step {
@@ -39,8 +45,8 @@ pub view Steps(slot: Slot) {
       <Icon name={if @working.apparent > 0 { icons.flag } else { icons.flag_off }}/>
       <span>
         <strong>"{words.outcome_name(@working.outcome())}."</strong>
-        " {words.attacker_name(@scene.play)} is {words.margin(@working.truth)}, "
-        "{if @working.is_right() { "and" } else { "but" }} looks {words.margin(@working.apparent)}."
+        " {words.attacker_name(@scene.play)} is {@truth}, "
+        "{if @working.is_right() { "and" } else { "but" }} looks {@looks}."
       </span>
     </p>
   </section>
@@ -70,14 +76,16 @@ view Bar(working: Working, step: Step) {
 }
 
 view Detail(slot: Slot, step: Step) {
-  live explanation = explain(board.scene_in(slot), step)
+  live explanation = explain(board.scene_in(slot), step, figures.precision)
 
   // The sliders come first, so that they hold still while the words below them change length.
   <div class="detail">
     <StepSliders slot={slot} step={step}/>
     <p>{@explanation.summary}</p>
     for index, term in @explanation.terms key index {
-      <p class="term"><span>{term.label}</span>" "<b>{words.signed_metres(term.amount)}</b></p>
+      <p class="term">
+        <span>{term.label}</span>" "<b>{words.signed_metres(term.amount, figures.precision)}</b>
+      </p>
     }
   </div>
 }

@@ -9,6 +9,8 @@ import ../drawing/points { picture_width, spot_point, translate }
 import ../rules/law
 import ../rules/scene { Scene }
 import ../rules/sight { look }
+import ../rules/working { work_out }
+import ../state/figures
 import ../state/playback
 import ../state/spotlight
 import ../words
@@ -18,13 +20,14 @@ pub view Touchline(scene: Scene, height: F64, is_bare: Bool = false) {
   live time = playback.playhead.time(scene)
   live lens = Perspective.of_assistant(scene, @time, height)
   live sight = look(scene, @time)
-  live figures = actors(scene.play, @time, @lens)
+  live working = work_out(scene)
+  live cast = actors(scene.play, @time, @lens)
   live feet = @lens.to_screen(spot_point(@sight.attacker))
   live head = @lens.to_screen(spot_point(@sight.attacker), above: 190.0)
   live looks: Text = if is_bare {
     law.verdict(@sight.margin()).name
   } else {
-    words.margin(@sight.margin())
+    words.seen_margin(@sight.margin(), @working, figures.precision)
   }
 
   <figure class="picture touchline">
@@ -38,11 +41,11 @@ pub view Touchline(scene: Scene, height: F64, is_bare: Bool = false) {
       if not is_bare {
         <Lines scene={scene} step={spotlight.step} time={@time} camera={:touchline(@lens)}/>
       }
-      for index, actor in @figures key index {
+      for index, actor in @cast key index {
         <Figure actor={actor} lens={@lens}/>
       }
       // A see-through copy of the receiver shows only where someone is in front of him.
-      if @figures.first_where(it => it.is_receiver(scene.play)) is some(receiver) {
+      if @cast.first_where(it => it.is_receiver(scene.play)) is some(receiver) {
         <Figure actor={receiver} lens={@lens} is_ghost={true}/>
       }
       <path class="pointer" transform={translate(@head)} d="M0 -2l-7 -11h14Z"/>
@@ -52,7 +55,7 @@ pub view Touchline(scene: Scene, height: F64, is_bare: Bool = false) {
           step={spotlight.step}
           camera={:touchline(@lens)}
           lift={@feet.y - @head.y + 24.0}
-          players={@figures.map(it => it.patch(@lens))}
+          players={@cast.map(it => it.patch(@lens))}
           height={height}
         />
       }
