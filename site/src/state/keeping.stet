@@ -4,6 +4,7 @@ import storage
 import widgets/toasts
 import ./board
 import ./evening
+import ./figures
 import ./quiz
 import ./running
 import ../rules/calls { Calls }
@@ -18,14 +19,16 @@ const b_key = "offside-setup-b"
 const scores_key = "offside-scores"
 const list_key = "offside-evening"
 const run_key = "offside-run"
+const switch_key = "offside-round-figures"
 
 live kept_a = storage.slot<SoundScene?>(a_key, none, shows_notice: false)
 live kept_b = storage.slot<SoundScene?>(b_key, none, shows_notice: false)
 live kept_scores = storage.slot(scores_key, no_score, shows_notice: false)
 live kept_list = storage.slot<Calls>(list_key, [], shows_notice: false)
 live kept_run = storage.slot<Run?>(run_key, none, shows_notice: false)
+live kept_switch = storage.slot(switch_key, false, shows_notice: false)
 
-data Work { a: Scene, b: Scene?, scores: Score, list: Calls, run: Run? }
+data Work { a: Scene, b: Scene?, scores: Score, list: Calls, run: Run?, are_round: Bool }
 
 live work = Work {
   a: board.finished(:a),
@@ -33,6 +36,7 @@ live work = Work {
   scores: quiz.scores,
   list: evening.list,
   run: running.current,
+  are_round: figures.are_round,
 }
 
 // The work as this tab last restored or saved it.
@@ -49,7 +53,8 @@ pub fn restore() {
       or @kept_b.is_unreadable
       or @kept_scores.is_unreadable
       or @kept_list.is_unreadable
-      or @kept_run.is_unreadable {
+      or @kept_run.is_unreadable
+      or @kept_switch.is_unreadable {
     toasts.show(
       "Your kept work couldn’t be read, so whatever was lost starts afresh.",
       kind: :warning,
@@ -62,12 +67,14 @@ pub fn restore() {
   if @kept_scores.is_unreadable { forget(scores_key) }
   if @kept_list.is_unreadable { forget(list_key) }
   if @kept_run.is_unreadable { forget(run_key) }
+  if @kept_switch.is_unreadable { forget(switch_key) }
 
   // The run comes first, so that A is the setup that was last touched.
   running.restore(@kept_run.value)
   board.restore(@kept_a.value, @kept_b.value)
   quiz.restore(@kept_scores.value)
   evening.restore(@kept_list.value)
+  figures.restore(@kept_switch.value)
   @previous = @work
 }
 
@@ -82,6 +89,7 @@ task save_changes {
   if @work.scores != before.scores { @kept_scores.set(@work.scores) }
   if @work.list != before.list { @kept_list.set(@work.list) }
   if @work.run != before.run { @kept_run.set(@work.run) }
+  if @work.are_round != before.are_round { @kept_switch.set(@work.are_round) }
   @previous = @work
 }
 
@@ -91,6 +99,7 @@ task warn_once {
     or @kept_scores.has_failed
     or @kept_list.has_failed
     or @kept_run.has_failed
+    or @kept_switch.has_failed
 
   if @has_warned { return }
   @has_warned = true

@@ -283,3 +283,52 @@ test "if the browser won't save the run, the page says so and goes on working" {
   tab.click("Skip")
   expect tab.is_visible(unsaved) and tab.is_visible("Call 2 of 5")
 }
+
+test "Round figures is kept through a reload and a link, whether it's on or off" {
+  tab = open_tab("/")
+  tab.click("Own half")
+  address = link_to(copied_scene(tab))
+  tab.click("Dead level")
+  tab.press("r")
+  tab.reload()
+  expect tab.is_checked("Round figures")
+  tab.visit(address)
+  expect tab.is_checked("Round figures") and amounts(tab) == ["−1.0 m", "0.0 m", "+2.4 m", "+1.4 m"]
+  tab.click("Undo")
+  expect tab.is_checked("Round figures") and lesson(tab) == "Dead level"
+  tab.press("r")
+  tab.reload()
+  expect not tab.is_checked("Round figures")
+}
+
+test "with two tabs, the latest change to the switch wins, and no other change touches it" {
+  (one, other) = (open_tab("/"), open_tab("/"))
+  one.press("r")
+  other.click("Own half")
+  expect not other.is_checked("Round figures")
+  one.reload()
+  expect one.is_checked("Round figures") and lesson(one) == "Own half"
+  for _ in 0..2 { other.press("r") }
+  expect one.is_checked("Round figures")
+  one.reload()
+  expect not one.is_checked("Round figures")
+}
+
+test "a switch that can't be read starts off by itself, and is warned of once" {
+  tab = open_tab("/")
+  tab.click("Dead level")
+  tab.press("r")
+  tab.store(:local, "offside-round-figures", each("nonsense", "1", "null"))
+  tab.reload()
+  expect tab.is_visible(unreadable) and lesson(tab) == "Dead level"
+  expect not tab.is_checked("Round figures")
+  tab.reload()
+  expect not tab.is_visible(unreadable)
+}
+
+test "if the browser won't save the switch, the page says so and goes on working" {
+  tab = open_tab("/")
+  tab.set_storage_full(true)
+  tab.press("r")
+  expect tab.is_visible(unsaved) and amounts(tab)[0] == "−0.4 m"
+}
