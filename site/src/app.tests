@@ -38,6 +38,12 @@ test "the help explains an evening" {
   expect ["Add to evening", "Run the evening", "debrief"].all(it => tab.has_text(role(:dialog), it))
 }
 
+test "the help explains round figures, and lists their key" {
+  tab = open_tab("/")
+  tab.click("Help")
+  expect ["one decimal", "Round figures, on or off"].all(it => tab.has_text(role(:dialog), it))
+}
+
 test "every screen fits a phone" {
   tab = open_tab("/")
   tab.resize(360, 740)

@@ -31,6 +31,12 @@ pub view Help() {
         "running, the assistant too. The ball still counts from where it was played."
       </p>
       <p>"Real assistants learn to allow for both errors. This one allows for neither."</p>
+      <h3>"Round figures"</h3>
+      <p>
+        "This switch, or the R key, writes every length to one decimal, and never changes a call. A "
+        "length usually goes to the nearer tenth. It goes to the other one if a sum wouldn’t add up, "
+        "or if an offside would read 0.0 m. This browser remembers the switch, and it isn’t in a link."
+      </p>
       <h3>"Plan an evening"</h3>
       <p>
         "“Add to evening” copies a setup to the list on Evening, which holds up to 20 calls. There you "
