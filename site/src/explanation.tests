@@ -1,3 +1,4 @@
+import ./drawing/diagram { span_figures }
 import ./rules/pitch { Spot }
 import ./rules/samples { AnyScene, many_scenes, sample }
 import ./rules/scene { Assistant, Eye, Player }
@@ -31,9 +32,11 @@ fn decimals_in(label: Str) -> List<F64> {
 }
 
 test "anyone who works a sum out as it's printed gets the figure beside it" {
+  // A round figure can be the tenth on either side, and so up to 9 cm further off.
+  (precision, leeway) = each((Precision.centimetres, 0.500001), (Precision.tenths, 9.500001))
   var sums = 0
   for scene in many_scenes() {
-    for term in Step.all.flat_map(step => explain(scene, step, :centimetres).terms) {
+    for term in Step.all.flat_map(step => explain(scene, step, precision).terms) {
       in_metres = match decimals_in(term.label) {
         [] => continue
         [speed, time] => speed * time
@@ -41,10 +44,18 @@ test "anyone who works a sum out as it's printed gets the figure beside it" {
         else => panic("an unknown sum")
       }
 
-      expect (in_metres * 100.0).is_near(F64(term.amount), 0.500001)
+      expect (in_metres * 100.0).is_near(F64(term.amount), leeway)
       sums += 1
     }
   }
 
   expect sums >= 3000
+}
+
+test "the late glance's round labels are the same as its smaller sums" {
+  for scene in many_scenes() {
+    terms = explain(scene, :glance, :tenths).terms.map(it => it.amount)
+    expect span_figures(scene, :glance, :tenths).filter(it => it != 0)
+      == terms.filter(it => it != 0)
+  }
 }

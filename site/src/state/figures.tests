@@ -1,5 +1,7 @@
 import test_tabs { BrowserTab, css, open_tab, role }
-import ../helpers { add_calls, amounts, light, listed, run_the_evening, shown_scores }
+import ../helpers { add_calls, amounts, light, listed, open_scene, run_the_evening, shown_scores }
+import ../rules/samples { many_scenes }
+import ../rules/working { Step, Working, work_out }
 
 with test_tabs
 
@@ -148,5 +150,55 @@ test "the switch is beside Help on every screen of a phone" {
     (switch, help) = (tab.bounding_box(css(".rounding")), tab.bounding_box("Help"))
     expect (switch.x + switch.width).is_near(help.x, 1.0) and switch.y.is_near(help.y, 1.0)
     expect not tab.overflows_horizontally(css("html"))
+  }
+}
+
+// Each word that comes before an "m".
+fn lengths_in(text: Str) -> List<Text> {
+  words = text.words().list()
+  var found = List<Text>()
+  for index in 1..words.size {
+    if words[index] is "m" | "m." | "m," | "m:" | "m)" | "m]" { found.push(words[index - 1]) }
+  }
+
+  found
+}
+
+fn tenths_at(tab: BrowserTab, selector: Str) -> List<Int> {
+  lengths_in(tab.texts(css(selector)).join(" "))
+    .map(it => it.replace("−", "-").replace(".", "").to_int() else panic("not a length"))
+}
+
+// Rounding each of its figures alone would spoil the sum or the call.
+fn is_awkward(working: Working) -> Bool {
+  alone = Step.all.map(step => Precision.tenths.round(working.amount(step)))
+  alone[..3].sum() != alone[3] or 0 < working.apparent < 5
+}
+
+test "on awkward scenes, every length is round, every sum adds up, and the call is the same" {
+  set_time_limit(120s)
+  scenes = many_scenes().filter(it => is_awkward(work_out(it)))
+  for scene in scenes[..8] + scenes.filter(it => 0 < work_out(it).apparent < 5)[..4] {
+    tab = open_scene(scene)
+    tab.press("s")
+    call = tab.texts(css(".outcome strong"))
+    shading = ["path.good", "path.lucky"].map(it => tab.attribute(css(it), "d"))
+    tab.press("r")
+    expect tab.texts(css(".outcome strong")) == call
+    expect ["path.good", "path.lucky"].map(it => tab.attribute(css(it), "d")) == shading
+    shown = tenths_at(tab, ".amount")
+    expect shown[..3].sum() == shown[3] and (shown[3] > 0) == (work_out(scene).apparent > 0)
+    for index, step in Step.all {
+      light(tab, step)
+      lengths = lengths_in(tab.screen())
+      expect lengths.size >= 4 and lengths.all(it => it.cut('.').1?.size == 1)
+      expect tenths_at(tab, ".term b").sum() == shown[index]
+      expect tenths_at(tab, ".overhead .measure").sum() == shown[index]
+      seen = if step is :truth | :angle { shown[0] + shown[1] } else { shown[3] }
+      expect tenths_at(tab, ".touchline .key b").sum() == seen.abs()
+    }
+
+    tab.press("r")
+    tab.close()
   }
 }
