@@ -35,7 +35,12 @@ pub view Masthead() {
       // These two stay side by side when the tools wrap.
       <div class="pair">
         <label class="rounding">
-          <input type="checkbox" role="switch" checked={figures.are_round} on.change={figures.toggle()}/>
+          <input
+            type="checkbox"
+            role="switch"
+            checked={figures.are_round}
+            on.change={figures.toggle()}
+          />
           "Round figures"
         </label>
         <Help/>

@@ -144,7 +144,8 @@ pub view Overhead(slot: Slot, height: F64) {
     </svg>
     if spotlight.shows_safe_zone { <Advice scene={@scene}/> }
     <p class="key step-truth">
-      <span>"Offside line"</span><b>"At the kick: {words.true_margin(@scene.play.margin(), figures.precision)}"</b>
+      <span>"Offside line"</span>
+      <b>"At the kick: {words.true_margin(@scene.play.margin(), figures.precision)}"</b>
     </p>
   </figure>
 }
