@@ -10,6 +10,8 @@ pub data Term { label: Text, amount: Int }
 pub data Explanation { summary: Text, terms: List<Term> = [] }
 
 pub fn explain(scene: Scene, step: Step, precision: Precision) -> Explanation {
+  claim result.terms.sum(it => it.amount) == precision.round_working(work_out(scene)).amount(step)
+
   Explanation { summary, terms } = explain_exactly(scene, step, precision)
   amounts = precision.round_parts(terms.map(it => it.amount), step, work_out(scene))
   Explanation {
@@ -21,6 +23,7 @@ pub fn explain(scene: Scene, step: Step, precision: Precision) -> Explanation {
 // Its words are written to this precision, but its amounts aren't rounded yet.
 fn explain_exactly(scene: Scene, step: Step, precision: Precision) -> Explanation {
   claim result.terms.sum(it => it.amount) == work_out(scene).amount(step)
+  claim result.terms.size <= 2
 
   match step {
     :truth => explain_truth(scene.play)

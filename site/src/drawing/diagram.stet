@@ -29,6 +29,8 @@ pub fn spans(scene: Scene, step: Step) -> List<Span> {
 
 // The figure on each span's label.
 pub fn span_figures(scene: Scene, step: Step, precision: Precision) -> List<Int> {
+  claim result.sum() == precision.round_working(work_out(scene)).amount(step)
+
   precision.round_parts(spans(scene, step).map(it => it.to - it.from), step, work_out(scene))
 }
 
