@@ -75,7 +75,8 @@ the true margin and the assistant's outcome.
 
 *Round figures*, beside Help, writes every length to one decimal, on the page and for a screen
 reader. The R key works it too, except in a field or a dialog. It's off on a first visit, isn't in
-any link, and isn't a step for Undo. It never changes a setup, a call, a score, a cure or the shading.
+any link, and isn't a step for Undo. It never changes a setup, a call, a score, a cure or the
+shading.
 
 A whole number of tenths is shown as just that. Any other length is shown as one of the two tenths
 on either side of it, and zero has no sign. That's the nearer tenth, with a half going away from
@@ -191,6 +192,17 @@ These hold for every scene. Each file that's named is under site/src, and most a
   kept as (calls.stet, run.stet). Copying, opening, saving and restoring them is only tested.
 - The smaller sums inside a step add up to it, and so do the distances that are to be drawn for it
   (explanation.stet, diagram.stet).
+- **Round figures still add up.** The rounded steps sum to the rounded apparent margin, and a step's
+  smaller sums, and the figures for its labels, sum to that step (rounding.stet, explanation.stet,
+  diagram.stet).
+- **Rounding keeps the call.** A margin's figure is above zero just when it's offside, and the true
+  margin is already round. A margin that's seen at the kick or the glance gets the figure that the
+  working gives it (rounding.stet).
+- Rounding gives a tenth on either side of each length, leaves a whole number of tenths alone, and
+  with the switch off changes nothing. The working gets its four nearer tenths whenever they add up,
+  and keep the call at the kick and at the glance. *Late glance* alters the figure for *Out of line*
+  only when the apparent margin is offside by less than 0.1 m (rounding.stet). Writing these
+  figures as text is only tested.
 - A piece that's put on a spot that it's allowed, or given a run that it's allowed, gets just that
   spot or run (changes.stet). The range of each slider for a scene holds its value (dials.stet).
 
@@ -226,7 +238,9 @@ those limits. So is a kept run, which also can't be empty, or have more replies 
   and the line of sight agree with it. These use generated scenes, with teams of every size, any
   receiver, close calls and ties. A test counts that there are plenty of the awkward cases.
 - That moving a piece or setting its run changes nothing else.
-- That each printed sum comes to the figure beside it.
+- That each printed sum comes to the figure beside it, or to within a tenth of a round one.
+- That *Round figures* reaches each length on the page, that it leaves setups, scores, cures, shading,
+  links and Undo alone, and that it fits a phone.
 - That the assistant is drawn on the colour of the call throughout the pass, and that every piece is
   in the overhead picture at the kick and at the glance.
 - That any piece's controls can be reached by the keyboard, and that Tab alone changes nothing.
