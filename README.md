@@ -152,64 +152,74 @@ This is geometry, and not a measurement of real assistants, who learn to allow f
 
 ## What's proved
 
-These hold for every scene. Each file that's named is under site/src, and most are in rules/.
+These hold for every scene. They're about the numbers that the page works out. What it draws and
+writes, and that each control acts on the right piece and setup, are only tested. Each file that's
+named is under site/src, and most are in rules/.
+
+**The working,** before any round figures:
 
 - **The steps sum exactly to the apparent margin,** and every scene has a working (working.stet).
+  A step's smaller sums add up to it, and so do the distances that are to be drawn for it
+  (explanation.stet, diagram.stet).
 - **Level is onside, and the ball and the halfway line count.** The true verdict is offside just
   when the receiver is beyond both, and fewer than two defenders are level with him or beyond him.
   The true margin is the least that he'd have to step back to be onside (law.stet, scene.stet).
 - **Moving the assistant never changes the true margin or verdict,** and nor does the delay or
-  anyone's speed (working.stet, changes.stet). Dragging the assistant, or using the assistant's
-  arrow keys or sliders, asks only for changes that leave the play alone (dragging.stet,
-  dials.stet).
-- **Perfect alignment with no delay gives no error.** Each also removes its own step, whatever the
-  other is, and the assistant can always get in line (working.stet). The changes that *Make it
-  level*, *Get in line* and *Look on time* ask for each bring their step to zero (dials.stet).
-- **What any assistant sees.** The apparent margin is the law applied to the lines of sight from
-  where the assistant is at the glance. The receiver and all the defenders are where they are then,
-  and the ball is where it was played from (sight.stet). Runs and lines of sight are followed to
-  within half a centimetre, and a run stops at the edge of the pitch (pitch.stet, scene.stet).
-- **The figure never contradicts the view.** A receiver who's in his own half, or who doesn't look
-  goal-side of the ball and of all but one defender, is never called offside. Any other is called
-  offside, or level by rounding (sight.stet).
-- **How the error is split.** *Out of line* is the whole error at the kick, and *Late glance* is
-  all that changes after it. So the delay and the speeds never alter *Out of line*, and a late
-  glance adds nothing if nobody moves (working.stet).
-- A call is classed as a right or wrong flag, or a right or wrong play-on, by the signs of the true
-  and apparent margins (working.stet).
-- **Good and lucky places together are just those from which the working gives the right call,** and
-  no place is both. The good ones are as defined above. With no delay, standing in line is good, and
-  a lane has no good place just when the call from in line is wrong (safe_zone.stet).
-- The scores, and any setup that's within the limits below, read back exactly from the JSON that
-  they're kept as (link.stet, score.stet). Saving and restoring them is only tested.
-- **Each call of a run has exactly one row, as right, wrong or skipped, and both scores agree with
-  the rows.** A reply goes to the next call and changes no earlier one, and ending a run skips just
-  those that remain. An answer is marked right just when it's the true verdict (run.stet).
-- **The cure that's named always gives the right call.** One is named for just the wrong calls, and
-  says exactly which of the changes that *Get in line* and *Look on time* ask for would do alone.
-  The two together always do (dials.stet).
-- Any list reads back exactly from the text of its link, and any list or run from the JSON that it's
-  kept as (calls.stet, run.stet). Copying, opening, saving and restoring them is only tested.
-- The smaller sums inside a step add up to it, and so do the distances that are to be drawn for it
-  (explanation.stet, diagram.stet).
-- **Round figures still add up.** The rounded steps sum to the rounded apparent margin, and a step's
-  smaller sums, and the figures for its labels, sum to that step (rounding.stet, explanation.stet,
-  diagram.stet).
-- **Rounding keeps the call.** A margin's figure is above zero just when it's offside, and the true
-  margin is already round. A margin that's seen at the kick or the glance gets the figure that the
-  working gives it (rounding.stet).
-- Rounding gives a tenth on either side of each length, leaves a whole number of tenths alone, and
-  with the switch off changes nothing. The working gets its four nearer tenths whenever they add up,
-  and keep the call at the kick and at the glance. *Late glance* alters the figure for *Out of line*
-  only when the apparent margin is offside by less than 0.1 m (rounding.stet). Writing these
-  figures as text is only tested.
-- A piece that's put on a spot that it's allowed, or given a run that it's allowed, gets just that
-  spot or run (changes.stet). The range of each slider for a scene holds its value (dials.stet).
+  anyone's speed (working.stet, changes.stet). A drag, an arrow key or a slider for the assistant
+  leaves the players and the ball alone (dragging.stet, dials.stet).
+- **Perfect alignment with no delay gives no error.** Standing in line makes *Out of line* zero, and
+  having no delay makes *Late glance* zero, each by itself. The assistant can always get in line
+  (working.stet). *Make it level*, *Get in line* and *Look on time* each bring their step to zero
+  (dials.stet).
+- **The apparent margin is the law applied to the assistant's lines of sight at the glance.** The
+  assistant and the players are where they've run to by then, and the ball is where it was played
+  from (sight.stet). Runs and lines of sight are followed to within half a centimetre, and a run
+  stops at the edge of the pitch (pitch.stet, scene.stet).
+- **The call agrees with how things look at the glance.** The receiver is never flagged if he's then
+  in his own half, or doesn't look goal-side of the ball and of all but one defender. Otherwise he's
+  flagged, unless he looks level to the nearest centimetre (sight.stet).
+- ***Out of line* is the whole error at the kick, and *Late glance* is all that changes after it.**
+  So the delay and the speeds never alter *Out of line*, and a late glance adds nothing if nobody
+  moves (working.stet).
+- A call is classed as a right or wrong flag, or a right or wrong play-on, by whether the true and
+  apparent margins are above zero (working.stet).
 
-The proofs stop at values. None says what a view draws, or that a control passes on the right piece
-and scene. They show that the code follows the model above, and not that real assistants do. Only
-finding the working and the perfect assistant are proved never to panic, and the other claims are
-about calls that return.
+**Round figures** (rounding.stet, explanation.stet, diagram.stet):
+
+- **They still add up.** The steps sum to the apparent margin. A step's smaller sums add up to that
+  step, and so do the figures for its labels.
+- **They keep the call.** A margin's figure is above zero just when it's offside. The figure for
+  "Now looks" agrees with the working at the kick and at the glance.
+- Each is one of the two tenths on either side of its length. A whole number of tenths is left
+  alone, and so is every length when the switch is off.
+- The working's four figures are the nearer tenths whenever those add up and give the same call, both
+  at the kick and at the glance. Which figure gives way otherwise is only tested, and so is which
+  tenth a smaller sum or a label takes.
+- The delay and the speeds can alter the figure for *Out of line*, but only when the receiver looks
+  offside by less than 0.1 m.
+
+**The rest of the page:**
+
+- **Good and lucky places together are just those from which the working gives the right call,** and
+  no place is both. The good ones are as defined above. With no delay, standing in line is good. A
+  lane has no good place just when the call from in line is wrong (safe_zone.stet).
+- **Each call of a run that's been answered or skipped has exactly one row, and both scores agree
+  with the rows.** An answer is marked right just when it's the true verdict. A reply goes to the
+  next call and changes no earlier one, and ending a run skips just those that remain (run.stet).
+- **The cure that's named always gives the right call.** Every wrong call has one, and no right call
+  does. It says exactly which of *Get in line* and *Look on time* would do alone, and the two
+  together always do (dials.stet).
+- A setup, the scores, a list and a run each read back exactly from the text that they're kept as,
+  and so does a list from the text of its link (link.stet, score.stet, calls.stet, run.stet). That
+  doesn't prove that work is never lost. When it's saved and restored, and copying and opening a
+  link, are only tested.
+- A piece that's put on an allowed spot, or given an allowed run, gets just that spot or run
+  (changes.stet). A slider's range always includes its present value (dials.stet). Nothing proves
+  that it can go back to an earlier one.
+
+The proofs show that the code follows the model above, and not that real assistants do. Only finding
+the working and the perfect assistant are proved never to stop with an error. The other rules hold
+whenever the code gives an answer.
 
 ## What's checked as it runs
 
