@@ -66,3 +66,71 @@ I saw each of these. README.md allows them, but they could hurt a coach.
 - Compare with figures over 30 m, Help in dark mode, and the pictures' captions from 320 px up.
 
 I didn't try a real phone, a screen reader or another browser.
+
+## 2027-01-08, of 833f2b1
+
+This second review looked where the first didn't, again in Chromium. It found two more bugs. The
+code hasn't changed since the first, so that review's two are still there.
+
+### Bugs
+
+**1. A player who runs into the edge of the pitch at an angle slides on along it, which can change
+the call.**
+
+- *Input.* Choose *The wrong angle*, and press *Get in line*. Set *No. 9 infield* to 0.30 m and
+  *Run across* to −3.0 m/s. Touch *Late glance*, and set *Delay* to 0.30 s.
+- *Right answer.* −1.00, 0.00, +0.70 and −0.30 m, and "Rightly played on". README.md says that
+  players "run in straight lines until the pitch runs out", and lists "a run stops at the edge of
+  the pitch" as proved. No. 9 reaches the touchline after 0.10 s, having gone 0.70 m towards goal.
+- *What it did.* −1.00, 0.00, +2.10 and +1.10 m, and "Wrongly flagged". In a run, the debrief
+  marks the assistant wrong too. Scrubbing shows No. 9 turn at the touchline, and run 9.8 m more
+  along it.
+- If the owner would rather have the slide, then it's those two sentences of README.md that are
+  wrong. As they stand, they call something proved that the page doesn't do.
+
+**2. An evening's link isn't kept when it's opened in a tab that already shows that list.** So a
+coach who uses her link to get back an evening that another tab wiped loses it again.
+
+- *Input.* Open two tabs on a first visit. In the first, add *Miles off!*, *The wrong angle* and
+  *A blink late*, and press *Copy link* on Evening. In the second, add *Own half*, and close that
+  tab. Paste the link into the first tab's address bar, and then reload.
+- *Right answer.* The link's three calls. Opening it was the last thing done to the list, and by
+  README.md a link leaves the address bar once what it holds is kept. The same link does give the
+  three if it's opened in a new tab and reloaded there.
+- *What it did.* It showed the three calls, and took the link out of the address bar. After the
+  reload, Evening had only *Own half*, with no warning and no Undo.
+
+### For the owner to decide
+
+I saw each of these, and README.md doesn't rule them out.
+
+- **Opening two setup links in a row loses the coach's own setup for good.** After the second, Undo
+  goes back only to the first link's setup.
+- ***Start again* wipes both quiz scores at one press,** with no question and no Undo. It's next to
+  *Ask my setup*.
+- **On a phone, a scroll that begins on a slider changes the setup.** At 390 px, one that began near
+  the left end of *Assistant is* turned *Miles off!* from +2.90 m to −5.53 m, and that was kept.
+  Undo puts it right, but is off the screen by then.
+- **Once the pass has arrived, dragging the receiver moves the ball instead.** In *Behind the ball*,
+  scrub to the end and drag No. 9 by 30 px to the left. The ball's starting spot moves, and the
+  true margin goes from −0.90 m to +1.80 m.
+- **A hidden question shows half of its clue.** Before *Give the room a clue* is opened, the line
+  under the picture already reads "0.20 s after the kick".
+
+### What held
+
+The separate model here slides along an edge as the page does, so that it tests everything else.
+
+- The shading and its sentence matched that model in 120 generated scenes, at about 40,000 places
+  in all six lanes.
+- So did every row, cure and score in the debriefs of five full evenings, with skips, reloads in
+  mid-run, and *Ask the missed ones* until none was left.
+- 9,600 random clicks, drags, keys and reloads, with keys in mid-drag. Nothing panicked, the steps
+  always summed, a hidden question only stood still at the glance, and each reload gave back the
+  same figures, list and scores.
+- Storage that's blocked or full, a restart of the browser in mid-run, and Back to a page that has
+  to load afresh. An evening's link that's cut short, or opened during a run.
+- Dragging a piece, a slider and a call by touch, and undoing each. A double click on a vote, Enter
+  held on a vote or on *Remove*, and shortcuts behind Help or after a button has disabled itself.
+
+Touch was emulated. I didn't try a real phone, a screen reader or another browser.
