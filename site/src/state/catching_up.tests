@@ -1,0 +1,175 @@
+// A page has to work on what's kept, whatever other pages have done since it opened.
+import random
+import test_tabs { BrowserTab, css, open_blank_tab, open_tab }
+import ../helpers {
+  add_calls, amounts, copied_scene, listed, open_the_five, run_the_evening, shown_scores,
+}
+import ../rules/lessons { Lesson }
+
+with test_tabs
+
+// Takes steps in a page that `tab` hears nothing of, as when it's asleep behind Back.
+fn unheard_by(tab: BrowserTab, steps: fn(BrowserTab)) {
+  other = open_blank_tab(browser: "elsewhere")
+  for key in tab.stored_keys(:local) { other.store(:local, key, tab.stored(:local, key)) }
+  other.visit("/")
+  steps(other)
+  for key in other.stored_keys(:local) {
+    tab.store(:local, key, other.stored(:local, key), is_heard: false)
+  }
+
+  other.close()
+}
+
+// A page test's own Back loads the page afresh. test/back.py presses a real one.
+fn leave_and_come_back(tab: BrowserTab, steps: fn(BrowserTab)) {
+  unheard_by(tab, steps)
+  tab.fire_event(css("main"), "pageshow")
+}
+
+type Deed = add | remove | rename | move | undo | redo | answer | start_again
+
+// The one list and the one count of answers. Only the page that last changed the list can undo.
+data Model {
+  names: List<Text> = [],
+  asked: Int = 0,
+  editor: Int = 0,
+  earlier: List<List<Text>> = [],
+  later: List<List<Text>> = [],
+  serial: Int = 0,
+}
+
+fn Model.set(edit self, page: Int, names: List<Text>) {
+  if page != @editor { @earlier.clear() }
+  @earlier.push(copy @names)
+  (@names, @editor, @later) = (names, page, [])
+}
+
+fn open_question(tab: BrowserTab) {
+  tab.click("Quiz")
+  if tab.is_visible("Next call") { tab.click("Next call") }
+}
+
+// Takes the step in both. Those that need a call act on the last one.
+fn Model.perform(edit self, tab: BrowserTab, deed: Deed) {
+  @serial += 1
+  (page, last) = (tab.number, @names.size - 1)
+  tab.click("Evening")
+  match deed {
+    :add => {
+      title: Text = (Lesson.all.first_where(it => not @names.has(it.title)) else return).title
+      tab.click("Explore")
+      add_calls(tab, [title])
+      @set(page, @names + [title])
+    }
+    :remove => if last >= 0 {
+      tab.click("Remove: {@names[last]}")
+      @set(page, @names[..last])
+    }
+    :rename => if last >= 0 {
+      tab.click("Rename: {@names[last]}")
+      tab.type("Name", "N{@serial}")
+      tab.press("enter")
+      @set(page, @names[..last] + ["N{@serial}"])
+    }
+    :move => if last >= 1 {
+      tab.press_in("Move {@names[last]}", "enter")
+      for key in ["up", "enter"] { tab.press(key) }
+      @set(page, @names[..last - 1] + [@names[last], @names[last - 1]])
+    }
+    :undo => {
+      tab.press("ctrl+z")
+      if page == @editor and @earlier.pop() is some(names) {
+        @later.push(replace(edit @names, names))
+      }
+    }
+    :redo => {
+      tab.press("ctrl+shift+z")
+      if page == @editor and @later.pop() is some(names) {
+        @earlier.push(replace(edit @names, names))
+      }
+    }
+    :answer => {
+      open_question(tab)
+      tab.click("Onside")
+      @asked += 1
+    }
+    :start_again => if @asked > 0 {
+      open_question(tab)
+      tab.click("Start again")
+      @asked = 0
+    }
+  }
+}
+
+fn Model.expect_shown(self, tab: BrowserTab) {
+  expect listed(tab) == @names
+  expect tab.is_enabled("Undo") == (tab.number == @editor and not @earlier.is_empty())
+  expect tab.is_enabled("Redo") == (tab.number == @editor and not @later.is_empty())
+  tab.click("Quiz")
+  expect shown_scores(tab).map(it => it.cut_last(' ').1 else "") == ["{@asked}", "{@asked}"]
+}
+
+// Adding comes up more often, so that there's something to lose.
+fn draw_deed(edit dice: random.Rng) -> Deed {
+  if dice.below(4) == 0 { :add } else { Deed.all[dice.below(Deed.all.size)] }
+}
+
+test "whatever is done before and after Back, there's one list and one count of answers" {
+  set_time_limit(120s)
+  var dice = random.new(each(0..4)), model = Model {}
+  tab = open_tab("/")
+  for _ in 0..14 {
+    deed = draw_deed(edit dice)
+    if dice.below(2) == 0 {
+      model.perform(tab, deed)
+    } else {
+      leave_and_come_back(tab, other => model.perform(other, deed))
+    }
+
+    model.expect_shown(tab)
+  }
+
+  tab.reload()
+  Model { names: model.names, asked: model.asked }.expect_shown(tab)
+}
+
+test "after Back, Quiz shows whatever has become of the run, just as it does after a reload" {
+  set_time_limit(120s)
+  tab = open_the_five()
+  tab.click("Quiz")
+  (here, there): (List<Text>, List<Text>) = each(
+    ([], ["Run the evening", "Skip"]),
+    (["Onside"], ["Run the evening"]),
+    (["Run the evening"], ["Onside"]),
+    (["Run the evening", "Onside"], ["Skip", "Offside"]),
+    (["Run the evening", "Skip"], ["End the run"]),
+    (["Run the evening", "Onside"], ["End the run", "Done"]),
+    (["Run the evening", "End the run"], ["Ask the missed ones"]),
+  )
+  for control in here { tab.click(control) }
+  leave_and_come_back(tab, other => {
+    other.click("Quiz")
+    for control in there { other.click(control) }
+  })
+
+  woken = tab.texts(css(".stage"))
+  tab.reload()
+  tab.click("Quiz")
+  expect woken == tab.texts(css(".stage"))
+}
+
+test "a run that comes in after Back leaves Explore as it was, with A's Undo and A's link" {
+  tab = open_the_five()
+  leave_and_come_back(tab, other => {
+    other.click("Own half")
+    other.press("r")
+    run_the_evening(other)
+  })
+
+  expect copied_scene(tab) == Lesson.two_wrongs.scene() and amounts(tab)[0] == "−0.50 m"
+  tab.click("Undo")
+  expect copied_scene(tab) == Lesson.dead_level.scene()
+  tab.click("Quiz")
+  expect tab.is_visible("Call 1 of 5")
+}
