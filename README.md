@@ -108,6 +108,8 @@ drag is kept once it's let go, so a cancelled one never is.
   change. A damaged link leaves the kept A showing, and says so. If the browser won't copy a link,
   it's put in the address bar, and reloading that tab doesn't open it. An evening's link comes and
   goes from the address bar by the same rules.
+- **After Back or Forward,** the list, the scores and any run are the kept ones, even if the browser
+  wakes the page without a reload.
 - **With two tabs,** the latest change to each of A, B, the scores, the list, the run and the switch
   wins, and neither tab alters what the other is showing. The two scores are kept together, since
   they count the same calls.

@@ -173,3 +173,14 @@ test "a run that comes in after Back leaves Explore as it was, with A's Undo and
   tab.click("Quiz")
   expect tab.is_visible("Call 1 of 5")
 }
+
+test "if the browser won't save, Back leaves the page its own list, scores and run" {
+  tab = open_tab("/")
+  tab.set_storage_full(true)
+  add_calls(tab, ["Dead level", "Own half"])
+  for control in ["Quiz", "Onside", "Run the evening", "Skip"] { tab.click(control) }
+  tab.fire_event(css("main"), "pageshow")
+  expect tab.is_visible("Call 2 of 2")
+  for control in ["End the run", "Done"] { tab.click(control) }
+  expect shown_scores(tab)[0] == "1 of 1" and listed(tab) == ["Dead level", "Own half"]
+}

@@ -23,7 +23,11 @@ fn new_entry(call: Call) -> Entry {
   Entry { id: @last_id, call }
 }
 
-pub fn restore(kept: Calls) { @entries = kept.map(call => new_entry(call)) }
+// Takes a list that this page didn't make. Undo would put back an older one over it.
+pub fn restore(kept: Calls) {
+  @entries = kept.map(call => new_entry(call))
+  @history.clear()
+}
 
 // Every change comes through here, and is one step for Undo.
 fn set(changed: Entries) { @history.change(edit @entries, it => it = copy changed) }

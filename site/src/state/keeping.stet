@@ -1,5 +1,6 @@
-// Keeps the coach's work in this browser. It's read only as the page opens, so that another tab
-// never alters what this one shows.
+// Keeps the coach's work in this browser. It's read as the page opens, and the list, the scores and
+// the run are read again after Back or Forward.
+import json { Json }
 import storage
 import widgets/toasts
 import ./board
@@ -7,6 +8,7 @@ import ./evening
 import ./figures
 import ./quiz
 import ./running
+import ./screens
 import ../rules/calls { Calls }
 import ../rules/link { SoundScene }
 import ../rules/run { Run }
@@ -28,13 +30,11 @@ live kept_list = storage.slot<Calls>(list_key, [], shows_notice: false)
 live kept_run = storage.slot<Run?>(run_key, none, shows_notice: false)
 live kept_switch = storage.slot(switch_key, false, shows_notice: false)
 
-data Work { a: Scene, b: Scene?, scores: Score, list: Calls, run: Run?, are_round: Bool }
+data Work { a: Scene, b: Scene?, run: Run?, are_round: Bool }
 
 live work = Work {
   a: board.finished(:a),
   b: if board.is_b_changed { board.finished(:b) } else { none },
-  scores: quiz.scores,
-  list: evening.list,
   run: running.current,
   are_round: figures.are_round,
 }
@@ -42,9 +42,15 @@ live work = Work {
 // The work as this tab last restored or saved it.
 var previous: Work? = none
 
+// What was in storage when this page last read it or saved to it. The page has a change to save if
+// its own differs, and otherwise takes whatever another page has put there.
+var known_list: Calls = []
+var known_scores = no_score
+var known_run: Run? = none
+
 pub live has_a = @kept_a.value is not none
 pub live is_a_saved = @previous?.a == @work.a and not @kept_a.has_failed
-pub live is_list_saved = @previous?.list == @work.list and not @kept_list.has_failed
+pub live is_list_saved = evening.list == @known_list
 
 var has_warned = false
 
@@ -76,6 +82,7 @@ pub fn restore() {
   evening.restore(@kept_list.value)
   figures.restore(@kept_switch.value)
   @previous = @work
+  (@known_list, @known_scores, @known_run) = (evening.list, quiz.scores, running.current)
 }
 
 fn forget(key: Str) { _ = Storage.set(:local, key, none) }
@@ -86,11 +93,69 @@ task save_changes {
   before = @previous else return
   if @work.a != before.a { @kept_a.set(@work.a) }
   if @work.b != before.b { @kept_b.set(@work.b) }
-  if @work.scores != before.scores { @kept_scores.set(@work.scores) }
-  if @work.list != before.list { @kept_list.set(@work.list) }
-  if @work.run != before.run { @kept_run.set(@work.run) }
+  if @work.run != before.run and @work.run != @known_run { save_run() }
   if @work.are_round != before.are_round { @kept_switch.set(@work.are_round) }
   @previous = @work
+}
+
+fn save_run() {
+  @kept_run.set(running.current)
+  if not @kept_run.has_failed { @known_run = running.current }
+}
+
+// What's in storage just now, or none if it can't be read. A slot may hold a value that it failed
+// to save.
+fn newest<T: Json + Copy + Owned>(key: Str, default: T) -> T? {
+  json.try_decode<T>(Storage.get(:local, key) else return some(default))
+}
+
+// Saves any change of this page's to the list or the scores, or else takes in another page's.
+fn sync() {
+  if @previous is none { return }
+  sync_list()
+  sync_scores()
+}
+
+fn sync_list() {
+  var list = newest<Calls>(list_key, []) else @known_list
+  if evening.list != @known_list {
+    list = evening.list
+    @kept_list.set(list)
+    if @kept_list.has_failed { return }
+  }
+
+  @known_list = list
+  if list != evening.list { evening.restore(list) }
+}
+
+fn sync_scores() {
+  var scores = newest(scores_key, no_score) else @known_scores
+  if quiz.scores != @known_scores {
+    scores = quiz.scores
+    @kept_scores.set(scores)
+    if @kept_scores.has_failed { return }
+  }
+
+  @known_scores = scores
+  quiz.restore(scores)
+}
+
+task sync_changes {
+  restart on evening.list, quiz.scores
+
+  sync()
+}
+
+// Back and Forward can wake a page just as it was left, with no reload.
+task catch_up_on_waking {
+  loop {
+    await Window.wait_for(["pageshow"])
+    sync()
+    if newest<Run?>(run_key, none) is some(run) and run != @known_run {
+      @known_run = run
+      screens.replace_run(run)
+    }
+  }
 }
 
 task warn_once {

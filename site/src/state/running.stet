@@ -16,6 +16,7 @@ pub live is_debriefing = @is_hidden and @current?.is_over() == true
 
 pub fn restore(kept: Run?) {
   @current = kept
+  @is_hidden = true
   load_next_call()
 }
 

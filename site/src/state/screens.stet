@@ -4,6 +4,7 @@ import ./evening
 import ./playback
 import ./quiz
 import ./running
+import ../rules/run { Run }
 import ../rules/working { perfectly_watched }
 
 pub table Screen | title: Str {
@@ -47,6 +48,13 @@ pub fn open(screen: Screen) {
 fn resume_quiz() {
   if @has_run { running.resume() } else { quiz.resume() }
   board.activate(if @has_run { :run } else { :quiz })
+}
+
+// Takes the run that another page has left, and stays on the same screen.
+pub fn replace_run(kept: Run?) {
+  touched = board.active
+  running.restore(kept)
+  if @current == :quiz { resume_quiz() } else { board.activate(touched) }
 }
 
 pub fn close_run() {
