@@ -2,8 +2,10 @@
 import random
 import test_tabs { BrowserTab, css, open_blank_tab, open_tab }
 import ../helpers {
-  add_calls, amounts, copied_scene, listed, open_the_five, run_the_evening, shown_scores,
+  add_calls, amounts, copied_scene, link_to_evening, listed, open_the_five, run_the_evening,
+  shown_scores,
 }
+import ../rules/calls { Call }
 import ../rules/lessons { Lesson }
 
 with test_tabs
@@ -183,4 +185,62 @@ test "if the browser won't save, Back leaves the page its own list, scores and r
   expect tab.is_visible("Call 2 of 2")
   for control in ["End the run", "Done"] { tab.click(control) }
   expect shown_scores(tab)[0] == "1 of 1" and listed(tab) == ["Dead level", "Own half"]
+}
+
+// Without opening Evening, so that nothing in the tab has been pressed.
+fn showing(tab: BrowserTab) -> List<Text> { tab.texts(css(".entry .name")) }
+
+const the_three: List<Text> = ["Miles off!", "The wrong angle", "A blink late"]
+
+test "two tabs add to one list, and only the one that last changed it can undo" {
+  (first, second) = (open_tab("/"), open_tab("/"))
+  add_calls(first, the_three)
+  first.click("Evening")
+  add_calls(second, ["Own half"])
+  expect second.is_visible("Added to the evening, as call 4.")
+  expect showing(first) == the_three + ["Own half"] and listed(second) == showing(first)
+  expect first.is_disabled("Undo")
+  second.click("Undo")
+  expect showing(first) == the_three and showing(second) == the_three
+  expect second.is_disabled("Undo")
+  first.click("Explore")
+  expect copied_scene(first) == Lesson.late_glance.scene()
+}
+
+test "two tabs count their answers together, and neither alters the other's question" {
+  (first, second) = (open_tab("/"), open_tab("/"))
+  second.click("Dead level")
+  for tab in [first, second] { tab.click("Quiz") }
+  for control in ["Onside", "Next call", "Ask my setup", "Offside"] { first.click(control) }
+  expect shown_scores(second) == ["1 of 2", "0 of 2"] and amounts(second) == []
+  expect copied_scene(second) == Lesson.dead_level.scene()
+  second.click("Onside")
+  for tab in [first, second] { expect shown_scores(tab) == ["2 of 3", "1 of 3"] }
+  expect first.is_visible("Not this time. He was 0.40 m onside.")
+}
+
+test "a run goes on with its calls when another tab removes them" {
+  first = open_tab("/")
+  add_calls(first, the_three)
+  run_the_evening(first)
+  second = open_tab("/")
+  second.click("Evening")
+  for name in the_three { second.click("Remove: {name}") }
+  expect listed(first) == []
+  first.click("Quiz")
+  for number in 1..=3 {
+    expect first.is_visible("Call {number} of 3")
+    first.click("Skip")
+  }
+
+  expect first.texts(css(".debrief .name")) == the_three
+}
+
+test "an evening's link is kept, even in a tab that had that list before another changed it" {
+  (first, second) = (open_tab("/"), open_tab("/"))
+  add_calls(first, ["Dead level"])
+  add_calls(second, ["Own half"])
+  first.visit(link_to_evening([Call(Lesson.dead_level.scene())]))
+  first.reload()
+  expect listed(first) == ["Dead level"] and listed(second) == ["Dead level"]
 }
