@@ -52,10 +52,10 @@ fn open_question(tab: BrowserTab) {
   if tab.is_visible("Next call") { tab.click("Next call") }
 }
 
-// Takes the step in both. Those that need a call act on the last one.
+// Takes the step in both. Those that need a call act on the first one.
 fn Model.perform(edit self, tab: BrowserTab, deed: Deed) {
   @serial += 1
-  (page, last) = (tab.number, @names.size - 1)
+  page = tab.number
   tab.click("Evening")
   match deed {
     :add => {
@@ -64,20 +64,20 @@ fn Model.perform(edit self, tab: BrowserTab, deed: Deed) {
       add_calls(tab, [title])
       @set(page, @names + [title])
     }
-    :remove => if last >= 0 {
-      tab.click("Remove: {@names[last]}")
-      @set(page, @names[..last])
+    :remove => if @names.size >= 1 {
+      tab.click("Remove: {@names[0]}")
+      @set(page, @names[1..])
     }
-    :rename => if last >= 0 {
-      tab.click("Rename: {@names[last]}")
+    :rename => if @names.size >= 1 {
+      tab.click("Rename: {@names[0]}")
       tab.type("Name", "N{@serial}")
       tab.press("enter")
-      @set(page, @names[..last] + ["N{@serial}"])
+      @set(page, ["N{@serial}"] + @names[1..])
     }
-    :move => if last >= 1 {
-      tab.press_in("Move {@names[last]}", "enter")
-      for key in ["up", "enter"] { tab.press(key) }
-      @set(page, @names[..last - 1] + [@names[last], @names[last - 1]])
+    :move => if @names.size >= 2 {
+      tab.press_in("Move {@names[0]}", "enter")
+      for key in ["down", "enter"] { tab.press(key) }
+      @set(page, [@names[1], @names[0]] + @names[2..])
     }
     :undo => {
       tab.press("ctrl+z")
@@ -243,4 +243,77 @@ test "an evening's link is kept, even in a tab that had that list before another
   first.visit(link_to_evening([Call(Lesson.dead_level.scene())]))
   first.reload()
   expect listed(first) == ["Dead level"] and listed(second) == ["Dead level"]
+}
+
+test "whatever is done in two tabs, both show one list and one count of answers" {
+  set_time_limit(120s)
+  var dice = random.new(each(4..8)), model = Model {}
+  tabs = [open_tab("/"), open_tab("/")]
+  for _ in 0..12 {
+    model.perform(tabs[dice.below(2)], draw_deed(edit dice))
+    for tab in tabs { model.expect_shown(tab) }
+  }
+
+  Model { names: model.names, asked: model.asked }.expect_shown(open_tab("/"))
+}
+
+test "a tab that hasn't heard of a change still makes its own to what's kept" {
+  set_time_limit(120s)
+  var model = Model {}
+  tab = open_tab("/")
+  for deed in [Deed.answer, :add, :add, :add, :add, :undo] { model.perform(tab, deed) }
+  deed = Deed.all[each(0..Deed.all.size)]
+  unheard_by(
+    tab,
+    other => model.perform(other, if deed is :answer | :start_again { :answer } else { :add }),
+  )
+  model.perform(tab, deed)
+  model.expect_shown(tab)
+  tab.reload()
+  Model { names: model.names, asked: model.asked }.expect_shown(tab)
+}
+
+fn in_call(index: Int, control: Str) -> Text {
+  css(".planner li:nth-child({index + 1}) [aria-label^='{control}']")
+}
+
+test "a rename or a move that's under way lands on its own call or on none" {
+  set_time_limit(120s)
+
+  // The first and the third are alike in every way. The other tab removes one, or adds a fifth.
+  names: List<Text> = ["Miles off!", "Dead level", "Miles off!", "Own half"]
+  (is_move, held, removed) = (each(false, true), each(1..3), each(0, 1, 2, 4))
+  tab = open_tab(
+    link_to_evening(
+      [Lesson.miles_off, :dead_level, :miles_off, :own_half].map(it => Call(it.scene()))
+    )
+  )
+  other = open_tab("/")
+  if is_move {
+    tab.press_in(in_call(held, "Move"), "enter")
+    for _ in 0..held { tab.press("up") }
+  } else {
+    tab.click(in_call(held, "Rename"))
+    tab.type("Name", "Mine")
+  }
+
+  var left = names + ["Miles off!"]
+  if removed == 4 {
+    add_calls(other, ["Miles off!"])
+  } else {
+    other.click("Evening")
+    other.click(in_call(removed, "Remove"))
+    left = names[..removed] + names[removed + 1..]
+  }
+
+  var landed = copy left
+  if removed != held {
+    at = if removed < held { held - 1 } else { held }
+    if is_move { landed.insert(0, landed.remove(at)) } else { landed[at] = "Mine" }
+  }
+
+  // Nothing says which of two like calls has gone, so a change to one of those may be dropped.
+  tab.press("enter")
+  expect showing(tab) == landed or (held == 2 and showing(tab) == left)
+  expect listed(other) == showing(tab)
 }
