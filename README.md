@@ -110,13 +110,18 @@ drag is kept once it's let go, so a cancelled one never is.
   goes from the address bar by the same rules.
 - **After Back or Forward,** the list, the scores and any run are the kept ones, even if the browser
   wakes the page without a reload.
-- **With two tabs,** the latest change to each of A, B, the scores, the list, the run and the switch
-  wins, and neither tab alters what the other is showing. The two scores are kept together, since
-  they count the same calls.
+- **Every open tab shows the kept list and the kept ordinary scores,** with no reload, and makes its
+  changes to those. The two scores are kept together, since they count the same calls. An ordinary
+  question's number follows them, but no tab alters another's question.
+- **When the list is changed elsewhere,** this page's Undo and Redo for it are emptied. A rename or a
+  move that's under way lands on its own call or on none. It's dropped if that call has been changed
+  or removed, or if another call has the same name and setup.
+- **For A, B, the run and the switch,** the latest change in any tab wins, and no tab alters what
+  another is showing. So run an evening in one tab at a time.
 - **If one of those six can't be read,** it starts as on a first visit, and the page says so, on
   that visit only. Any that can be read still comes back.
-- **If the browser won't save,** the page says so once a visit, and goes on working. A link then
-  stays in the address bar, so a reload opens it again.
+- **If the browser won't save,** the page says so once a visit, and goes on working, with its own
+  list and scores. A link then stays in the address bar, so a reload opens it again.
 
 ## Where to stand
 

@@ -44,6 +44,12 @@ test "the help explains round figures, and lists their key" {
   expect ["one decimal", "Round figures, on or off"].all(it => tab.has_text(role(:dialog), it))
 }
 
+test "the help explains other tabs" {
+  tab = open_tab("/")
+  tab.click("Help")
+  expect tab.has_text(role(:dialog), "Every tab shows the same list")
+}
+
 test "every screen fits a phone" {
   tab = open_tab("/")
   tab.resize(360, 740)

@@ -2,6 +2,7 @@
 import extra/sortable
 import extra/undo { History }
 import widgets/toasts
+import ./keeping
 import ../rules/calls { Call, Calls, Name, most_calls }
 import ../rules/scene { Scene }
 
@@ -25,49 +26,71 @@ fn new_entry(call: Call) -> Entry {
 
 // Takes a list that this page didn't make. Undo would put back an older one over it.
 pub fn restore(kept: Calls) {
-  @entries = kept.map(call => new_entry(call))
+  @entries = kept.map(call => same_entry(call, kept) else new_entry(call))
   @history.clear()
 }
 
-// Every change comes through here, and is one step for Undo.
-fn set(changed: Entries) { @history.change(edit @entries, it => it = copy changed) }
+// A call keeps its id only if it can't be mistaken for another, before or after. So a rename or a
+// move that's under way finds its own call or none.
+fn same_entry(call: Call, kept: Calls) -> Entry? {
+  alike = @entries.filter(it => it.call == call)
+  if alike.size == 1 and kept.count(it => it == call) == 1 { alike[0] } else { none }
+}
 
-pub fn step_back() { @history.undo(edit @entries) }
+// Every change comes through here, is made to the list that's kept, and is one step for Undo.
+fn change(make_change: fn(edit Entries)) {
+  keeping.sync()
+  @history.change(edit @entries, it => make_change(edit it))
+}
 
-pub fn step_forward() { @history.redo(edit @entries) }
+pub fn step_back() {
+  keeping.sync()
+  @history.undo(edit @entries)
+}
+
+pub fn step_forward() {
+  keeping.sync()
+  @history.redo(edit @entries)
+}
 
 pub fn add(scene: Scene) {
-  if @entries.size == most_calls {
-    toasts.show("The evening is full, at {most_calls} calls. Remove one first.", kind: :warning)
-    return
-  }
-
   entry = new_entry(Call(copy scene))
-  set(@entries + [entry])
+  change(entries => {
+    if entries.size == most_calls {
+      toasts.show("The evening is full, at {most_calls} calls. Remove one first.", kind: :warning)
+      return
+    }
 
-  // This may still be showing when a run begins, so it mustn't name the call.
-  toasts.show("Added to the evening, as call {@entries.size}.", kind: :success)
+    entries.push(entry)
+
+    // This may still be showing when a run begins, so it mustn't name the call.
+    toasts.show("Added to the evening, as call {entries.size}.", kind: :success)
+  })
 }
 
 pub fn load(calls: Calls) {
-  if calls != @list { set(calls.map(call => new_entry(call))) }
+  loaded = calls.map(call => new_entry(call))
+  change(entries => if calls != entries.map(it => it.call) { entries = copy loaded })
 }
 
-pub fn remove(id: Int) { set(@entries.filter(it => it.id != id)) }
+pub fn remove(id: Int) { change_at(id, (entries, at) => _ = entries.remove(at)) }
 
 pub fn reorder(move: sortable.Move<Int>) {
-  var moved: List<Entry> = copy @entries
-  move.apply(edit moved, it => it.id)
-  set(moved)
+  change_at(move.id, (entries, _) => move.apply(edit entries, it => it.id))
 }
 
-pub fn rename(id: Int, name: Name) { change_call(id, call => Call { ..call, name }) }
+pub fn rename(id: Int, name: Name) { change_at(id, (entries, at) => entries[at].call.name = name) }
 
-pub fn replace_setup(id: Int, scene: Scene) { change_call(id, call => Call { ..call, scene }) }
+pub fn replace_setup(id: Int, scene: Scene) {
+  change_at(id, (entries, at) => entries[at].call.scene = scene)
+}
 
-fn change_call(id: Int, changed: fn(Call) -> Call) {
-  set(@entries.map(it => Entry {
-    ..it,
-    call: if it.id == id { changed(it.call) } else { it.call },
-  }))
+fn change_at(id: Int, make_change: fn(edit List<Entry>, Size)) {
+  change(entries => {
+    if entries.find_where(it => it.id == id) is some(at) {
+      make_change(edit entries, at)
+    } else {
+      toasts.show("The evening has changed in another tab, so try that again.", kind: :warning)
+    }
+  })
 }

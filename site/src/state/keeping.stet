@@ -1,5 +1,5 @@
-// Keeps the coach's work in this browser. It's read as the page opens, and the list, the scores and
-// the run are read again after Back or Forward.
+// Keeps the coach's work in this browser. Every page shares the list and the scores. The rest is
+// read as the page opens, and the run again after Back or Forward, so that no tab alters another's.
 import json { Json }
 import storage
 import widgets/toasts
@@ -109,8 +109,9 @@ fn newest<T: Json + Copy + Owned>(key: Str, default: T) -> T? {
   json.try_decode<T>(Storage.get(:local, key) else return some(default))
 }
 
-// Saves any change of this page's to the list or the scores, or else takes in another page's.
-fn sync() {
+// Saves any change of this page's to the list or the scores, or else takes in another page's. A
+// page can miss the news of that, so this also comes before each change that it makes.
+pub fn sync() {
   if @previous is none { return }
   sync_list()
   sync_scores()
@@ -139,6 +140,8 @@ fn sync_scores() {
   @known_scores = scores
   quiz.restore(scores)
 }
+
+live other_tabs = storage.watch("offside-", on.outside_change: sync())
 
 task sync_changes {
   restart on evening.list, quiz.scores

@@ -106,7 +106,7 @@ test "a drag is kept as soon as it's let go, even if that's far from its slider"
   expect tab.value("Assistant is") == "-800"
 }
 
-test "with two tabs, the latest change to each thing wins, and neither alters the other" {
+test "with two tabs, the latest change to each setup wins, and neither alters the other's" {
   (one, other) = (open_tab("/"), open_tab("/"))
   one.click("Dead level")
   other.click("Two wrongs")
@@ -119,7 +119,7 @@ test "with two tabs, the latest change to each thing wins, and neither alters th
   one.click("Compare")
   one.type("Scene for B", "Own half")
   other.click("Compare")
-  expect other.value("Scene for B") == "" and scores(one) == ["0 of 0", "0 of 0"]
+  expect other.value("Scene for B") == "" and scores(one) == ["0 of 1", "1 of 1"]
   one.reload()
   expect lesson(one) == "Two wrongs" and scores(one) == ["0 of 1", "1 of 1"]
   one.click("Compare")
@@ -196,14 +196,14 @@ test "a reload keeps the evening's list, but not its history" {
   expect listed(tab) == the_five and tab.is_disabled("Undo")
 }
 
-test "with two tabs, the latest change to the list wins, and no other change touches it" {
+test "with two tabs, both add to the list, and no other change touches it" {
   (one, other) = (open_tab("/"), open_tab("/"))
   add_calls(one, ["Dead level"])
   add_calls(other, ["Own half"])
   one.click("Two wrongs")
-  expect listed(one) == ["Dead level"] and listed(other) == ["Own half"]
+  expect listed(one) == ["Dead level", "Own half"] and listed(other) == listed(one)
   one.reload()
-  expect lesson(one) == "Two wrongs" and listed(one) == ["Own half"]
+  expect lesson(one) == "Two wrongs" and listed(one) == ["Dead level", "Own half"]
 }
 
 test "a list that can't be read starts afresh by itself, and is warned of once" {

@@ -1,5 +1,6 @@
 // The question that's being asked, and the score so far. Its scene is in the board's quiz slot.
 import ./board
+import ./keeping
 import ./playback
 import ./spotlight
 import ../rules/law { Verdict }
@@ -41,6 +42,7 @@ fn ask(scene: Scene) {
 pub fn answer(guess: Verdict) {
   if not @is_hidden { return }
   given = Answer { guess, working: work_out(board.scene_in(:quiz)) }
+  keeping.sync()
   @scores.add(given)
   @last_answer = given
   @is_hidden = false
@@ -48,6 +50,7 @@ pub fn answer(guess: Verdict) {
 }
 
 pub fn start_again() {
+  keeping.sync()
   @scores = no_score
   ask_new()
 }

@@ -50,6 +50,12 @@ pub view Help() {
         "line or looking on time would cure each of the assistant’s mistakes. Then you can ask the "
         "missed ones again, or press Done."
       </p>
+      <h3>"Other tabs, and Back"</h3>
+      <p>
+        "Every tab shows the same list and the same quiz scores, and so does a page that you go back "
+        "to. A change to the list elsewhere empties this page’s Undo and Redo for it. Each tab has its "
+        "own setups, question and run, and the browser keeps the setups and the run that changed last."
+      </p>
       <h3>"Keys"</h3>
       <p>
         "The arrow keys move the piece that has the focus, and Shift takes longer strides. Enter "
