@@ -317,3 +317,23 @@ test "a rename or a move that's under way lands on its own call or on none" {
   expect showing(tab) == landed or (held == 2 and showing(tab) == left)
   expect listed(other) == showing(tab)
 }
+
+test "a tab that can save again keeps its own calls and answers, and those of another tab" {
+  tab = open_tab("/")
+  add_calls(tab, ["Dead level"])
+  tab.set_storage_full(true)
+  add_calls(tab, ["Own half"])
+  for control in ["Quiz", "Onside"] { tab.click(control) }
+  tab.set_storage_full(false)
+  unheard_by(tab, other => {
+    add_calls(other, ["Two wrongs"])
+    for control in ["Quiz", "Offside"] { other.click(control) }
+  })
+
+  tab.click("Explore")
+  add_calls(tab, ["Miles off!"])
+  tab.reload()
+  expect listed(tab) == ["Dead level", "Two wrongs", "Own half", "Miles off!"]
+  tab.click("Quiz")
+  expect shown_scores(tab) == ["1 of 2", "1 of 2"]
+}
