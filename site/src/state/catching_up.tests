@@ -337,3 +337,32 @@ test "a tab that can save again keeps its own calls and answers, and those of an
   tab.click("Quiz")
   expect shown_scores(tab) == ["1 of 2", "1 of 2"]
 }
+
+test "however saving comes and goes in two tabs, no call or answer is lost or counted twice" {
+  set_time_limit(120s)
+  var dice = random.new(each(0..6)), names = List<Text>()
+  tabs = [open_tab("/"), open_tab("/")]
+  for turn, lesson in Lesson.all {
+    // In the last two turns, each tab can save.
+    (tab, is_full) = if turn < 6 {
+      (tabs[dice.below(2)], dice.below(2) == 0)
+    } else {
+      (tabs[turn - 6], false)
+    }
+
+    for any_tab in tabs { any_tab.set_storage_full(is_full) }
+    before = listed(tab)
+    tab.click("Explore")
+    add_calls(tab, [lesson.title])
+    names.push(lesson.title)
+    if is_full { expect listed(tab) == before + [names[turn]] }
+    open_question(tab)
+    tab.click("Onside")
+  }
+
+  for tab in [tabs[0], tabs[1], open_tab("/")] {
+    expect listed(tab).sorted() == names.sorted()
+    tab.click("Quiz")
+    expect shown_scores(tab).all(it => it.ends_with(" of 8"))
+  }
+}
