@@ -121,7 +121,9 @@ drag is kept once it's let go, so a cancelled one never is.
 - **If one of those six can't be read,** it starts as on a first visit, and the page says so, on
   that visit only. Any that can be read still comes back.
 - **If the browser won't save,** the page says so once a visit, and goes on working, with its own
-  list and scores. A link then stays in the address bar, so a reload opens it again.
+  list and scores. A link then stays in the address bar, so a reload opens it again. When it can
+  save again, its new calls and answers are added to any that another tab has kept meanwhile. If
+  that would make more than 20 calls, it goes on with its own list, unsaved, until there's room.
 
 ## Where to stand
 

@@ -32,3 +32,10 @@ test "a link that's cut off anywhere is refused" {
   whole = to_link([Call(Lesson.miles_off.scene()), Call(Lesson.own_half.scene())])
   for size in 0..whole.size { expect from_link(whole.first_bytes(size)) is none }
 }
+
+test "a merge adds a second copy of a call, and refuses to overfill the list" {
+  (one, two) = (Call(Lesson.own_half.scene()), Call(Lesson.dead_level.scene()))
+  expect merge([one], [one, one], [two, one]) == some([two, one, one])
+  expect merge([one], [one, one], List.filled(19, two))?.size == 20
+  expect merge([one], [one, one], List.filled(20, two)) is none
+}

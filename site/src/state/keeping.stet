@@ -109,8 +109,8 @@ fn newest<T: Json + Copy + Owned>(key: Str, default: T) -> T? {
   json.try_decode<T>(Storage.get(:local, key) else return some(default))
 }
 
-// Saves any change of this page's to the list or the scores, or else takes in another page's. A
-// page can miss the news of that, so this also comes before each change that it makes.
+// Saves any change of this page's to the list or the scores, and takes in another page's. A page
+// can miss the news of that, so this also comes before each change that it makes.
 pub fn sync() {
   if @previous is none { return }
   sync_list()
@@ -120,7 +120,7 @@ pub fn sync() {
 fn sync_list() {
   var list = newest<Calls>(list_key, []) else @known_list
   if evening.list != @known_list {
-    list = evening.list
+    list = calls.merge(@known_list, evening.list, list) else return
     @kept_list.set(list)
     if @kept_list.has_failed { return }
   }
@@ -132,7 +132,7 @@ fn sync_list() {
 fn sync_scores() {
   var scores = newest(scores_key, no_score) else @known_scores
   if quiz.scores != @known_scores {
-    scores = quiz.scores
+    scores = score.merge(@known_scores, quiz.scores, scores)
     @kept_scores.set(scores)
     if @kept_scores.has_failed { return }
   }
