@@ -175,3 +175,16 @@ test "a reload doesn't open an evening that's only there to be copied"
   tab.reload()
   expect listed(tab) == [] and tab.address() == "/"
 }
+
+test "Back to an evening that was only there to be copied leaves the list as it is"
+    with Copier = RefusingCopier {} {
+  tab = open_tab("/")
+  add_calls(tab, ["Dead level"])
+  for control in ["Evening", "Copy link"] { tab.click(control) }
+  tab.visit(each(link_to(Lesson.two_wrongs.scene()), link_to_own_half()))
+  tab.click("Explore")
+  add_calls(tab, ["Miles off!"])
+  kept = listed(tab)
+  tab.back()
+  expect listed(tab) == kept
+}
