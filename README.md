@@ -106,7 +106,7 @@ drag is kept once it's let go, so a cancelled one never is.
 - **A link opens its setup as A,** and one Undo brings back any different A that was kept. The
   link's setup is then the kept A, and the link leaves the address bar, so a reload keeps any later
   change. A damaged link leaves the kept A showing, and says so. If the browser won't copy a link,
-  it's put in the address bar, and reloading that tab doesn't open it. An evening's link comes and
+  it's put in the address bar, and neither a reload nor Back opens it. An evening's link comes and
   goes from the address bar by the same rules.
 - **After Back or Forward,** the list, the scores and any run are the kept ones, even if the browser
   wakes the page without a reload.

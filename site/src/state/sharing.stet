@@ -21,8 +21,19 @@ pub BrowserCopier is Copier {
 }
 
 // Under this key, a tab notes any link that it has put in its own address bar. That one is only
-// there to be copied, so a reload mustn't open it over A.
-const offered_key = "offside-offered-link"
+// there to be copied, so neither a reload nor Back may open it. Each entry in the tab's history has
+// its own key, so that the same link still opens if it's pasted in.
+fn offered_key() -> Text {
+  entry = if window.supports("navigation") { window.navigation.current_entry?.key } else { none }
+  "offside-offered-link/{entry else ""}"
+}
+
+// Whether this link was only there to be copied, which it's asked once.
+fn was_offered(text: Str) -> Bool {
+  if Storage.get(:session, offered_key()) != text { return false }
+  _ = Storage.set(:session, offered_key(), none)
+  true
+}
 
 pub action copy_link() {
   skip if running
@@ -45,7 +56,7 @@ pub action copy_link() {
   if await Copier.write("{window.origin}{window.location.pathname}{address}") is :ok(true) {
     toasts.show("Copied a link to {name}.", kind: :success)
   } else {
-    _ = Storage.set(:session, offered_key, text)
+    _ = Storage.set(:session, offered_key(), text)
 
     // An evening's address would otherwise be added to any setup's that's there.
     router.replace("/")
@@ -66,14 +77,12 @@ fn linked_evening() -> Text? { try router.fragment().strip_prefix("evening=") }
 pub action open_link() {
   restart if running
 
-  offered = Storage.get(:session, offered_key)
-  _ = Storage.set(:session, offered_key, none)
   if linked_evening() is some(text) {
-    if text != offered { show_evening(text) }
+    if not was_offered(text) { show_evening(text) }
     await until keeping.is_list_saved
   } else {
     text = router.query("setup") else return
-    if text != offered { show_setup(text) }
+    if not was_offered(text) { show_setup(text) }
     await until keeping.is_a_saved
   }
 

@@ -186,5 +186,16 @@ test "Back to an evening that was only there to be copied leaves the list as it 
   add_calls(tab, ["Miles off!"])
   kept = listed(tab)
   tab.back()
-  expect listed(tab) == kept
+  expect listed(tab) == kept and tab.address() == "/"
+}
+
+test "an evening that was there to be copied still opens when it's pasted in after another link"
+    with Copier = RefusingCopier {} {
+  tab = open_tab("/")
+  add_calls(tab, ["Dead level"])
+  for control in ["Evening", "Copy link"] { tab.click(control) }
+  offered = tab.address()
+  tab.visit(link_to_own_half())
+  tab.visit(offered)
+  expect listed(tab) == ["Dead level"]
 }
