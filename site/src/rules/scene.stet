@@ -48,12 +48,31 @@ pub Assistant is Json
 pub Play is Json
 pub Scene is Json
 
-// A player pulls up at the edge of the pitch.
+// A player stops altogether where his run would first leave the pitch. Before the kick he's on the
+// same line, and waits at the edge if need be.
 pub fn Player.at(self, time: Time) -> Spot {
-  claim is_run(@spot.x, distance_run(@along, time), result.x, rear_edge, goal_line)
-  claim is_run(@spot.y, distance_run(@across, time), result.y, 0, far_touchline)
+  // He never leaves the straight line of his run, by more than it takes to round to a centimetre.
+  spec off_line = ((result.x - @spot.x) * @across - (result.y - @spot.y) * @along).abs()
+  claim 2 * off_line <= @along.abs() + @across.abs()
+
+  // He goes the whole way if he can, and otherwise is where that line meets an edge that he'd pass.
+  spec end = edge_passed(@spot.x, @along, time, rear_edge, goal_line)
+  spec side = edge_passed(@spot.y, @across, time, 0, far_touchline)
+  claim if end is none and side is none {
+    result.x == @spot.x + distance_run(@along, time)
+      and result.y == @spot.y + distance_run(@across, time)
+  } else {
+    (end == result.x and 2 * off_line <= @along.abs())
+      or (side == result.y and 2 * off_line <= @across.abs())
+  }
 
   Spot.nearest(@spot.x + distance_run(@along, time), @spot.y + distance_run(@across, time))
+}
+
+// Which of two opposite edges a run would have passed by this time, if nothing stopped it.
+spec fn edge_passed(from: Int, speed: Int, time: Int, low: Int, high: Int) -> Int? {
+  thousandths = from * 1000 + speed * time
+  if thousandths < low * 1000 { low } else if thousandths > high * 1000 { high } else { none }
 }
 
 pub fn Assistant.at(self, time: Time) -> Eye {

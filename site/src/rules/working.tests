@@ -81,10 +81,34 @@ fn looks_offside(scene: Scene, time: Int, step_back: F64) -> Bool {
   x - step_back > 0.0 and to_attacker > to_ball and covering < 2
 }
 
+// He runs until the first moment that he meets an edge that he's heading for.
 fn place_at(player: Player, time: Int) -> (F64, F64) {
-  x = ran(player.spot.x, player.along, time).clamp(-2500.0, 5250.0)
-  y = ran(player.spot.y, player.across, time).clamp(0.0, 6800.0)
-  (x, y)
+  (x, y) = (F64(player.spot.x), F64(player.spot.y))
+  (run_x, run_y) = (F64(player.along * time) / 1000.0, F64(player.across * time) / 1000.0)
+  var share = 1.0
+  for (room, run) in [(5250.0 - x, run_x), (x + 2500.0, -run_x), (6800.0 - y, run_y), (y, -run_y)] {
+    if run > room { share = min(share, room / run) }
+  }
+
+  // An exact half goes away from where he began, whatever the floats have lost.
+  share *= 1.0 + 1e-12
+  (x + (run_x * share).round(), y + (run_y * share).round())
+}
+
+test "a run near any edge or corner agrees with that model, before the kick and after it" {
+  for x in [-2500, -2470, 0, 5200, 5250] {
+    for y in [0, 30, 3400, 6750, 6800] {
+      for (along, across) in [(700, 300), (10, 1000), (704, 0), (0, 250), (500, 500), (0, 0)] {
+        for (forward, infield) in [(1, 1), (1, -1), (-1, 1), (-1, -1)] {
+          spot = Spot { x, y }
+          player = Player { shirt: 9, spot, along: along * forward, across: across * infield }
+          for time in -500..=1500 by 50 {
+            expect (F64(player.at(time).x), F64(player.at(time).y)) == place_at(player, time)
+          }
+        }
+      }
+    }
+  }
 }
 
 fn ran(from: Int, speed: Int, time: Int) -> F64 { F64(from) + (F64(speed * time) / 1000.0).round() }
