@@ -138,10 +138,13 @@ drag is kept once it's let go, so a cancelled one never is.
 
 ## The model
 
-Players are points, and run in straight lines until the pitch runs out. Lengths are whole
-centimetres, and pieces are put down on a 10 cm grid. The page covers the defenders' half and 25 m
-of the other, and a run stops at that edge too. It judges the position of one attacker, whom the
-pass is for, and not whether he interferes with play.
+Players are points, and run in straight lines. Lengths are whole centimetres, and pieces are put
+down on a 10 cm grid. The page covers the defenders' half and 25 m of the other. It judges the
+position of one attacker, whom the pass is for, and not whether he interferes with play.
+
+A player stops altogether where his run would first leave that pitch, at any of its four edges, to
+the nearest centimetre. A run exactly along an edge carries on. Before the kick he's on the same
+straight line, waiting at the edge if need be.
 
 The brief left these things open:
 

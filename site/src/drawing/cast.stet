@@ -41,9 +41,15 @@ pub fn actors(play: Play, time: Time, lens: Perspective) -> List<Actor> {
 }
 
 fn actor(player: Player, kit: Kit, time: Time) -> Actor {
+  speed = if player.is_held_at_edge(time) {
+    0.0
+  } else {
+    F64(player.along).hypot(F64(player.across))
+  }
+
   pose = Pose {
     faces_goal: if player.along == 0 { kit == :attacker } else { player.along > 0 },
-    effort: min(F64(player.along).hypot(F64(player.across)) / 700.0, 1.0).sqrt(),
+    effort: min(speed / 700.0, 1.0).sqrt(),
     phase: F64(time) / 110.0 + F64(player.shirt) * 0.1,
   }
 

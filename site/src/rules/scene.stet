@@ -2,7 +2,9 @@
 // alone, which doesn't know that there is an assistant.
 import json { Json }
 import ./law { Line, Verdict }
-import ./pitch { Speed, Spot, Time, distance_run, far_touchline, goal_line, grid, rear_edge }
+import ./pitch {
+  Seconds, Speed, Spot, Time, distance_run, far_touchline, goal_line, grid, rear_edge,
+}
 
 pub const most_attackers = 4
 pub const most_defenders = 6
@@ -66,7 +68,16 @@ pub fn Player.at(self, time: Time) -> Spot {
       or (side == result.y and 2 * off_line <= @across.abs())
   }
 
-  Spot.nearest(@spot.x + distance_run(@along, time), @spot.y + distance_run(@across, time))
+  seconds = @time_running(time)
+  Spot { x: @spot.x + seconds.distance_at(@along), y: @spot.y + seconds.distance_at(@across) }
+}
+
+pub fn Player.is_held_at_edge(self, time: Time) -> Bool { @time_running(time) != Seconds(time) }
+
+fn Player.time_running(self, time: Time) -> Seconds {
+  Seconds(time)
+    .cut_short(@spot.x, @along, rear_edge, goal_line)
+    .cut_short(@spot.y, @across, 0, far_touchline)
 }
 
 // Which of two opposite edges a run would have passed by this time, if nothing stopped it.

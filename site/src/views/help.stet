@@ -28,7 +28,8 @@ pub view Help() {
       <h3 class="step-glance">"3. The glance"</h3>
       <p>
         "The assistant can’t watch the kick and the line at once. During the delay everyone keeps "
-        "running, the assistant too. The ball still counts from where it was played."
+        "running, the assistant too. A player stops altogether where his run would leave the pitch. "
+        "The ball still counts from where it was played."
       </p>
       <p>"Real assistants learn to allow for both errors. This one allows for neither."</p>
       <h3>"Round figures"</h3>
