@@ -41,7 +41,7 @@ pub fn actors(play: Play, time: Time, lens: Perspective) -> List<Actor> {
 }
 
 fn actor(player: Player, kit: Kit, time: Time) -> Actor {
-  speed = if player.is_held_at_edge(time) {
+  speed = if player.course().is_held_at_edge(time) {
     0.0
   } else {
     F64(player.along).hypot(F64(player.across))

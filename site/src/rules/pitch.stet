@@ -39,23 +39,6 @@ pub fn distance_run(speed: Speed, time: Time) -> Int {
   divide_rounding(speed * time, 1000)
 }
 
-// A time after the kick as an exact fraction, since a run can meet an edge between two
-// milliseconds.
-pub type Seconds { top: Int, bottom: Int } where bottom > 0
-
-pub fn Seconds.new(time: Time) -> Seconds { Seconds { top: time, bottom: 1000 } }
-
-pub fn Seconds.distance_at(self, speed: Speed) -> Int { divide_rounding(speed * @top, @bottom) }
-
-// As much of this time as a run can last without passing `low` or `high`.
-pub fn Seconds.cut_short(self, from: Int, speed: Speed, low: Int, high: Int) -> Seconds {
-  require low <= from <= high
-
-  room = if speed * @top > 0 { high - from } else { low - from }
-  if (speed * @top).abs() <= room.abs() * @bottom { return self }
-  Seconds { top: if speed > 0 { room } else { -room }, bottom: speed.abs() }
-}
-
 // Rounds halves away from zero, so that left and right are treated alike.
 pub fn divide_rounding(amount: Int, divisor: Int) -> Int {
   require divisor > 0

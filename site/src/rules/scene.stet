@@ -2,9 +2,8 @@
 // alone, which doesn't know that there is an assistant.
 import json { Json }
 import ./law { Line, Verdict }
-import ./pitch {
-  Seconds, Speed, Spot, Time, distance_run, far_touchline, goal_line, grid, rear_edge,
-}
+import ./pitch { Speed, Spot, Time, distance_run, goal_line, grid }
+import ./stopping { Course }
 
 pub const most_attackers = 4
 pub const most_defenders = 6
@@ -50,40 +49,12 @@ pub Assistant is Json
 pub Play is Json
 pub Scene is Json
 
-// A player stops altogether where his run would first leave the pitch. Before the kick he's on the
-// same line, and waits at the edge if need be.
+pub fn Player.course(self) -> Course { Course { from: @spot, along: @along, across: @across } }
+
 pub fn Player.at(self, time: Time) -> Spot {
-  // He never leaves the straight line of his run, by more than it takes to round to a centimetre.
-  spec off_line = ((result.x - @spot.x) * @across - (result.y - @spot.y) * @along).abs()
-  claim 2 * off_line <= @along.abs() + @across.abs()
+  claim stopping.is_on_line(@course(), result) and stopping.is_end_of_run(@course(), time, result)
 
-  // He goes the whole way if he can, and otherwise is where that line meets an edge that he'd pass.
-  spec end = edge_passed(@spot.x, @along, time, rear_edge, goal_line)
-  spec side = edge_passed(@spot.y, @across, time, 0, far_touchline)
-  claim if end is none and side is none {
-    result.x == @spot.x + distance_run(@along, time)
-      and result.y == @spot.y + distance_run(@across, time)
-  } else {
-    (end == result.x and 2 * off_line <= @along.abs())
-      or (side == result.y and 2 * off_line <= @across.abs())
-  }
-
-  seconds = @time_running(time)
-  Spot { x: @spot.x + seconds.distance_at(@along), y: @spot.y + seconds.distance_at(@across) }
-}
-
-pub fn Player.is_held_at_edge(self, time: Time) -> Bool { @time_running(time) != Seconds(time) }
-
-fn Player.time_running(self, time: Time) -> Seconds {
-  Seconds(time)
-    .cut_short(@spot.x, @along, rear_edge, goal_line)
-    .cut_short(@spot.y, @across, 0, far_touchline)
-}
-
-// Which of two opposite edges a run would have passed by this time, if nothing stopped it.
-spec fn edge_passed(from: Int, speed: Int, time: Int, low: Int, high: Int) -> Int? {
-  thousandths = from * 1000 + speed * time
-  if thousandths < low * 1000 { low } else if thousandths > high * 1000 { high } else { none }
+  @course().at(time)
 }
 
 pub fn Assistant.at(self, time: Time) -> Eye {
