@@ -1,4 +1,4 @@
-import test_tabs { css, open_tab }
+import test_tabs { BrowserTab, css, open_tab }
 import ../helpers { amounts, carry, drawn_at, light }
 
 with test_tabs
@@ -55,4 +55,45 @@ test "a slider starts from a margin or an offset that's beyond its usual range" 
   tab.pointer_up()
   tab.press_in("No. 9 is", "left")
   expect amounts(tab)[0] == "+5.90 m"
+}
+
+fn reading(tab: BrowserTab, slider: Str) -> Text {
+  tab.attribute(slider, "aria-valuetext") else panic("it isn't a slider")
+}
+
+fn open_with_the_assistant_far_upfield() -> BrowserTab {
+  tab = open_tab("/")
+  for _ in 0..20 { tab.press_in("Assistant", "shift+left") }
+  expect reading(tab, "Assistant is") == "18.50 m upfield"
+  tab
+}
+
+test "the keys take a stretched slider back to where they began" {
+  tab = open_with_the_assistant_far_upfield()
+  for (key, wanted) in [("right", "18.40 m upfield"), ("left", "18.50 m upfield")] {
+    tab.press_in("Assistant is", key)
+    expect reading(tab, "Assistant is") == wanted
+  }
+
+  tab.click("Miles off!")
+  light(tab, :truth)
+  for _ in 0..10 { tab.press_in("Attacker 9", "shift+left") }
+  for (key, wanted) in [("right", "10.30 m onside"), ("left", "10.40 m onside")] {
+    tab.press_in("No. 9 is", key)
+    expect reading(tab, "No. 9 is") == wanted
+  }
+}
+
+test "a short drag of a stretched slider goes a short way, and can come back" {
+  set_time_limit(120s)
+  tab = open_with_the_assistant_far_upfield()
+  tab.resize(1400, 900)
+  middle = tab.bounding_box("Assistant is").height / 2.0
+  tab.point_at("Assistant is", 8.0, middle)
+  tab.pointer_down()
+  for x in 9..=18 { tab.point_at("Assistant is", F64(x), middle) }
+  expect -1850 < (tab.value("Assistant is").to_int() else panic("it's a number")) < -1350
+  for x in reverse 8..18 { tab.point_at("Assistant is", F64(x), middle) }
+  tab.pointer_up()
+  expect reading(tab, "Assistant is") == "18.50 m upfield"
 }
