@@ -1,5 +1,7 @@
+import random
 import test_tabs { BrowserTab, css, open_tab }
-import ../helpers { amounts, carry, drawn_at, light }
+import ../helpers { amounts, carry, drawn_at, light, open_scene }
+import ../rules/lessons { Lesson }
 
 with test_tabs
 
@@ -96,4 +98,76 @@ test "a short drag of a stretched slider goes a short way, and can come back" {
   for x in reverse 8..18 { tab.point_at("Assistant is", F64(x), middle) }
   tab.pointer_up()
   expect reading(tab, "Assistant is") == "18.50 m upfield"
+}
+
+fn scale(tab: BrowserTab, slider: Str) -> List<Text> {
+  ["min", "max"].filter_map(name => tab.attribute(slider, name))
+}
+
+// Each slider that can stretch, some way past either end of its usual range.
+fn open_stretched() -> (BrowserTab, Text, List<Text>) {
+  var scene = Lesson.miles_off.scene()
+  (is_assistant, side) = (each(true, false), each(-1, 1))
+  if is_assistant {
+    scene.assistant.eye.x = 3200 + side * 830
+  } else {
+    scene.play.attackers[0].spot.x = 3200 + side * 430
+  }
+
+  tab = open_scene(scene)
+  light(tab, if is_assistant { :angle } else { :truth })
+  if is_assistant {
+    (tab, "Assistant is", ["-800", "800"])
+  } else {
+    (tab, "No. 9 is", ["-400", "400"])
+  }
+}
+
+test "a slider keeps its scale through any series of keys, and is as fine as ever afterwards" {
+  set_time_limit(120s)
+  (tab, slider, usual) = open_stretched()
+  (began, stretched) = (tab.value(slider), scale(tab, slider))
+  var dice = random.new(1)
+  for _ in 0..16 {
+    tab.press_in(slider, ["left", "right", "home", "end", "ctrl+z", "r"][dice.below(6)])
+    expect scale(tab, slider) == stretched
+  }
+
+  (outwards, inwards) = if began.starts_with("-") { ("home", "right") } else { ("end", "left") }
+  tab.press(outwards)
+  expect tab.value(slider) == began
+  for _ in 0..4 { tab.press(inwards) }
+  expect scale(tab, slider) == stretched
+  tab.press("tab")
+  expect scale(tab, slider) == usual
+}
+
+test "a slider keeps its scale through any drag, and is as fine as ever afterwards" {
+  set_time_limit(120s)
+  (tab, slider, usual) = open_stretched()
+  (began, stretched, box) = (tab.value(slider), scale(tab, slider), tab.bounding_box(slider))
+  (thumb, y) = (if began.starts_with("-") { 8.0 } else { box.width - 8.0 }, box.height / 2.0)
+  var dice = random.new(1)
+  tab.point_at(slider, thumb, y)
+  tab.pointer_down()
+  for _ in 0..8 {
+    tab.point_at(slider, F64(dice.below(200) - 40), F64(dice.below(100) - 40))
+    expect scale(tab, slider) == stretched
+  }
+
+  tab.point_at(slider, thumb, y)
+  expect tab.value(slider) == began
+  tab.point_at(slider, box.width * 0.7, y)
+  let_go_at = tab.value(slider)
+  tab.pointer_up()
+  expect scale(tab, slider) == usual and tab.value(slider) == let_go_at
+}
+
+test "a stretched slider stays so between drags, until something else sets its value" {
+  tab = open_with_the_assistant_far_upfield()
+  tab.type("Assistant is", "-1200")
+  tab.focus("Assistant")
+  expect scale(tab, "Assistant is") == ["-1850", "800"]
+  tab.press("right")
+  expect scale(tab, "Assistant is") == ["-1190", "800"]
 }
