@@ -21,6 +21,10 @@ timing can make an onside player look offside:
 A drag is one step for Undo, whatever keys or fingers come during it, unless one of them is Undo
 itself or loads another scene. Escape cancels a drag on the pitch, which is then no step at all.
 
+A slider stretches if its value is beyond its usual range. It keeps its scale all through a drag, or
+a series of key presses, which lasts until the focus leaves or a drag begins. After that it goes back
+to its usual scale if the value is within it, and it's fitted afresh if anything else sets the value.
+
 A figure's label moves aside so as not to hide a player, and from the touchline the receiver shows
 through anyone who's in front of him.
 

@@ -22,14 +22,22 @@ pub fn dials_for(scene: Scene, step: Step) -> List<Dial> {
   }
 }
 
-// A drag can go further than a slider usually does, so the slider stretches to match.
-pub fn Dial.limits(self, scene: Scene) -> (Int, Int) {
+// A drag can go further than a slider usually does, so the slider stretches to match. `held` is a
+// scale that it has to keep, so that it can get back to where it was.
+pub fn Dial.limits(self, scene: Scene, held: (Int, Int)?) -> (Int, Int) {
   // One that couldn't hold its value would make it jump at the first touch.
   claim result.0 <= @value(scene) <= result.1
 
-  (low, high) = usual_limits(self)
+  // It only differs from that scale, or else from the usual one, if the value is beyond it.
+  spec wanted = held else usual_limits(self)
+  claim result.0 <= wanted.0 and wanted.1 <= result.1
+  claim if wanted.0 <= @value(scene) <= wanted.1 { result == wanted }
+
+  (low, high) = held else usual_limits(self)
   (min(low, @value(scene)), max(high, @value(scene)))
 }
+
+pub fn Dial.is_in_usual_range(self, scene: Scene) -> Bool { @limits(scene, none) == usual_limits(self) }
 
 table usual_limits(dial: Dial) -> (Int, Int) {
   :margin                 => (-400, 400)

@@ -7,21 +7,49 @@ pub view Slider(slot: Slot, dial: Dial) {
   var is_held = false
   live gesture = board.one_gesture(slot, @is_held)
 
-  scene = board.scene_in(slot)
-  reading = dial.reading(scene, figures.precision)
+  // A series of key presses lasts until the focus leaves or a drag begins.
+  var is_keyed = false
+  var held_scale: (Int, Int)? = none
+  live scene = board.scene_in(slot)
+  live limits = dial.limits(@scene, @held_scale)
+  live is_in_use = @is_held or @is_keyed
+
+  // Once it's left alone, it stays stretched only while it's where it was left, and needs to be.
+  task shrink_when_left {
+    restart on @is_in_use
+
+    if not @is_in_use and dial.is_in_usual_range(@scene) { @held_scale = none }
+  }
+
+  task shrink_when_moved {
+    restart on dial.value(@scene)
+
+    if not @is_in_use { @held_scale = none }
+  }
+
+  fn press(pointer: PointerEvent) { (@is_held, @is_keyed) = (pointer.button == 0, false) }
+
+  fn slide(to: Int) {
+    @held_scale = @limits
+    @is_keyed = not @is_held
+    board.apply(slot, dial.turn(@scene, to))
+  }
+
+  reading = dial.reading(@scene, figures.precision)
 
   <div class="slider">
-    <span>{dial.label(scene)}</span>
+    <span>{dial.label(@scene)}</span>
     <input
       type="range"
-      aria-label={dial.label(scene)}
+      aria-label={dial.label(@scene)}
       aria-valuetext={reading}
-      min={dial.limits(scene).0}
-      max={dial.limits(scene).1}
+      min={@limits.0}
+      max={@limits.1}
       step="10"
-      value={dial.value(scene)}
-      on.input={board.apply(slot, dial.turn(scene, value))}
-      on.pointerdown={@is_held = event.button == 0}
+      value={dial.value(@scene)}
+      on.input={slide(value)}
+      on.blur={@is_keyed = false}
+      on.pointerdown={press(event)}
       on.pointerup={@is_held = false}
       on.pointerleave={@is_held = false}
     />
