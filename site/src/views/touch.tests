@@ -1,0 +1,56 @@
+// Fingers on the sliders, on a phone.
+import test_tabs { BrowserTab, css, open_blank_tab }
+import ../helpers { amounts }
+
+with test_tabs
+
+fn open_phone() -> BrowserTab {
+  tab = open_blank_tab()
+  tab.add_touch_screen()
+  tab.resize(390, 700)
+  tab.visit("/")
+  tab
+}
+
+// Puts a finger down at some share of a slider's width, and moves it by so many pixels.
+fn swipe(tab: BrowserTab, slider: Str, share: F64, across: F64, down: F64) {
+  box = tab.bounding_box(slider)
+  (x, y) = (box.width * share, box.height / 2.0)
+  tab.finger_down(slider, x, y)
+  tab.finger_move(slider, x + across, y + down)
+  tab.finger_up()
+}
+
+const miles_off: List<Text> = ["−0.40 m", "+1.50 m", "+1.80 m", "+2.90 m"]
+
+test "a scroll that begins on a slider leaves the setup alone" {
+  set_time_limit(120s)
+  tab = open_phone()
+  tab.hover("Assistant is")
+  top = tab.bounding_box("Assistant is").y
+  swipe(tab, "Assistant is", 0.1, 0.0, -120.0)
+  expect tab.bounding_box("Assistant is").y < top
+  expect amounts(tab) == miles_off
+    and tab.is_disabled("Undo")
+    and tab.value("Assistant is") == "150"
+  tab.reload()
+  expect amounts(tab) == miles_off
+}
+
+test "a tap or a sideways drag sets a slider, as one step that's kept" {
+  set_time_limit(120s)
+  tab = open_phone()
+  if each(true, false) {
+    tab.tap("Assistant is")
+  } else {
+    swipe(tab, "Assistant is", 0.58, -50.0, 4.0)
+  }
+
+  moved = amounts(tab)
+  expect moved != miles_off
+  tab.click("Undo")
+  expect amounts(tab) == miles_off and tab.is_disabled("Undo")
+  tab.click("Redo")
+  tab.reload()
+  expect amounts(tab) == moved
+}
