@@ -1,6 +1,8 @@
 // Fingers on the sliders, on a phone.
+import random
 import test_tabs { BrowserTab, css, open_blank_tab }
-import ../helpers { amounts }
+import ../helpers { amounts, copied_scene }
+import ../rules/lessons { Lesson }
 
 with test_tabs
 
@@ -53,4 +55,43 @@ test "a tap or a sideways drag sets a slider, as one step that's kept" {
   tab.click("Redo")
   tab.reload()
   expect amounts(tab) == moved
+}
+
+// All that shows, which has each slider's value and whether Undo and Redo are on, and all that's
+// kept.
+fn everything(tab: BrowserTab) -> List<Text> {
+  [tab.screen()] + tab.stored_keys(:local).filter_map(key => tab.stored(:local, key))
+}
+
+test "a scroll from any slider on any screen changes nothing" {
+  set_time_limit(120s)
+  controls: List<Text> = each(
+    ["Explore"],
+    ["Ball", css(".step-truth > button")],
+    ["Assistant", css(".step-glance > button")],
+    ["Compare", css(".setup-b summary")],
+    ["Quiz", "Onside"],
+  )
+
+  // It's tall enough to show every slider. A has a step to undo and one to redo, and B has neither.
+  tab = open_phone()
+  tab.resize(390, 3000)
+  for control in ["A blink late", "Two wrongs", "Undo"] + controls { tab.click(control) }
+  before = everything(tab)
+  var dice = random.new(5)
+  for box in tab.bounding_boxes(css("input[type='range']")) {
+    page = tab.bounding_box(css("main"))
+    x = box.x - page.x + box.width * (0.05 + 0.9 * dice.float())
+    y = box.y - page.y + box.height / 2.0
+    tab.finger_down(css("main"), x, y)
+    tab.finger_move(css("main"), x + F64(dice.below(61) - 30), y + [-80.0, 80.0][dice.below(2)])
+    tab.finger_up()
+    expect everything(tab) == before
+  }
+
+  // A B that had been changed would no longer follow A.
+  for control in ["Explore", "Redo"] { tab.click(control) }
+  expect copied_scene(tab) == Lesson.two_wrongs.scene()
+  for control in ["Dead level", "Compare"] { tab.click(control) }
+  expect tab.value("Scene for B") == "dead_level"
 }
