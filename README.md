@@ -24,6 +24,8 @@ itself or loads another scene. Escape cancels a drag on the pitch, which is then
 A slider stretches if its value is beyond its usual range. It keeps its scale all through a drag, or
 a series of key presses, which lasts until the focus leaves or a drag begins. After that it goes back
 to its usual scale if the value is within it, and it's fitted afresh if anything else sets the value.
+A touch on any slider that turns into a scroll leaves the setup, what's kept, Undo and Redo as they
+were, and the pictures at the same moment. A tap or a sideways drag sets it.
 
 A figure's label moves aside so as not to hide a player, and from the touchline the receiver shows
 through anyone who's in front of him.

@@ -44,10 +44,12 @@ test "the help explains round figures, and lists their key" {
   expect ["one decimal", "Round figures, on or off"].all(it => tab.has_text(role(:dialog), it))
 }
 
-test "the help explains other tabs" {
+test "the help explains other tabs, edges and sliders" {
   tab = open_tab("/")
   tab.click("Help")
-  expect tab.has_text(role(:dialog), "Every tab shows the same list")
+  for words in ["Every tab shows the same list", "stops altogether", "keeps its scale"] {
+    expect tab.has_text(role(:dialog), words)
+  }
 }
 
 test "every screen fits a phone" {

@@ -29,6 +29,7 @@ var drags = Slot.all.map(_ => 0)
 
 // The slot that was last touched, which is the one that Undo acts on.
 pub var active = Slot.a
+var active_before_gesture = Slot.a
 pub live can_undo = is_unsettled(@active) or @histories[Int(@active)].can_undo()
 pub live can_redo = not is_unsettled(@active) and @histories[Int(@active)].can_redo()
 
@@ -81,12 +82,19 @@ pub helper one_gesture(slot: Slot, is_dragging: Bool) {
 }
 
 pub fn begin_gesture() {
+  if not Slot.all.any(slot => is_dragged(slot)) { @active_before_gesture = @active }
   for slot in Slot.all {
     if not is_dragged(slot) { settle(slot) }
   }
 }
 
 pub fn cancel_gesture(slot: Slot) { show(slot, @settled[Int(slot)]) }
+
+// A touch that was only a scroll doesn't count as touching its setup, either.
+pub fn cancel_touch(slot: Slot) {
+  cancel_gesture(slot)
+  activate(@active_before_gesture)
+}
 
 fn settle(slot: Slot) {
   if not is_unsettled(slot) { return }

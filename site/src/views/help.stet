@@ -32,6 +32,11 @@ pub view Help() {
         "The ball still counts from where it was played."
       </p>
       <p>"Real assistants learn to allow for both errors. This one allows for neither."</p>
+      <h3>"Sliders"</h3>
+      <p>
+        "A slider stretches to reach a piece that’s far away, and keeps its scale while you use it. On "
+        "a phone, tap one or drag it sideways. Scrolling past it changes nothing."
+      </p>
       <h3>"Round figures"</h3>
       <p>
         "This switch, or the R key, writes every length to one decimal, and never changes a call. A "

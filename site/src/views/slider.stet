@@ -10,6 +10,7 @@ pub view Slider(slot: Slot, dial: Dial) {
   // A series of key presses lasts until the focus leaves or a drag begins.
   var is_keyed = false
   var held_scale: (Int, Int)? = none
+  var scrolls = 0
   live scene = board.scene_in(slot)
   live limits = dial.limits(@scene, @held_scale)
   live is_in_use = @is_held or @is_keyed
@@ -29,6 +30,15 @@ pub view Slider(slot: Slot, dial: Dial) {
 
   fn press(pointer: PointerEvent) { (@is_held, @is_keyed) = (pointer.button == 0, false) }
 
+  // The browser moves the thumb as soon as a finger lands, and only then finds that it's scrolling.
+  // Even then it may go on moving it, so the finger is left with a field that's been replaced.
+  fn put_back() {
+    if not @is_held { return }
+    board.cancel_touch(slot)
+    @is_held = false
+    @scrolls += 1
+  }
+
   fn slide(to: Int) {
     @held_scale = @limits
     @is_keyed = not @is_held
@@ -40,6 +50,7 @@ pub view Slider(slot: Slot, dial: Dial) {
   <div class="slider">
     <span>{dial.label(@scene)}</span>
     <input
+      key={@scrolls}
       type="range"
       aria-label={dial.label(@scene)}
       aria-valuetext={reading}
@@ -51,6 +62,7 @@ pub view Slider(slot: Slot, dial: Dial) {
       on.blur={@is_keyed = false}
       on.pointerdown={press(event)}
       on.pointerup={@is_held = false}
+      on.pointercancel={put_back()}
       on.pointerleave={@is_held = false}
     />
     <b class="reading">{reading}</b>

@@ -18,6 +18,15 @@ pub view Timeline(scenes: [Scene]) {
     "At each one’s glance"
   }
 
+  var before_press = playback.playhead
+  var scrolls = 0
+
+  // A finger that turns out to be scrolling is dealt with as in Slider.
+  fn put_back() {
+    if not playback.is_playing { playback.go_to(@before_press) }
+    @scrolls += 1
+  }
+
   <section class="panel timeline" aria-label="The pass">
     <button class="primary play" on.click={screens.play_or_stop()}>
       if playback.is_playing and screens.is_asking {
@@ -46,6 +55,7 @@ pub view Timeline(scenes: [Scene]) {
           </button>
         </div>
         <input
+          key={@scrolls}
           type="range"
           aria-label="Scrub through the pass"
           aria-valuetext={@moment}
@@ -54,6 +64,8 @@ pub view Timeline(scenes: [Scene]) {
           step="10"
           value={@time}
           on.input={playback.go_to(:at(value))}
+          on.pointerdown={@before_press = playback.playhead}
+          on.pointercancel={put_back()}
         />
       </div>
     }

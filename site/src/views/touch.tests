@@ -87,6 +87,13 @@ test "a scroll from any slider on any screen changes nothing" {
     tab.finger_move(css("main"), x + F64(dice.below(61) - 30), y + [-80.0, 80.0][dice.below(2)])
     tab.finger_up()
     expect everything(tab) == before
+
+    // On a true diagonal, Chromium both scrolls and goes on moving the thumb.
+    (left, top) = ((box.x - page.x).round() + 20.0, y.round())
+    tab.finger_down(css("main"), left, top)
+    tab.finger_move(css("main"), left + 80.0, top - 80.0)
+    tab.finger_up()
+    expect everything(tab) == before
   }
 
   // A B that had been changed would no longer follow A.
