@@ -366,3 +366,43 @@ test "however saving comes and goes in two tabs, no call or answer is lost or co
     expect shown_scores(tab).all(it => it.ends_with(" of 8"))
   }
 }
+
+test "a tab that hasn't heard of a change can't undo over it, and can then remove the new call" {
+  tab = open_tab("/")
+  add_calls(tab, the_three)
+  unheard_by(tab, other => add_calls(other, ["Own half"]))
+  tab.click("Evening")
+  tab.press("ctrl+z")
+  tab.click("Remove: Own half")
+  tab.reload()
+  expect listed(tab) == the_three
+}
+
+test "a move in front of a call that has gone unheard moves no other call" {
+  set_time_limit(120s)
+  tab = open_tab("/")
+  add_calls(tab, the_three + ["Own half"])
+  tab.click("Evening")
+  tab.press_in("Move Own half", "enter")
+  for _ in 0..2 { tab.press("up") }
+  unheard_by(tab, other => {
+    for control in ["Evening", "Remove: The wrong angle"] { other.click(control) }
+  })
+
+  tab.press("enter")
+  expect showing(tab) == ["Miles off!", "Own half", "A blink late"]
+}
+
+test "a rename of a call that another tab has removed says that it wasn't made" {
+  (tab, other) = (open_tab("/"), open_tab("/"))
+  add_calls(tab, ["Own half"])
+  for control in ["Evening", "Rename: Own half"] { tab.click(control) }
+  for control in ["Evening", "Remove: Own half", "Explore", "Add to evening"] {
+    other.click(control)
+  }
+
+  tab.type("Name", "Mine")
+  tab.press("enter")
+  expect tab.is_visible("The evening has changed in another tab, so try that again.")
+  expect showing(tab) == ["Miles off!"] and tab.is_disabled("Undo")
+}
