@@ -37,7 +37,9 @@ pub fn Dial.limits(self, scene: Scene, held: (Int, Int)?) -> (Int, Int) {
   (min(low, @value(scene)), max(high, @value(scene)))
 }
 
-pub fn Dial.is_in_usual_range(self, scene: Scene) -> Bool { @limits(scene, none) == usual_limits(self) }
+pub fn Dial.is_in_usual_range(self, scene: Scene) -> Bool {
+  @limits(scene, none) == usual_limits(self)
+}
 
 table usual_limits(dial: Dial) -> (Int, Int) {
   :margin                 => (-400, 400)

@@ -26,30 +26,28 @@ pub fn Course.at(self, time: Time) -> Spot {
   claim if time == 0 or (@along == 0 and @across == 0) { result == @from }
   claim never panics
 
-  seconds = @time_running(time)
+  (lengthways, sideways) = (@lengthways(), @sideways())
+  whole = Seconds { top: time, bottom: 1000 }
+  first = lengthways.cut_short(whole)
+  running = sideways.cut_short(first)
   proof {
-    whole = Seconds { top: time, bottom: 1000 }
-    first = @lengthways().cut_short(whole)
-    a_shorter_run_fits(@lengthways(), seconds, first)
-    rounding_stays_between(@lengthways(), seconds)
-    rounding_stays_between(@sideways(), seconds)
-    if not @sideways().fits(first) {
-      if @sideways().fits(whole) { a_shorter_run_fits(@sideways(), first, whole) }
-      meeting_an_edge(@sideways(), @lengthways(), first, seconds)
-    } else if not @lengthways().fits(whole) {
-      meeting_an_edge(@lengthways(), @sideways(), whole, seconds)
+    a_shorter_run_fits(lengthways, running, first)
+    rounding_stays_between(lengthways, running)
+    rounding_stays_between(sideways, running)
+    if not sideways.fits(first) {
+      if sideways.fits(whole) { a_shorter_run_fits(sideways, first, whole) }
+      meeting_an_edge(sideways, lengthways, first, running)
+    } else if not lengthways.fits(whole) {
+      meeting_an_edge(lengthways, sideways, whole, running)
     }
   }
 
-  Spot { x: @from.x + @lengthways().distance(seconds), y: @from.y + @sideways().distance(seconds) }
+  Spot { x: @from.x + lengthways.distance(running), y: @from.y + sideways.distance(running) }
 }
 
 pub fn Course.is_held_at_edge(self, time: Time) -> Bool {
-  @time_running(time) != Seconds { top: time, bottom: 1000 }
-}
-
-fn Course.time_running(self, time: Time) -> Seconds {
-  @sideways().cut_short(@lengthways().cut_short(Seconds { top: time, bottom: 1000 }))
+  whole = Seconds { top: time, bottom: 1000 }
+  not (@lengthways().fits(whole) and @sideways().fits(whole))
 }
 
 fn Axis.distance(self, time: Seconds) -> Int { divide_rounding(@speed * time.top, time.bottom) }
