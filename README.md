@@ -38,6 +38,7 @@ Chromium.
     stet run --watch    # serves the page, and prints its address
     stet prove          # proves the claims
     stet test           # needs Node 22.15 or later, and Chromium
+    stet test --scripts # also runs test/back.py, which needs Python 3
     stet release        # writes the site to site/dist
 
 ## An evening
@@ -191,8 +192,11 @@ named is under site/src, and most are in rules/.
   (dials.stet).
 - **The apparent margin is the law applied to the assistant's lines of sight at the glance.** The
   assistant and the players are where they've run to by then, and the ball is where it was played
-  from (sight.stet). Runs and lines of sight are followed to within half a centimetre, and a run
-  stops at the edge of the pitch (pitch.stet, scene.stet).
+  from (sight.stet). Runs and lines of sight are followed to within half a centimetre, and the
+  assistant stops at halfway and at the goal line (pitch.stet, scene.stet).
+- **A player never leaves the straight line of his run, nor the pitch,** before the kick or after
+  it. If he'd pass no edge, he goes his speed times the time. Otherwise he's where his line meets an
+  edge that he'd pass. Each is to the nearest centimetre (stopping.stet, scene.stet).
 - **The call agrees with how things look at the glance.** The receiver is never flagged if he's then
   in his own half, or doesn't look goal-side of the ball and of all but one defender. Otherwise he's
   flagged, unless he looks level to the nearest centimetre (sight.stet).
@@ -231,13 +235,18 @@ named is under site/src, and most are in rules/.
   and so does a list from the text of its link (link.stet, score.stet, calls.stet, run.stet). That
   doesn't prove that work is never lost. When it's saved and restored, and copying and opening a
   link, are only tested.
+- When a tab's unsaved work is merged with another's, every kept call stays, and so does each call
+  that's unlike any that the tab had last saved. The count of answers is at least the kept one plus
+  what the tab's own has grown by (calls.stet, score.stet). The counts of right answers are only
+  tested.
 - A piece that's put on an allowed spot, or given an allowed run, gets just that spot or run
-  (changes.stet). A slider's range always includes its present value (dials.stet). Nothing proves
-  that it can go back to an earlier one.
+  (changes.stet). A slider's range always includes its present value, and is just the scale that
+  it's holding, or else the usual one, whenever the value is within that (dials.stet). When it holds
+  a scale is only tested.
 
 The proofs show that the code follows the model above, and not that real assistants do. Only finding
-the working and the perfect assistant are proved never to stop with an error. The other rules hold
-whenever the code gives an answer.
+the working, a player's place and the perfect assistant are proved never to stop with an error. The
+other rules hold whenever the code gives an answer.
 
 ## What's checked as it runs
 
@@ -275,6 +284,13 @@ those limits. So is a kept run, which also can't be empty, or have more replies 
 - That Undo and Redo keep every version of both setups, against a plain list of them.
 - That a drag of a piece, an arrow or a slider is one step, through other keys and a second finger.
 - That a reload gives back the setups and scores, and the other rules under *What's kept*.
+- **That a page that's out of date costs no call and no ordinary answer.** Drawn changes in two tabs,
+  and before and after Back, are compared with one plain list. So are changes in a tab that has
+  missed the news, and as saving comes and goes. test/back.py presses Back in a real Chromium. A
+  browser has no lock on its storage, so of two saves within a few milliseconds, one can be lost.
+- That a rename or a move never lands on a different call, and that Back brings in the kept run.
+- That a slider keeps its scale through drawn keys and drags, and that a scroll from any slider on
+  any screen changes nothing. Touch is emulated.
 - That each place is drawn in its own shade, that the sentence gives the good stretch, and that the
   key fits a phone and covers no shading.
 - That made-up calls have all four outcomes about equally.
