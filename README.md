@@ -41,6 +41,12 @@ Chromium.
     stet test --scripts # also runs test/back.py, which needs Python 3
     stet release        # writes the site to site/dist
 
+## An open question
+
+Should two tabs share a run too? For now the latest change to it wins, so if a run is answered in
+two tabs at once, a reload has only one tab's answers. That's the one way that an out-of-date tab can
+still cost a counted answer.
+
 ## An evening
 
 **Plan it.** Evening lists up to 20 calls in order, each with its name and outcome.

@@ -31,9 +31,12 @@ pub fn Course.at(self, time: Time) -> Spot {
   first = lengthways.cut_short(whole)
   running = sideways.cut_short(first)
   proof {
+    // The second cut can't undo the first, and rounding keeps him on the pitch both ways.
     a_shorter_run_fits(lengthways, running, first)
     rounding_stays_between(lengthways, running)
     rounding_stays_between(sideways, running)
+
+    // The edge that he's at is the one that cut the time last.
     if not sideways.fits(first) {
       if sideways.fits(whole) { a_shorter_run_fits(sideways, first, whole) }
       meeting_an_edge(sideways, lengthways, first, running)
