@@ -41,12 +41,6 @@ Chromium.
     stet test --scripts # also runs test/back.py, which needs Python 3
     stet release        # writes the site to site/dist
 
-## An open question
-
-Should two tabs share a run too? For now the latest change to it wins, so if a run is answered in
-two tabs at once, a reload has only one tab's answers. That's the one way that an out-of-date tab can
-still cost a counted answer.
-
 ## An evening
 
 **Plan it.** Evening lists up to 20 calls in order, each with its name and outcome.
@@ -130,7 +124,9 @@ drag is kept once it's let go, so a cancelled one never is.
   move that's under way lands on its own call or on none. It's dropped if that call has been changed
   or removed, or if another call has the same name and setup.
 - **For A, B, the run and the switch,** the latest change in any tab wins, and no tab alters what
-  another is showing. So run an evening in one tab at a time.
+  another is showing.
+- **Tabs don't share a run.** If one is answered in two tabs at once, a reload has only one tab's
+  answers. So run an evening in one tab at a time.
 - **If one of those six can't be read,** it starts as on a first visit, and the page says so, on
   that visit only. Any that can be read still comes back.
 - **If the browser won't save,** the page says so once a visit, and goes on working, with its own
