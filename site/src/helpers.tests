@@ -17,6 +17,10 @@ pub fn link_to_evening(list: Calls) -> Text { "/#evening={calls.to_link(list)}" 
 
 pub fn open_scene(scene: Scene) -> BrowserTab { open_tab(link_to(scene)) }
 
+pub fn click_each(tab: BrowserTab, controls: [Text]) {
+  for control in controls { tab.click(control) }
+}
+
 // The whole of the setup that was last touched, as its link gives it.
 pub fn copied_scene(tab: BrowserTab) -> Scene {
   tab.click("Copy link")

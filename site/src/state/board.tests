@@ -102,6 +102,18 @@ test "a drag that's cancelled after another key leaves Undo and Redo as they wer
   expect drawn_at(tab, "Attacker 9") == "40.0, 15.0"
 }
 
+test "Undo in the middle of a drag takes back the drag so far, which Redo brings back" {
+  tab = open_tab("/")
+  tab.press_in("Attacker 9", "right")
+  carry(tab, "Defender 3", 34.0, 9.0)
+  expect amounts(tab)[0] == "−2.30 m"
+  tab.press("ctrl+z")
+  tab.pointer_up()
+  expect amounts(tab)[0] == "−0.30 m" and tab.is_enabled("Undo") and tab.is_enabled("Redo")
+  tab.click("Redo")
+  expect amounts(tab)[0] == "−2.30 m"
+}
+
 test "a held arrow key is one step, and isn't part of the drag before it" {
   tab = open_tab("/")
   carry(tab, "Attacker 9", 40.0, 15.0)

@@ -2,8 +2,8 @@
 import random
 import test_tabs { BrowserTab, css, open_blank_tab, open_tab }
 import ../helpers {
-  add_calls, amounts, copied_scene, link_to_evening, listed, open_the_five, run_the_evening,
-  shown_scores,
+  add_calls, amounts, click_each, copied_scene, link_to_evening, listed, open_the_five,
+  run_the_evening, shown_scores,
 }
 import ../rules/calls { Call }
 import ../rules/lessons { Lesson }
@@ -336,6 +336,23 @@ test "a tab that can save again keeps its own calls and answers, and those of an
   expect listed(tab) == ["Dead level", "Two wrongs", "Own half", "Miles off!"]
   tab.click("Quiz")
   expect shown_scores(tab) == ["1 of 2", "1 of 2"]
+}
+
+test "with no room for the calls of both, each tab lists its own until there is" {
+  set_time_limit(120s)
+  nineteen = List.filled(19, Call(Lesson.miles_off.scene()))
+  names: List<Text> = nineteen.map(it => it.name)
+  (first, second) = (open_tab(link_to_evening(nineteen)), open_tab("/"))
+  first.set_storage_full(true)
+  first.click("Explore")
+  add_calls(first, ["Dead level"])
+  add_calls(second, ["Two wrongs"])
+  first.set_storage_full(false)
+  expect listed(first) == names + ["Dead level"] and listed(second) == names + ["Two wrongs"]
+  second.click(in_call(0, "Remove"))
+  for tab in [first, second] {
+    expect listed(tab) == names[1..] + ["Two wrongs", "Dead level"]
+  }
 }
 
 test "however saving comes and goes in two tabs, no call or answer is lost or counted twice" {

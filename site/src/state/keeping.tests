@@ -1,7 +1,7 @@
 import test_tabs { BrowserTab, css, open_tab, wait }
 import ../helpers {
-  add_calls, amounts, carry, copied_scene, link_to, listed, open_the_five, place_of,
-  run_the_evening, the_five,
+  add_calls, amounts, carry, click_each, copied_scene, light, link_to, listed, open_the_five,
+  place_of, run_the_evening, the_five,
 }
 import ../rules/samples { many_scenes }
 import ../words
@@ -331,4 +331,47 @@ test "if the browser won't save the switch, the page says so and goes on working
   tab.set_storage_full(true)
   tab.press("r")
   expect tab.is_visible(unsaved) and amounts(tab)[0] == "−0.4 m"
+}
+
+// These keys and texts are in people's browsers, so they're written out and not made by the page.
+test "work that an earlier version kept still opens" {
+  scene = `{"play":{"attackers":[{"shirt":9,"spot":{"x":3100,"y":1900},"along":700,"across":0}],"receiver":0,"defenders":[{"shirt":1,"spot":{"x":3200,"y":900},"along":0,"across":0},{"shirt":3,"spot":{"x":4700,"y":3100},"along":0,"across":0}],"ball":{"x":2000,"y":1200},"pass_speed":1800},"assistant":{"eye":{"x":3280,"back":100},"speed":0,"delay":100}}`
+  call = `{"name":"Keeper out","scene":` + scene + `}`
+  replies = `[{"answered":"onside"},"skipped"]`
+  tab = open_tab("/")
+  tab.store(:local, "offside-setup-a", scene)
+  tab.store(:local, "offside-setup-b", scene)
+  tab.store(:local, "offside-evening", "[{call}]")
+  tab.store(:local, "offside-run", `{"calls":` + "[{call},{call}]" + `,"replies":` + replies + `}`)
+  tab.store(:local, "offside-scores", `{"asked":3,"room":2,"assistant":1}`)
+  tab.store(:local, "offside-round-figures", "true")
+  tab.reload()
+  working: List<Text> = ["−1.0 m", "+0.8 m", "+0.7 m", "+0.5 m"]
+  expect amounts(tab) == working and not tab.is_visible(unreadable) and not tab.is_visible(unsaved)
+  light(tab, :truth)
+  expect tab.is_visible("At the kick, the goalkeeper is second-last, and sets the line.")
+  tab.click("Compare")
+  expect tab.texts(css("tbody tr > :nth-child(3)")) == working
+  expect listed(tab) == ["Keeper out"]
+  tab.click("Quiz")
+  expect tab.texts(css(".debrief tbody tr")) == [
+    "Keeper out Onside, right −1.0 m Wrongly flagged Either would do",
+    "Keeper out Skipped −1.0 m Wrongly flagged Either would do",
+  ]
+  tab.click("Done")
+  expect scores(tab) == ["2 of 3", "1 of 3"]
+}
+
+test "if the kept list and scores are spoiled under an open page, it goes on from its own" {
+  tab = open_tab("/")
+  add_calls(tab, ["Miles off!", "Dead level"])
+  click_each(tab, ["Quiz", "Onside"])
+  for key in ["offside-evening", "offside-scores"] { tab.store(:local, key, "nonsense") }
+  expect listed(tab) == ["Miles off!", "Dead level"] and not tab.is_visible(unreadable)
+  tab.click("Explore")
+  add_calls(tab, ["Own half"])
+  click_each(tab, ["Quiz", "Onside"])
+  tab.reload()
+  expect not tab.is_visible(unreadable) and listed(tab) == ["Miles off!", "Dead level", "Own half"]
+  expect scores(tab) == ["2 of 2", "1 of 2"]
 }

@@ -1,5 +1,9 @@
 import test_tabs { css, open_tab }
-import ../helpers { amounts, copied_scene, open_the_five, run_the_evening, shown_scores, walk_to }
+import ../helpers {
+  add_calls, amounts, click_each, copied_scene, link_to_evening, listed, open_the_five,
+  run_the_evening, shown_scores, walk_to,
+}
+import ../rules/calls { Call }
 import ../rules/lessons { Lesson }
 
 with test_tabs
@@ -64,4 +68,23 @@ test "the keyboard is led through a run, and can pass an answer on its way to Ev
   walk_to(tab, "Done")
   tab.press("enter")
   expect tab.is_focused(css(".question h2"))
+}
+
+test "an evening's link leaves a run as it is, and no key lights a step in its debrief" {
+  names: List<Text> = ["Miles off!", "Dead level", "Two wrongs"]
+  tab = open_tab("/")
+  add_calls(tab, names)
+  run_the_evening(tab)
+  tab.click("Skip")
+  tab.visit(link_to_evening([Call(Lesson.own_half.scene())]))
+  expect listed(tab) == ["Own half"]
+  tab.click("Quiz")
+  expect tab.is_visible("Call 2 of 3")
+  tab.click("End the run")
+  expect tab.texts(css(".debrief .name")) == names
+  tab.press("3")
+  tab.click("Explore")
+  expect tab.count(css(".lit.step-angle")) == 1
+  click_each(tab, ["Quiz", "Done", "Run the evening"])
+  expect tab.is_visible("Call 1 of 1")
 }

@@ -1,7 +1,7 @@
 import test_tabs { BrowserTab, css, open_blank_tab, open_tab }
 import ../helpers {
-  add_calls, amounts, copied_scene, link_to, link_to_evening, listed, make_the_four, open_scene,
-  open_the_five, the_four,
+  add_calls, amounts, click_each, copied_scene, link_to, link_to_evening, listed, make_the_four,
+  open_scene, open_the_five, the_four,
 }
 import ../rules/calls { Call, Calls }
 import ../rules/lessons { Lesson }
@@ -197,5 +197,29 @@ test "an evening that was there to be copied still opens when it's pasted in aft
   offered = tab.address()
   tab.visit(link_to_own_half())
   tab.visit(offered)
+  expect listed(tab) == ["Dead level"]
+}
+
+test "Copy link says what it copied" {
+  tab = open_tab("/")
+  tab.click("Copy link")
+  expect tab.is_visible("Copied a link to this setup.")
+  click_each(tab, ["Compare", "Copy link"])
+  expect tab.is_visible("Copied a link to setup A.")
+  click_each(tab, ["Copy from A", "Copy link"])
+  expect tab.is_visible("Copied a link to setup B.")
+  click_each(tab, ["Evening", "Copy link"])
+  expect tab.is_visible("Copied a link to the evening.")
+}
+
+test "an empty evening's link empties the list, as one step" {
+  tab = open_tab("/")
+  address = copied_evening(tab)
+  expect address == "/#evening=W10"
+  tab.click("Explore")
+  add_calls(tab, ["Dead level"])
+  tab.visit(address)
+  expect listed(tab) == [] and not tab.screen().contains("damaged")
+  tab.click("Undo")
   expect listed(tab) == ["Dead level"]
 }

@@ -1,5 +1,5 @@
 import test_tabs { css, open_tab }
-import ../helpers { amounts, light, open_scene }
+import ../helpers { amounts, click_each, light, open_scene }
 import ../rules/samples { many_scenes }
 
 with test_tabs
@@ -62,4 +62,29 @@ test "the figures and the verdict on the page are the working's, on generated sc
     expect tab.texts(css(".outcome strong")) == [verdict]
     tab.close()
   }
+}
+
+test "the sentences for a line that the ball or halfway sets, and for a look that's on time" {
+  tab = open_tab("/")
+  tab.click("Behind the ball")
+  light(tab, :truth)
+  expect tab.is_visible(
+    "The ball is nearer the goal than the second-last defender, so it sets the line."
+  )
+  light(tab, :angle)
+  expect tab.is_visible(
+    "The assistant is 5.40 m upfield of the line, and sights through the ball. No. 9 is 10.00 m nearer the touchline."
+  )
+  light(tab, :glance)
+  expect tab.is_visible(
+    "The assistant looks just as the ball is played, so nobody has time to move."
+  )
+  tab.click("Own half")
+  tab.press_in("Assistant", "shift+right")
+  light(tab, :angle)
+  expect tab.is_visible(
+    "The assistant is 1.00 m goal-side of the line, but goes by the painted halfway line."
+  )
+  click_each(tab, ["Dead level", "Quiz", "Give the room a clue"])
+  expect tab.is_visible("The assistant was in line, and looked on time.")
 }

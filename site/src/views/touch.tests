@@ -57,6 +57,17 @@ test "a tap or a sideways drag sets a slider, as one step that's kept" {
   expect amounts(tab) == moved
 }
 
+test "a sideways drag of the pass's slider can go past its end, and is no step for Undo" {
+  set_time_limit(120s)
+  tab = open_phone()
+  tab.click("Glance")
+
+  // The glance is 0.7 s into the slider's 2 s.
+  slider = "Scrub through the pass"
+  swipe(tab, slider, 0.35, tab.bounding_box(slider).width * 0.65 + 10.0, 0.0)
+  expect tab.texts(css(".moment")) == ["1.50 s after the kick"] and tab.is_disabled("Undo")
+}
+
 // All that shows, which has each slider's value and whether Undo and Redo are on, and all that's
 // kept.
 fn everything(tab: BrowserTab) -> List<Text> {
