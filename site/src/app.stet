@@ -13,10 +13,8 @@ import ./views/quiz_room { QuizRoom }
 
 with Copier = BrowserCopier {}
 
-task start {
-  keeping.restore()
-  sharing.open_link()
-}
+// An imported file's tasks run first, so keeping.stet has brought back the kept work by now.
+task start { sharing.open_link() }
 
 view Page() {
   <main class="page light" on.pointerdown={board.begin_gesture()} on.keydown={keys.hear(event)}>

@@ -52,11 +52,10 @@ fn has_history(slot: Slot) -> Bool {
   finished(slot) != @settled[Int(slot)] or history.can_undo() or history.can_redo()
 }
 
-// Starts from whichever setups were kept.
-pub fn restore(a: Scene?, b: Scene?) {
-  if a is some(scene) { reset(:a, scene) }
-  if b is some(scene) { reset(:b, scene) }
-  @was_b_kept = b is not none
+// Starts from a setup that was kept. The page still opens on A.
+pub fn restore(slot: Slot, kept: Scene?) {
+  reset(slot, kept else return)
+  if slot == :b { @was_b_kept = true }
   activate(:a)
 }
 

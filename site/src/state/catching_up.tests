@@ -423,3 +423,36 @@ test "a rename of a call that another tab has removed says that it wasn't made" 
   expect tab.is_visible("The evening has changed in another tab, so try that again.")
   expect showing(tab) == ["Miles off!"] and tab.is_disabled("Undo")
 }
+
+test "a tab that can save again keeps its unsaved calls as soon as it counts an answer" {
+  tab = open_tab("/")
+  tab.set_storage_full(true)
+  add_calls(tab, ["Own half"])
+  tab.set_storage_full(false)
+  click_each(tab, ["Quiz", "Onside"])
+  expect listed(open_tab("/")) == ["Own half"]
+}
+
+test "undoing a change to A that wasn't saved is still the latest change to A" {
+  (tab, other) = (open_tab("/"), open_tab("/"))
+  tab.click("Dead level")
+  tab.set_storage_full(true)
+  tab.click("Own half")
+  tab.set_storage_full(false)
+  other.click("Two wrongs")
+  tab.click("Undo")
+  expect copied_scene(open_tab("/")) == Lesson.dead_level.scene()
+}
+
+test "finishing a run that was never saved leaves another tab's run kept" {
+  (tab, other) = (open_tab("/"), open_tab("/"))
+  add_calls(tab, ["Dead level"])
+  tab.set_storage_full(true)
+  click_each(tab, ["Quiz", "Run the evening", "Skip"])
+  tab.set_storage_full(false)
+  run_the_evening(other)
+  tab.click("Done")
+  tab.reload()
+  tab.click("Quiz")
+  expect tab.is_visible("Call 1 of 1")
+}

@@ -25,7 +25,7 @@ fn new_entry(call: Call) -> Entry {
 }
 
 // Takes a list that this page didn't make. Undo would put back an older one over it.
-pub fn restore(kept: Calls) {
+pub fn take_kept(kept: Calls) {
   @entries = kept.map(call => same_entry(call, kept) else new_entry(call))
   @history.clear()
 }
@@ -37,20 +37,19 @@ fn same_entry(call: Call, kept: Calls) -> Entry? {
   if alike.size == 1 and kept.count(it => it == call) == 1 { alike[0] } else { none }
 }
 
-// Every change comes through here, is made to the list that's kept, and is one step for Undo.
+// Every change to the list comes through here, Undo and Redo too, so it's made to the kept one.
+fn edit_kept(act: fn(edit History<Entries>, edit Entries)) {
+  keeping.sync()
+  act(edit @history, edit @entries)
+}
+
+pub fn step_back() { edit_kept((history, entries) => history.undo(edit entries)) }
+
+pub fn step_forward() { edit_kept((history, entries) => history.redo(edit entries)) }
+
+// Makes one step for Undo.
 fn change(make_change: fn(edit Entries)) {
-  keeping.sync()
-  @history.change(edit @entries, it => make_change(edit it))
-}
-
-pub fn step_back() {
-  keeping.sync()
-  @history.undo(edit @entries)
-}
-
-pub fn step_forward() {
-  keeping.sync()
-  @history.redo(edit @entries)
+  edit_kept((history, entries) => history.change(edit entries, make_change))
 }
 
 pub fn add(scene: Scene) {

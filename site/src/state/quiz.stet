@@ -15,7 +15,14 @@ pub var is_hidden = true
 
 var last_own_setup: Scene? = none
 
-pub fn restore(kept: Score) { @scores = kept }
+// Takes the scores of an earlier visit, or of another page.
+pub fn take_kept(kept: Score) { @scores = kept }
+
+// Every change to the scores comes through here, so it's made to the kept ones.
+fn edit_kept(act: fn(edit Score)) {
+  keeping.sync()
+  act(edit @scores)
+}
 
 // Coming back to the quiz carries on with it, unless there's a new setup to ask about.
 pub fn resume() {
@@ -42,15 +49,13 @@ fn ask(scene: Scene) {
 pub fn answer(guess: Verdict) {
   if not @is_hidden { return }
   given = Answer { guess, working: work_out(board.scene_in(:quiz)) }
-  keeping.sync()
-  @scores.add(given)
+  edit_kept(scores => scores.add(given))
   @last_answer = given
   @is_hidden = false
   spotlight.light(:truth)
 }
 
 pub fn start_again() {
-  keeping.sync()
-  @scores = no_score
+  edit_kept(scores => scores = no_score)
   ask_new()
 }

@@ -46,6 +46,14 @@ test "a link's setup is kept, and there's nothing to undo unless a different one
   expect copied_scene(open_tab("/")) == Lesson.own_half.scene()
 }
 
+test "a link is kept even if it holds just what a first visit has" {
+  add_calls(open_tab("/"), ["Dead level"])
+  expect open_scene(Lesson.miles_off.scene()).address() == "/"
+  expect copied_scene(open_tab("/")) == Lesson.miles_off.scene()
+  expect open_tab(link_to_evening([])).address() == "/"
+  expect listed(open_tab("/")) == []
+}
+
 test "a link that's been undone doesn't come back at a reload" {
   open_tab("/").click("Dead level")
   tab = open_scene(Lesson.miles_off.scene())
