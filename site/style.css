@@ -55,8 +55,6 @@ button[aria-pressed="true"] { background: var(--sun); color: var(--ink); }
 .panel { padding: 0.6rem 0.9rem; }
 .picture { overflow: hidden; container-type: inline-size; }
 .picture > svg { display: block; width: 100%; background: var(--run-off); user-select: none; }
-/* A sideways drag on a slider is never taken for a scroll, which would cancel it. */
-input[type="range"] { touch-action: pan-y; }
 
 .picture h2, .panel h2 { margin: 0; color: var(--ink); font-size: 1rem; font-weight: 700; }
 

@@ -29,7 +29,6 @@ var drags = Slot.all.map(_ => 0)
 
 // The slot that was last touched, which is the one that Undo acts on.
 pub var active = Slot.a
-var active_before_gesture = Slot.a
 pub live can_undo = is_unsettled(@active) or @histories[Int(@active)].can_undo()
 pub live can_redo = not is_unsettled(@active) and @histories[Int(@active)].can_redo()
 
@@ -68,31 +67,33 @@ pub fn select(slot: Slot, piece: Piece) {
 
 fn is_dragged(slot: Slot) -> Bool { @drags[Int(slot)] > 0 }
 
+var active_before_drags = Slot.a
+
 // Whatever can be dragged has one of these, so that no key or second finger can split its drag.
 pub helper one_gesture(slot: Slot, is_dragging: Bool) {
   task hold {
     run while is_dragging
 
+    if not Slot.all.any(it => is_dragged(it)) { @active_before_drags = @active }
     begin_gesture()
     @drags[Int(slot)] += 1
     on_exit(() => @drags[Int(slot)] -= 1)
     await until false
   }
-}
 
-pub fn begin_gesture() {
-  if not Slot.all.any(slot => is_dragged(slot)) { @active_before_gesture = @active }
-  for slot in Slot.all {
-    if not is_dragged(slot) { settle(slot) }
+  pub fn cancel() { show(slot, @settled[Int(slot)]) }
+
+  // Cancels a drag that was never meant, which doesn't count as touching its setup, either.
+  pub fn disown() {
+    cancel()
+    activate(@active_before_drags)
   }
 }
 
-pub fn cancel_gesture(slot: Slot) { show(slot, @settled[Int(slot)]) }
-
-// A touch that was only a scroll doesn't count as touching its setup, either.
-pub fn cancel_touch(slot: Slot) {
-  cancel_gesture(slot)
-  activate(@active_before_gesture)
+pub fn begin_gesture() {
+  for slot in Slot.all {
+    if not is_dragged(slot) { settle(slot) }
+  }
 }
 
 fn settle(slot: Slot) {

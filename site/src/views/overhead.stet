@@ -76,7 +76,7 @@ pub view Overhead(slot: Slot, height: F64) {
   }
 
   fn put_back() {
-    if @drag.take() is not none { board.cancel_gesture(slot) }
+    if @drag.take() is not none { @gesture.cancel() }
   }
 
   <figure class="picture overhead">

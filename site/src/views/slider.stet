@@ -1,72 +1,76 @@
+import ./range_field { RangeField }
 import ../dials { Dial, dials_for, zero_label }
+import ../rules/scene { Scene }
 import ../rules/working { Step }
 import ../state/board { Slot }
 import ../state/figures
 
+// What's working a slider. A series of key presses lasts until the focus leaves or a drag begins.
+type Grip = loose | pointer | keys
+
 pub view Slider(slot: Slot, dial: Dial) {
-  var is_held = false
-  live gesture = board.one_gesture(slot, @is_held)
-
-  // A series of key presses lasts until the focus leaves or a drag begins.
-  var is_keyed = false
-  var held_scale: (Int, Int)? = none
-  var scrolls = 0
+  var grip = Grip.loose
   live scene = board.scene_in(slot)
-  live limits = dial.limits(@scene, @held_scale)
-  live is_in_use = @is_held or @is_keyed
-
-  // Once it's left alone, it stays stretched only while it's where it was left, and needs to be.
-  task shrink_when_left {
-    restart on @is_in_use
-
-    if not @is_in_use and dial.is_in_usual_range(@scene) { @held_scale = none }
-  }
-
-  task shrink_when_moved {
-    restart on dial.value(@scene)
-
-    if not @is_in_use { @held_scale = none }
-  }
-
-  fn press(pointer: PointerEvent) { (@is_held, @is_keyed) = (pointer.button == 0, false) }
-
-  // The browser moves the thumb as soon as a finger lands, and only then finds that it's scrolling.
-  // Even then it may go on moving it, so the finger is left with a field that's been replaced.
-  fn put_back() {
-    if not @is_held { return }
-    board.cancel_touch(slot)
-    @is_held = false
-    @scrolls += 1
-  }
+  live gesture = board.one_gesture(slot, @grip == :pointer)
+  live scale = steady_scale(dial, @scene, @grip != :loose)
 
   fn slide(to: Int) {
-    @held_scale = @limits
-    @is_keyed = not @is_held
+    if @grip == :loose { @grip = :keys }
+    @scale.hold()
     board.apply(slot, dial.turn(@scene, to))
+  }
+
+  fn let_go(ended: Grip) {
+    if @grip == ended { @grip = :loose }
+  }
+
+  fn put_back() {
+    @gesture.disown()
+    let_go(:pointer)
   }
 
   reading = dial.reading(@scene, figures.precision)
 
   <div class="slider">
     <span>{dial.label(@scene)}</span>
-    <input
-      key={@scrolls}
-      type="range"
+    <RangeField
+      class="range"
       aria-label={dial.label(@scene)}
       aria-valuetext={reading}
-      min={@limits.0}
-      max={@limits.1}
-      step="10"
-      value={dial.value(@scene)}
-      on.input={slide(value)}
-      on.blur={@is_keyed = false}
-      on.pointerdown={press(event)}
-      on.pointerup={@is_held = false}
-      on.pointercancel={put_back()}
-      on.pointerleave={@is_held = false}
+      min={@scale.limits.0}
+      max={@scale.limits.1}
+      at={dial.value(@scene)}
+      can_put_back={@grip == :pointer}
+      on.slide={slide(value)}
+      on.scroll={put_back()}
+      on.pointerdown={@grip = if event.button == 0 { :pointer } else { :loose }}
+      on.pointerup={let_go(:pointer)}
+      on.pointerleave={let_go(:pointer)}
+      on.blur={let_go(:keys)}
     />
     <b class="reading">{reading}</b>
   </div>
+}
+
+// A slider's range, which stretches to reach its value. Once it's held, it stays the same while the
+// slider is in use. After that it lasts only while the value is where it was left, and needs it.
+helper steady_scale(dial: Dial, scene: Scene, is_in_use: Bool) {
+  var held: (Int, Int)? = none
+  pub live limits = dial.limits(scene, @held)
+
+  pub fn hold() { @held = @limits }
+
+  task release_if_not_needed {
+    restart on is_in_use
+
+    if not is_in_use and dial.is_in_usual_range(scene) { @held = none }
+  }
+
+  task release_if_set_elsewhere {
+    restart on dial.value(scene)
+
+    if not is_in_use { @held = none }
+  }
 }
 
 // The controls that vary one step of the working.

@@ -1,4 +1,5 @@
 import icons { Icon }
+import ./range_field { RangeField }
 import ../rules/pass { first_time, last_time }
 import ../rules/scene { Scene }
 import ../state/playback
@@ -19,13 +20,6 @@ pub view Timeline(scenes: [Scene]) {
   }
 
   var before_press = playback.playhead
-  var scrolls = 0
-
-  // A finger that turns out to be scrolling is dealt with as in Slider.
-  fn put_back() {
-    if not playback.is_playing { playback.go_to(@before_press) }
-    @scrolls += 1
-  }
 
   <section class="panel timeline" aria-label="The pass">
     <button class="primary play" on.click={screens.play_or_stop()}>
@@ -54,18 +48,16 @@ pub view Timeline(scenes: [Scene]) {
             "Glance"
           </button>
         </div>
-        <input
-          key={@scrolls}
-          type="range"
+        <RangeField
+          class="range"
           aria-label="Scrub through the pass"
           aria-valuetext={@moment}
           min={first_time}
           max={last_time}
-          step="10"
-          value={@time}
-          on.input={playback.go_to(:at(value))}
+          at={@time}
+          on.slide={playback.go_to(:at(value))}
           on.pointerdown={@before_press = playback.playhead}
-          on.pointercancel={put_back()}
+          on.scroll={if not playback.is_playing { playback.go_to(@before_press) }}
         />
       </div>
     }

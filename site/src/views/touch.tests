@@ -1,7 +1,7 @@
 // Fingers on the sliders, on a phone.
 import random
 import test_tabs { BrowserTab, css, open_blank_tab }
-import ../helpers { amounts, copied_scene }
+import ../helpers { amounts, click_each, copied_scene }
 import ../rules/lessons { Lesson }
 
 with test_tabs
@@ -112,4 +112,19 @@ test "a scroll from any slider on any screen changes nothing" {
   expect copied_scene(tab) == Lesson.two_wrongs.scene()
   for control in ["Dead level", "Compare"] { tab.click(control) }
   expect tab.value("Scene for B") == "dead_level"
+}
+
+test "when fingers on the sliders of A and B are both cancelled, Undo still acts on A" {
+  set_time_limit(120s)
+  tab = open_phone()
+  tab.resize(390, 3000)
+  click_each(tab, ["Dead level", "Compare"])
+  before = everything(tab)
+  for index, side in [".vary-b", ".vary-a"] {
+    tab.finger_down(css("{side} [aria-label='Assistant is']"), 20.0, 8.0, finger: index + 1)
+  }
+
+  expect everything(tab) != before
+  tab.cancel_touch()
+  expect everything(tab) == before and tab.is_enabled("Undo")
 }
