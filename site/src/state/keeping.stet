@@ -13,10 +13,12 @@ import ../rules/link { SoundScene }
 import ../rules/run { Run }
 import ../rules/score { Score, no_score }
 
-// Setup A, without any drag that's under way.
+// Setup A.
 const a_key = "offside-setup-a"
 live a_slot = storage.slot<SoundScene?>(a_key, none, shows_notice: false)
-live kept_a = per_tab(a_key, @a_slot, () => board.finished(:a), on.take: board.restore(:a, value))
+
+live kept_a =
+  per_tab(a_key, @a_slot, () => board.scene_without_drag(:a), on.take: board.restore(:a, value))
 
 // Setup B, once it's been changed. Until then it's made afresh from A.
 const b_key = "offside-setup-b"
@@ -25,7 +27,7 @@ live b_slot = storage.slot<SoundScene?>(b_key, none, shows_notice: false)
 live kept_b = per_tab(
   b_key,
   @b_slot,
-  () => if board.is_b_changed { board.finished(:b) } else { none },
+  () => if board.is_b_changed { board.scene_without_drag(:b) } else { none },
   on.take: board.restore(:b, value),
 )
 

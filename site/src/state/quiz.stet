@@ -41,7 +41,7 @@ pub fn ask_own_setup() {
 pub fn ask_new() { ask(question(Random.below(1_000_000_000))) }
 
 fn ask(scene: Scene) {
-  board.reset(:quiz, scene)
+  board.load_without_undo(:quiz, scene)
   @is_hidden = true
   playback.go_to(:glance)
 }

@@ -32,7 +32,7 @@ pub fn resume() {
 // If none is left, it still clears the history, so that the debrief has nothing to undo.
 fn load_next_call() {
   run = @current else return
-  board.reset(:run, run.next_call()?.scene else board.scene_in(:run))
+  board.load_without_undo(:run, run.next_call()?.scene else board.scene_in(:run))
 }
 
 // Goes to the next question, or else to the debrief.

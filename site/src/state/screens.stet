@@ -37,7 +37,7 @@ pub fn open(screen: Screen) {
 
   // Setup B follows A until someone has changed it.
   if screen == :compare and not board.is_b_changed {
-    board.reset(:b, perfectly_watched(board.scene_in(:a)))
+    board.load_without_undo(:b, perfectly_watched(board.scene_in(:a)))
   }
 
   if screen == :quiz { resume_quiz() } else { board.activate(:a) }

@@ -102,7 +102,7 @@ fn show_evening(text: Str) {
 
 fn show_setup(text: Str) {
   if link.read(text) is some(scene) {
-    if keeping.has_a { board.load(:a, scene) } else { board.reset(:a, scene) }
+    if keeping.has_a { board.load_as_step(:a, scene) } else { board.load_without_undo(:a, scene) }
   } else {
     shown = if keeping.has_a { "your kept setup" } else { "the first scene" }
     toasts.show("That link is damaged, so here’s {shown} instead.", kind: :warning)

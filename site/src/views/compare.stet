@@ -60,16 +60,19 @@ view Side(slot: Slot) {
       <select
         aria-label="Scene for {slot.letter}"
         value={lesson_of(@scene)}
-        on.change={if value is some(lesson) { board.load(slot, lesson.scene()) }}
+        on.change={if value is some(lesson) { board.load_as_step(slot, lesson.scene()) }}
       >
         <option value="" disabled>"Your own setup"</option>
         for lesson in Lesson.all { <option value={lesson.name}>{lesson.title}</option> }
       </select>
-      <button class="small" on.click={board.load(slot, board.scene_in(@other))}>
+      <button class="small" on.click={board.load_as_step(slot, board.scene_in(@other))}>
         "Copy from {@other.letter}"
       </button>
       if slot == :b {
-        <button class="small" on.click={board.load(:b, perfectly_watched(board.scene_in(:a)))}>
+        <button
+          class="small"
+          on.click={board.load_as_step(:b, perfectly_watched(board.scene_in(:a)))}
+        >
           "A, seen perfectly"
         </button>
       }

@@ -25,7 +25,7 @@ pub view Bench(slot: Slot) {
 
 pub view Pictures(slot: Slot, height: F64) {
   <div class="pictures">
-    <Overhead key={board.setup(slot).loads} slot={slot} height={height}/>
+    <Overhead key={board.loads_in(slot)} slot={slot} height={height}/>
     <Touchline scene={board.scene_in(slot)} height={height}/>
   </div>
 }

@@ -8,7 +8,7 @@ import ../words
 
 pub view Inspector(slot: Slot) {
   scene = board.scene_in(slot)
-  piece = board.setup(slot).selected
+  piece = board.selected_in(slot)
 
   <section class="panel inspector" aria-label="The selected piece">
     <header>
@@ -17,26 +17,26 @@ pub view Inspector(slot: Slot) {
         <button
           class="small"
           disabled={index == scene.play.receiver}
-          on.click={board.apply(slot, :pass_to(index))}
+          on.click={board.add_to_step(slot, :pass_to(index))}
         >
           if index == scene.play.receiver { "The pass is for him" } else { "Pass to him" }
         </button>
       }
       if can_remove(scene.play, piece) {
-        <button class="small" on.click={board.apply(slot, :remove(piece))}>"Take off"</button>
+        <button class="small" on.click={board.add_to_step(slot, :remove(piece))}>"Take off"</button>
       }
       <small>"Drag any piece, or the ring on its arrow."</small>
       <button
         class="small"
         disabled={not can_add(scene.play, :attack)}
-        on.click={board.apply(slot, :add(:attack))}
+        on.click={board.add_to_step(slot, :add(:attack))}
       >
         <Icon name={icons.plus}/>"Add attacker"
       </button>
       <button
         class="small"
         disabled={not can_add(scene.play, :defence)}
-        on.click={board.apply(slot, :add(:defence))}
+        on.click={board.add_to_step(slot, :add(:defence))}
       >
         <Icon name={icons.plus}/>"Add defender"
       </button>

@@ -11,7 +11,7 @@ pub view LessonPicker() {
       <button
         class="small"
         aria-pressed={@shown == lesson}
-        on.click={board.load(:a, lesson.scene())}
+        on.click={board.load_as_step(:a, lesson.scene())}
       >
         {lesson.title}
       </button>

@@ -19,7 +19,7 @@ import ../words
 pub view Overhead(slot: Slot, height: F64) {
   live scene = board.scene_in(slot)
   live pieces = @scene.pieces()
-  live selected = board.setup(slot).selected
+  live selected = board.selected_in(slot)
   live time = playback.playhead.time(@scene)
   var close_up = Plan.close_up(board.scene_in(slot), height)
   var is_wide = false
@@ -72,7 +72,7 @@ pub view Overhead(slot: Slot, height: F64) {
     held = @drag else return
     if move.id != held.pointer { return }
     pixels = vec2(move.client_x, move.client_y) - held.pressed_at
-    board.apply(slot, held.change(pixels * (picture_width / move.width), @plan))
+    board.add_to_step(slot, held.change(pixels * (picture_width / move.width), @plan))
   }
 
   fn put_back() {
@@ -138,7 +138,7 @@ pub view Overhead(slot: Slot, height: F64) {
           is_selected={piece == @selected}
           on.press={pick_up(piece, :body, value)}
           on.select={choose(piece)}
-          on.change={board.apply(slot, value)}
+          on.change={board.add_to_step(slot, value)}
         />
       }
     </svg>

@@ -53,7 +53,7 @@ view Row(entry: Entry, on.rename) {
   live name = entry.call.name
 
   fn open_as_a() {
-    board.load(:a, entry.call.scene)
+    board.load_as_step(:a, entry.call.scene)
     screens.open(:explore)
     Window.scroll_into_view("masthead")
   }

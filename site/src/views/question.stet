@@ -43,7 +43,7 @@ pub view Question(slot: Slot, title: Str, score: Score, children: view(), on.ans
           <Icon name={icons.flag}/>"Offside"
         </button>
       </div>
-      <Clue key={board.setup(slot).loads} offset={@scene.offset()} delay={@scene.assistant.delay}/>
+      <Clue key={board.loads_in(slot)} offset={@scene.offset()} delay={@scene.assistant.delay}/>
       <Scores score={score}/>
       <div class="row">children()</div>
     </section>

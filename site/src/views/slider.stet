@@ -17,7 +17,7 @@ pub view Slider(slot: Slot, dial: Dial) {
   fn slide(to: Int) {
     if @grip == :loose { @grip = :keys }
     @scale.hold()
-    board.apply(slot, dial.turn(@scene, to))
+    board.add_to_step(slot, dial.turn(@scene, to))
   }
 
   fn let_go(ended: Grip) {
@@ -87,7 +87,7 @@ pub view StepSliders(slot: Slot, step: Step) {
       <button
         class="small"
         disabled={dial.value(@scene) == 0}
-        on.click={board.apply(slot, dial.turn(@scene, 0))}
+        on.click={board.add_to_step(slot, dial.turn(@scene, 0))}
       >
         {label}
       </button>
