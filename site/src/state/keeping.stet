@@ -42,8 +42,12 @@ live kept_switch =
 const run_key = "offside-run"
 live run_slot = storage.slot<Run?>(run_key, none, shows_notice: false)
 
-live kept_run =
-  per_tab_until_back(run_key, @run_slot, () => running.current, on.take: screens.replace_run(value))
+live kept_run = per_tab_until_back(
+  run_key,
+  @run_slot,
+  () => running.progress?.run,
+  on.take: screens.replace_run(value),
+)
 
 // The evening's list.
 const list_key = "offside-evening"

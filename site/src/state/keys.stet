@@ -32,7 +32,7 @@ pub fn hear(press: KeyEvent) {
   shortcut = @listener.press(press, @commands) else return
   match shortcut {
     // Lighting a step can take the picture to the kick, which could show the room the answer.
-    :light(step) => if not screens.is_asking { spotlight.light(step) }
+    :light(step) => if not screens.are_pictures_held { spotlight.light(step) }
     :play => screens.play_or_stop()
     :shade => spotlight.toggle_safe_zone()
     :round => if not press.repeat { figures.toggle() }

@@ -1,8 +1,7 @@
 // The question that's being asked, and the score so far. Its scene is in the board's quiz slot.
 import ./board
 import ./keeping
-import ./playback
-import ./spotlight
+import ./stage { Stage }
 import ../rules/law { Verdict }
 import ../rules/questions { question }
 import ../rules/scene { Scene }
@@ -10,8 +9,7 @@ import ../rules/score { Answer, Score, no_score }
 import ../rules/working { work_out }
 
 pub var scores = no_score
-pub var last_answer: Answer? = none
-pub var is_hidden = true
+pub var stage = Stage.asking
 
 var last_own_setup: Scene? = none
 
@@ -26,11 +24,7 @@ fn edit_kept(act: fn(edit Score)) {
 
 // Coming back to the quiz carries on with it, unless there's a new setup to ask about.
 pub fn resume() {
-  if @last_own_setup != board.scene_in(:a) {
-    ask_own_setup()
-  } else if @is_hidden {
-    playback.go_to(:glance)
-  }
+  if @last_own_setup != board.scene_in(:a) { ask_own_setup() }
 }
 
 pub fn ask_own_setup() {
@@ -42,17 +36,16 @@ pub fn ask_new() { ask(question(Random.below(1_000_000_000))) }
 
 fn ask(scene: Scene) {
   board.load_without_undo(:quiz, scene)
-  @is_hidden = true
-  playback.go_to(:glance)
+  @stage = :asking
+  @stage.cue_pictures()
 }
 
 pub fn answer(guess: Verdict) {
-  if not @is_hidden { return }
+  if @stage is not :asking { return }
   given = Answer { guess, working: work_out(board.scene_in(:quiz)) }
   edit_kept(scores => scores.add(given))
-  @last_answer = given
-  @is_hidden = false
-  spotlight.light(:truth)
+  @stage = :answered(given)
+  @stage.cue_pictures()
 }
 
 pub fn start_again() {

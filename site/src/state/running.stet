@@ -1,62 +1,59 @@
 // Any run that's under way in Quiz. Its scene is a copy in the board's run slot, so neither the
 // calls nor the ordinary quiz can be changed through it.
 import ./board
-import ./playback
-import ./spotlight
+import ./stage { Stage }
 import ../rules/calls { Calls }
 import ../rules/law { Verdict }
 import ../rules/run { Run }
+import ../rules/score { Answer }
+import ../rules/working { work_out }
 
-pub var current: Run? = none
+pub data Progress { run: Run, stage: Stage }
 
-// While this is false, the latest call's answer is showing.
-pub var is_hidden = true
+pub var progress: Progress? = none
 
-pub live is_debriefing = @is_hidden and @current?.is_over() == true
+// Takes up a run at its next question, or else at its debrief.
+pub fn take_up(kept: Run?) {
+  @progress =
+    kept.map(run => Progress { run, stage: if run.is_over() { :debrief } else { :asking } })
 
-pub fn restore(kept: Run?) {
-  @current = kept
-  @is_hidden = true
-  load_next_call()
+  // If no call is left, this still clears the history, so that the debrief has nothing to undo.
+  if kept is some(run) {
+    board.load_without_undo(:run, run.next_call()?.scene else board.scene_in(:run))
+  }
 }
 
 pub fn begin(calls: Calls) {
-  @current = Run.through(calls)
-  move_on()
+  take_up(Run.through(calls))
+  cue_pictures()
 }
 
-pub fn resume() {
-  if @is_hidden { playback.go_to(:glance) }
-}
-
-// If none is left, it still clears the history, so that the debrief has nothing to undo.
-fn load_next_call() {
-  run = @current else return
-  board.load_without_undo(:run, run.next_call()?.scene else board.scene_in(:run))
-}
-
-// Goes to the next question, or else to the debrief.
 pub fn move_on() {
-  load_next_call()
-  @is_hidden = true
-  playback.go_to(:glance)
+  take_up(@progress?.run)
+  cue_pictures()
 }
 
 pub fn answer(guess: Verdict) {
-  if not @is_hidden { return }
-  if edit @current is some(run) { run.reply(:answered(guess)) }
-  @is_hidden = false
-  spotlight.light(:truth)
+  if edit @progress is some(now) and now.stage is :asking {
+    call = now.run.next_call() else panic("a question has a call")
+    now.run.reply(:answered(guess))
+    now.stage = :answered(Answer { guess, working: work_out(call.scene) })
+    cue_pictures()
+  }
 }
 
 pub fn skip_call() {
-  if edit @current is some(run) { run.reply(:skipped) }
+  if edit @progress is some(now) { now.run.reply(:skipped) }
   move_on()
 }
 
 pub fn end() {
-  if edit @current is some(run) { run.end() }
+  if edit @progress is some(now) { now.run.end() }
   move_on()
 }
 
-pub fn close() { @current = none }
+pub fn close() { @progress = none }
+
+fn cue_pictures() {
+  if @progress is some(now) { now.stage.cue_pictures() }
+}

@@ -1,4 +1,4 @@
-import test_tabs { css, open_tab }
+import test_tabs { css, open_tab, wait }
 import ../helpers {
   add_calls, amounts, click_each, copied_scene, link_to_evening, listed, open_the_five,
   run_the_evening, shown_scores, walk_to,
@@ -87,4 +87,14 @@ test "an evening's link leaves a run as it is, and no key lights a step in its d
   expect tab.count(css(".lit.step-angle")) == 1
   click_each(tab, ["Quiz", "Done", "Run the evening"])
   expect tab.is_visible("Call 1 of 1")
+}
+
+test "a replay that's stopped in the debrief leaves the pictures at the glance" {
+  tab = open_tab("/")
+  click_each(tab, ["Add to evening", "Quiz", "Run the evening", "Skip"])
+  tab.press("p")
+  wait(300ms)
+  tab.press("p")
+  tab.click("Explore")
+  expect tab.texts(css(".moment")) == ["0.20 s after the kick"]
 }

@@ -15,10 +15,14 @@ pub table Screen | title: Str {
 }
 
 pub var current = Screen.explore
-live has_run = running.current is not none
+live has_run = running.progress is not none
 
-pub live is_asking =
-  @current == :quiz and (if @has_run { running.is_hidden } else { quiz.is_hidden })
+// Quiz shows any run in place of the ordinary question.
+live quiz_stage = running.progress?.stage else quiz.stage
+
+pub live is_asking = @current == :quiz and @quiz_stage is :asking
+pub live is_debriefing = @current == :quiz and @quiz_stage is :debrief
+pub live are_pictures_held = @current == :quiz and @quiz_stage.holds_pictures()
 
 // On Evening, Undo and Redo act on the list. Elsewhere they act on the setup that was last touched.
 pub live can_undo = if @current == :evening { evening.can_undo } else { board.can_undo }
@@ -46,14 +50,15 @@ pub fn open(screen: Screen) {
 }
 
 fn resume_quiz() {
-  if @has_run { running.resume() } else { quiz.resume() }
+  if not @has_run { quiz.resume() }
+  if @quiz_stage.holds_pictures() { @quiz_stage.cue_pictures() }
   board.activate(if @has_run { :run } else { :quiz })
 }
 
-// Takes the run that another page has left, and stays on the same screen.
+// Takes the run of an earlier visit or of another page, and stays on the same screen.
 pub fn replace_run(kept: Run?) {
   touched = board.active
-  running.restore(kept)
+  running.take_up(kept)
   if @current == :quiz { resume_quiz() } else { board.activate(touched) }
 }
 
@@ -64,7 +69,7 @@ pub fn close_run() {
 
 // A question can be replayed but not paused, since a still picture of the kick could answer it.
 pub fn play_or_stop() {
-  if @is_asking and playback.is_playing {
+  if @are_pictures_held and playback.is_playing {
     playback.go_to(:glance)
   } else {
     playback.play_or_pause()

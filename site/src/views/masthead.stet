@@ -2,7 +2,6 @@ import icons { Icon }
 import widgets/tabs
 import ./help { Help }
 import ../state/figures
-import ../state/running
 import ../state/screens { Screen }
 import ../state/sharing
 
@@ -25,11 +24,7 @@ pub view Masthead() {
       <button class="ghost small" disabled={not screens.can_redo} on.click={screens.step_forward()}>
         <Icon name={icons.redo_2}/>"Redo"
       </button>
-      <button
-        class="ghost small"
-        disabled={screens.current == :quiz and running.is_debriefing}
-        on.click={sharing.copy_link()}
-      >
+      <button class="ghost small" disabled={screens.is_debriefing} on.click={sharing.copy_link()}>
         <Icon name={icons.link}/>"Copy link"
       </button>
       // These two stay side by side when the tools wrap.

@@ -5,13 +5,18 @@ import ../rules/run { Run }
 import ../state/evening
 import ../state/quiz
 import ../state/running
+import ../state/stage { Stage }
 
 pub view QuizRoom() {
-  if running.current is some(run) { <EveningQuiz run={run}/> } else { <OrdinaryQuiz/> }
+  if running.progress is some(now) {
+    <EveningQuiz run={now.run} stage={now.stage}/>
+  } else {
+    <OrdinaryQuiz/>
+  }
 }
 
 view OrdinaryQuiz() {
-  if not quiz.is_hidden and quiz.last_answer is some(answer) {
+  if quiz.stage is :answered(answer) {
     <Reveal slot={:quiz} answer={answer} score={quiz.scores}>
       <RunButton/>
       <NextCall on.press={quiz.ask_new()}/>
@@ -39,26 +44,11 @@ view RunButton() {
   </Onward>
 }
 
-view EveningQuiz(run: Run) {
+view EveningQuiz(run: Run, stage: Stage) {
   live done = run.replies.size
 
-  if not running.is_hidden and run.rows().last() is some(row) and row.answer() is some(answer) {
-    <Reveal
-      slot={:run}
-      answer={answer}
-      score={run.score()}
-      title="Call {@done} of {run.calls.size}: {row.call.name}"
-    >
-      if not run.is_over() { <EndButton/> }
-      <NextCall
-        label={if run.is_over() { "See the debrief" } else { "Next call" }}
-        on.press={running.move_on()}
-      />
-    </Reveal>
-  } else if run.is_over() {
-    <Debrief run={run}/>
-  } else {
-    <Question
+  match stage {
+    :asking => <Question
       slot={:run}
       title="Call {@done + 1} of {run.calls.size}"
       score={run.score()}
@@ -67,6 +57,19 @@ view EveningQuiz(run: Run) {
       <Onward class="small" on.press={running.skip_call()}>"Skip"</Onward>
       <EndButton/>
     </Question>
+    :answered(answer) => <Reveal
+      slot={:run}
+      answer={answer}
+      score={run.score()}
+      title="Call {@done} of {run.calls.size}: {run.calls[@done - 1].name}"
+    >
+      if not run.is_over() { <EndButton/> }
+      <NextCall
+        label={if run.is_over() { "See the debrief" } else { "Next call" }}
+        on.press={running.move_on()}
+      />
+    </Reveal>
+    :debrief => <Debrief run={run}/>
   }
 }
 
