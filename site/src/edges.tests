@@ -1,13 +1,13 @@
 // What the page shows of a player who runs out of pitch.
 import test_tabs { BrowserTab, css, open_tab }
-import ./helpers { amounts, drawn_at, light, run_the_evening }
+import ./helpers { amounts, click_each, debrief_rows, drawn_at, light, run_the_evening }
 
 with test_tabs
 
 // No. 9 runs at 7 m/s towards goal, and is looked at 0.30 s late from in line.
 fn run_at_the_touchline(infield: Int, across: Int = -300) -> BrowserTab {
   tab = open_tab("/")
-  for control in ["The wrong angle", "Get in line"] { tab.click(control) }
+  click_each(tab, ["The wrong angle", "Get in line"])
   tab.type("No. 9 infield", "{infield}")
   tab.type("Run across", "{across}")
   light(tab, :glance)
@@ -15,11 +15,10 @@ fn run_at_the_touchline(infield: Int, across: Int = -300) -> BrowserTab {
   tab
 }
 
-fn debrief(tab: BrowserTab) -> List<Text> {
+fn add_and_skip(tab: BrowserTab) {
   tab.click("Add to evening")
   run_the_evening(tab)
   tab.click("Skip")
-  tab.texts(css(".debrief tbody tr"))
 }
 
 test "a player stops where he meets the touchline, in the working, the picture and the shading" {
@@ -34,13 +33,15 @@ test "a player stops where he meets the touchline, in the working, the picture a
     expect drawn_at(tab, "Attacker 9") == "31.7, 0.0" and tab.is_visible("Now looks 0.30 m onside")
   }
 
-  expect debrief(tab) == ["My setup Skipped −1.00 m Rightly played on"]
+  add_and_skip(tab)
+  expect debrief_rows(tab) == ["My setup Skipped −1.00 m Rightly played on"]
 }
 
 test "he stops at the nearest centimetre, and the cure goes by that" {
   tab = run_at_the_touchline(50)
   expect amounts(tab) == ["−1.00 m", "0.00 m", "+1.17 m", "+0.17 m"]
-  expect debrief(tab) == ["My setup Skipped −1.00 m Wrongly flagged Look on time"]
+  add_and_skip(tab)
+  expect debrief_rows(tab) == ["My setup Skipped −1.00 m Wrongly flagged Look on time"]
 }
 
 test "from the touchline, he can run along it or infield, but not off it" {

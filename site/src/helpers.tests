@@ -1,4 +1,4 @@
-// Reads the pictures back, for the page tests.
+// What the page tests share: ways to open the page, to work it, and to read back what it shows.
 import test_tabs { BrowserTab, css, open_tab }
 import url
 import vectors { vec2 }
@@ -7,6 +7,7 @@ import ./rules/calls { Calls }
 import ./rules/link
 import ./rules/scene { Scene }
 import ./rules/working { Step }
+import ./state/board { Slot }
 
 pub fn link_to(scene: Scene) -> Text {
   address: Href = "/?setup={link.write(scene)}"
@@ -30,6 +31,11 @@ pub fn copied_scene(tab: BrowserTab) -> Scene {
 }
 
 pub fn overhead() -> Text { css(".overhead > svg") }
+
+// These two are for Compare, which has two of everything.
+pub fn pitch_in(slot: Slot) -> Text { css(".setup-{slot.name} .overhead > svg") }
+
+pub fn receiver_in(slot: Slot) -> Text { css(".setup-{slot.name} [aria-label='Attacker 9']") }
 
 fn read_point(text: Str) -> Point {
   [x, y] = text.words().list().filter_map(it => it.to_float()) else panic("expected two numbers")
@@ -75,6 +81,16 @@ pub fn carry(tab: BrowserTab, piece: Str, x: F64, y: F64) {
 // The four figures of the working.
 pub fn amounts(tab: BrowserTab) -> List<Text> { tab.texts(css(".working .amount")) }
 
+// A length in units of its last decimal place, so "−0.40 m" is -40 and "−0.4" is -4.
+pub fn read_length(figure: Str) -> Int {
+  figure.replace("−", "-").replace(".", "").replace(" m", "").to_int() else panic("not a length")
+}
+
+// A column of the table in Compare or in the debrief, counting from 1.
+pub fn column(tab: BrowserTab, number: Int) -> List<Text> {
+  tab.texts(css("tbody tr > :nth-child({number})"))
+}
+
 pub fn light(tab: BrowserTab, step: Step) { tab.click(css(".working .step-{step.name} > button")) }
 
 // Gets to a control as someone with only a keyboard has to, past everything that's on the way.
@@ -87,7 +103,8 @@ pub fn walk_to(tab: BrowserTab, target: Str, key: Str = "tab") {
   panic("the keyboard never gets there")
 }
 
-pub const the_five: List<Text> = [
+// An evening with two calls that are wrongly flagged, one that's missed and two that are right.
+pub const sample_evening: List<Text> = [
   "Miles off!",
   "The one that got away",
   "A blink late",
@@ -103,27 +120,30 @@ pub fn add_calls(tab: BrowserTab, titles: [Text]) {
   }
 }
 
-pub fn open_the_five() -> BrowserTab {
+pub fn open_sample_evening() -> BrowserTab {
   tab = open_tab("/")
-  add_calls(tab, the_five)
+  add_calls(tab, sample_evening)
   tab
 }
 
-// Opens Evening, and reads its names.
+// The names on Evening, read without pressing anything.
+pub fn shown_calls(tab: BrowserTab) -> List<Text> { tab.texts(css(".entry .name")) }
+
+// Opens Evening first.
 pub fn listed(tab: BrowserTab) -> List<Text> {
   tab.click("Evening")
-  tab.texts(css(".entry .name"))
+  shown_calls(tab)
 }
 
-pub const the_four: List<Text> = [
+pub const edited_evening: List<Text> = [
   "The one that got away",
   "Zoë's 50% & #1",
   "A blink late",
   "Two wrongs",
 ]
 
-// Turns the five into the four, by three changes.
-pub fn make_the_four(tab: BrowserTab) {
+// Turns the sample evening into the edited one, by a rename, a move and a removal.
+pub fn edit_sample_evening(tab: BrowserTab) {
   tab.click("Evening")
   tab.click("Rename: Dead level")
   tab.type("Name", "  Zoë's 50% & #1  ")
@@ -139,5 +159,17 @@ pub fn run_the_evening(tab: BrowserTab) {
   tab.click("Run the evening")
 }
 
-// The room's and then the assistant's.
-pub fn shown_scores(tab: BrowserTab) -> List<Text> { tab.texts(css(".score b")) }
+pub fn debrief_rows(tab: BrowserTab) -> List<Text> { tab.texts(css(".debrief tbody tr")) }
+
+// The room's and then the assistant's, read without pressing anything.
+pub fn shown_scores(tab: BrowserTab) -> List<Text> {
+  [room, assistant] = tab.texts(css(".score b")) else panic("expected two scores")
+  expect tab.texts(css(".score span")) == ["The room {room}", "The assistant {assistant}"]
+  [room, assistant]
+}
+
+// Opens Quiz first.
+pub fn scored(tab: BrowserTab) -> List<Text> {
+  tab.click("Quiz")
+  shown_scores(tab)
+}

@@ -1,15 +1,12 @@
 import random
 import test_tabs { BrowserTab, css, open_tab }
 import ../helpers {
-  amounts, carry, copied_scene, drawn_at, from_metres, open_scene, overhead, place_of, points_of,
+  amounts, carry, copied_scene, drawn_at, from_metres, open_scene, overhead, pitch_in, place_of,
+  points_of, receiver_in,
 }
 import ../words
 
 with test_tabs
-
-fn pitch_in(slot: Slot) -> Text { css(".setup-{slot.name} .overhead > svg") }
-
-fn receiver_in(slot: Slot) -> Text { css(".setup-{slot.name} [aria-label='Attacker 9']") }
 
 test "a whole drag is one step, and a press that moves nothing is none" {
   tab = open_tab("/")

@@ -2,8 +2,8 @@
 import random
 import test_tabs { BrowserTab, css, open_blank_tab, open_tab }
 import ../helpers {
-  add_calls, amounts, click_each, copied_scene, link_to_evening, listed, open_the_five,
-  run_the_evening, shown_scores,
+  add_calls, amounts, click_each, copied_scene, link_to_evening, listed, open_sample_evening,
+  run_the_evening, scored, shown_calls, shown_scores,
 }
 import ../rules/calls { Call }
 import ../rules/lessons { Lesson }
@@ -108,8 +108,7 @@ fn Model.expect_shown(self, tab: BrowserTab) {
   expect listed(tab) == @names
   expect tab.is_enabled("Undo") == (tab.number == @editor and not @earlier.is_empty())
   expect tab.is_enabled("Redo") == (tab.number == @editor and not @later.is_empty())
-  tab.click("Quiz")
-  expect shown_scores(tab).map(it => it.cut_last(' ').1 else "") == ["{@asked}", "{@asked}"]
+  expect scored(tab).map(it => it.cut_last(' ').1 else "") == ["{@asked}", "{@asked}"]
 }
 
 // Adding comes up more often, so that there's something to lose.
@@ -138,7 +137,7 @@ test "whatever is done before and after Back, there's one list and one count of 
 
 test "after Back, Quiz shows whatever has become of the run, just as it does after a reload" {
   set_time_limit(120s)
-  tab = open_the_five()
+  tab = open_sample_evening()
   tab.click("Quiz")
   (here, there): (List<Text>, List<Text>) = each(
     ([], ["Run the evening", "Skip"]),
@@ -149,10 +148,10 @@ test "after Back, Quiz shows whatever has become of the run, just as it does aft
     (["Run the evening", "Onside"], ["End the run", "Done"]),
     (["Run the evening", "End the run"], ["Ask the missed ones"]),
   )
-  for control in here { tab.click(control) }
+  click_each(tab, here)
   leave_and_come_back(tab, other => {
     other.click("Quiz")
-    for control in there { other.click(control) }
+    click_each(other, there)
   })
 
   woken = tab.texts(css(".stage"))
@@ -162,7 +161,7 @@ test "after Back, Quiz shows whatever has become of the run, just as it does aft
 }
 
 test "a run that comes in after Back leaves Explore as it was, with A's Undo and A's link" {
-  tab = open_the_five()
+  tab = open_sample_evening()
   leave_and_come_back(tab, other => {
     other.click("Own half")
     other.press("r")
@@ -180,28 +179,26 @@ test "if the browser won't save, Back leaves the page its own list, scores and r
   tab = open_tab("/")
   tab.set_storage_full(true)
   add_calls(tab, ["Dead level", "Own half"])
-  for control in ["Quiz", "Onside", "Run the evening", "Skip"] { tab.click(control) }
+  click_each(tab, ["Quiz", "Onside", "Run the evening", "Skip"])
   tab.fire_event(css("main"), "pageshow")
   expect tab.is_visible("Call 2 of 2")
-  for control in ["End the run", "Done"] { tab.click(control) }
+  click_each(tab, ["End the run", "Done"])
   expect shown_scores(tab)[0] == "1 of 1" and listed(tab) == ["Dead level", "Own half"]
 }
 
-// Without opening Evening, so that nothing in the tab has been pressed.
-fn showing(tab: BrowserTab) -> List<Text> { tab.texts(css(".entry .name")) }
-
-const the_three: List<Text> = ["Miles off!", "The wrong angle", "A blink late"]
+const three_wrong_flags: List<Text> = ["Miles off!", "The wrong angle", "A blink late"]
 
 test "two tabs add to one list, and only the one that last changed it can undo" {
   (first, second) = (open_tab("/"), open_tab("/"))
-  add_calls(first, the_three)
+  add_calls(first, three_wrong_flags)
   first.click("Evening")
   add_calls(second, ["Own half"])
   expect second.is_visible("Added to the evening, as call 4.")
-  expect showing(first) == the_three + ["Own half"] and listed(second) == showing(first)
+  expect shown_calls(first) == three_wrong_flags + ["Own half"]
+    and listed(second) == shown_calls(first)
   expect first.is_disabled("Undo")
   second.click("Undo")
-  expect showing(first) == the_three and showing(second) == the_three
+  expect shown_calls(first) == three_wrong_flags and shown_calls(second) == three_wrong_flags
   expect second.is_disabled("Undo")
   first.click("Explore")
   expect copied_scene(first) == Lesson.late_glance.scene()
@@ -211,7 +208,7 @@ test "two tabs count their answers together, and neither alters the other's ques
   (first, second) = (open_tab("/"), open_tab("/"))
   second.click("Dead level")
   for tab in [first, second] { tab.click("Quiz") }
-  for control in ["Onside", "Next call", "Ask my setup", "Offside"] { first.click(control) }
+  click_each(first, ["Onside", "Next call", "Ask my setup", "Offside"])
   expect shown_scores(second) == ["1 of 2", "0 of 2"] and amounts(second) == []
   expect copied_scene(second) == Lesson.dead_level.scene()
   second.click("Onside")
@@ -221,11 +218,11 @@ test "two tabs count their answers together, and neither alters the other's ques
 
 test "a run goes on with its calls when another tab removes them" {
   first = open_tab("/")
-  add_calls(first, the_three)
+  add_calls(first, three_wrong_flags)
   run_the_evening(first)
   second = open_tab("/")
   second.click("Evening")
-  for name in the_three { second.click("Remove: {name}") }
+  for name in three_wrong_flags { second.click("Remove: {name}") }
   expect listed(first) == []
   first.click("Quiz")
   for number in 1..=3 {
@@ -233,7 +230,7 @@ test "a run goes on with its calls when another tab removes them" {
     first.click("Skip")
   }
 
-  expect first.texts(css(".debrief .name")) == the_three
+  expect first.texts(css(".debrief .name")) == three_wrong_flags
 }
 
 test "an evening's link is kept, even in a tab that had that list before another changed it" {
@@ -314,8 +311,8 @@ test "a rename or a move that's under way lands on its own call or on none" {
 
   // Nothing says which of two like calls has gone, so a change to one of those may be dropped.
   tab.press("enter")
-  expect showing(tab) == landed or (held == 2 and showing(tab) == left)
-  expect listed(other) == showing(tab)
+  expect shown_calls(tab) == landed or (held == 2 and shown_calls(tab) == left)
+  expect listed(other) == shown_calls(tab)
 }
 
 test "a tab that can save again keeps its own calls and answers, and those of another tab" {
@@ -323,19 +320,18 @@ test "a tab that can save again keeps its own calls and answers, and those of an
   add_calls(tab, ["Dead level"])
   tab.set_storage_full(true)
   add_calls(tab, ["Own half"])
-  for control in ["Quiz", "Onside"] { tab.click(control) }
+  click_each(tab, ["Quiz", "Onside"])
   tab.set_storage_full(false)
   unheard_by(tab, other => {
     add_calls(other, ["Two wrongs"])
-    for control in ["Quiz", "Offside"] { other.click(control) }
+    click_each(other, ["Quiz", "Offside"])
   })
 
   tab.click("Explore")
   add_calls(tab, ["Miles off!"])
   tab.reload()
   expect listed(tab) == ["Dead level", "Two wrongs", "Own half", "Miles off!"]
-  tab.click("Quiz")
-  expect shown_scores(tab) == ["1 of 2", "1 of 2"]
+  expect scored(tab) == ["1 of 2", "1 of 2"]
 }
 
 test "with no room for the calls of both, each tab lists its own until there is" {
@@ -379,49 +375,44 @@ test "however saving comes and goes in two tabs, no call or answer is lost or co
 
   for tab in [tabs[0], tabs[1], open_tab("/")] {
     expect listed(tab).sorted() == names.sorted()
-    tab.click("Quiz")
-    expect shown_scores(tab).all(it => it.ends_with(" of 8"))
+    expect scored(tab).all(it => it.ends_with(" of 8"))
   }
 }
 
 test "a tab that hasn't heard of a change can't undo over it, and can then remove the new call" {
   tab = open_tab("/")
-  add_calls(tab, the_three)
+  add_calls(tab, three_wrong_flags)
   unheard_by(tab, other => add_calls(other, ["Own half"]))
   tab.click("Evening")
   tab.press("ctrl+z")
   tab.click("Remove: Own half")
   tab.reload()
-  expect listed(tab) == the_three
+  expect listed(tab) == three_wrong_flags
 }
 
 test "a move in front of a call that has gone unheard moves no other call" {
   set_time_limit(120s)
   tab = open_tab("/")
-  add_calls(tab, the_three + ["Own half"])
+  add_calls(tab, three_wrong_flags + ["Own half"])
   tab.click("Evening")
   tab.press_in("Move Own half", "enter")
   for _ in 0..2 { tab.press("up") }
-  unheard_by(tab, other => {
-    for control in ["Evening", "Remove: The wrong angle"] { other.click(control) }
-  })
+  unheard_by(tab, other => click_each(other, ["Evening", "Remove: The wrong angle"]))
 
   tab.press("enter")
-  expect showing(tab) == ["Miles off!", "Own half", "A blink late"]
+  expect shown_calls(tab) == ["Miles off!", "Own half", "A blink late"]
 }
 
 test "a rename of a call that another tab has removed says that it wasn't made" {
   (tab, other) = (open_tab("/"), open_tab("/"))
   add_calls(tab, ["Own half"])
-  for control in ["Evening", "Rename: Own half"] { tab.click(control) }
-  for control in ["Evening", "Remove: Own half", "Explore", "Add to evening"] {
-    other.click(control)
-  }
+  click_each(tab, ["Evening", "Rename: Own half"])
+  click_each(other, ["Evening", "Remove: Own half", "Explore", "Add to evening"])
 
   tab.type("Name", "Mine")
   tab.press("enter")
   expect tab.is_visible("The evening has changed in another tab, so try that again.")
-  expect showing(tab) == ["Miles off!"] and tab.is_disabled("Undo")
+  expect shown_calls(tab) == ["Miles off!"] and tab.is_disabled("Undo")
 }
 
 test "a tab that can save again keeps its unsaved calls as soon as it counts an answer" {

@@ -1,5 +1,7 @@
 import test_tabs { BrowserTab, css, open_tab, role }
-import ../helpers { add_calls, amounts, light, listed, open_scene, run_the_evening, shown_scores }
+import ../helpers {
+  add_calls, amounts, column, light, listed, open_scene, read_length, run_the_evening, shown_scores,
+}
 import ../rules/samples { many_scenes }
 import ../rules/working { Step, Working, work_out }
 
@@ -48,10 +50,6 @@ test "the smaller sums, both pictures, the sliders and the shading's sentence ar
   expect tab.attribute("Assistant is", "aria-valuetext") == "2.0 m goal-side"
   tab.click("Where to stand")
   expect tab.is_visible("Good from 2.0 m upfield to 1.1 m goal-side.")
-}
-
-fn column(tab: BrowserTab, number: Int) -> List<Text> {
-  tab.texts(css("tbody tr > :nth-child({number})"))
 }
 
 test "Compare's B − A is the difference of the two figures beside it" {
@@ -165,8 +163,7 @@ fn lengths_in(text: Str) -> List<Text> {
 }
 
 fn tenths_at(tab: BrowserTab, selector: Str) -> List<Int> {
-  lengths_in(tab.texts(css(selector)).join(" "))
-    .map(it => it.replace("−", "-").replace(".", "").to_int() else panic("not a length"))
+  lengths_in(tab.texts(css(selector)).join(" ")).map(read_length)
 }
 
 // Rounding each of its figures alone would spoil the sum or the call.

@@ -1,17 +1,12 @@
 import test_tabs { BrowserTab, css, open_tab, wait }
 import ../helpers {
-  add_calls, amounts, carry, click_each, copied_scene, light, link_to, listed, open_the_five,
-  place_of, run_the_evening, the_five,
+  add_calls, amounts, carry, click_each, column, copied_scene, debrief_rows, light, link_to, listed,
+  open_sample_evening, pitch_in, place_of, receiver_in, run_the_evening, sample_evening, scored,
 }
 import ../rules/samples { many_scenes }
 import ../words
 
 with test_tabs
-
-fn scores(tab: BrowserTab) -> List<Text> {
-  tab.click("Quiz")
-  tab.texts(css(".score b"))
-}
 
 // The teaching scene that Explore is showing, if any.
 fn lesson(tab: BrowserTab) -> Text? { tab.texts(css(".lessons [aria-pressed='true']")).first() }
@@ -30,9 +25,9 @@ test "a reload opens on Explore, with both setups and both scores but no history
   expect copied_scene(tab).play.margin() == 10
   tab.click("Compare")
   expect tab.value("Scene for B") == "own_half"
-  expect scores(tab) == ["1 of 1", "1 of 1"] and amounts(tab) == [] and tab.is_visible("Call 2")
+  expect scored(tab) == ["1 of 1", "1 of 1"] and amounts(tab) == [] and tab.is_visible("Call 2")
   tab.click("Onside")
-  expect amounts(tab)[0] == "+0.10 m" and scores(tab) == ["1 of 2", "2 of 2"]
+  expect amounts(tab)[0] == "+0.10 m" and scored(tab) == ["1 of 2", "2 of 2"]
 }
 
 test "any setup comes back exactly, with its receiver selected" {
@@ -53,10 +48,10 @@ test "a later visit has the scores, until the quiz is started again" {
   first.click("Onside")
   first.close()
   later = open_tab("/")
-  expect scores(later) == ["1 of 1", "0 of 1"]
+  expect scored(later) == ["1 of 1", "0 of 1"]
   later.click("Start again")
   later.reload()
-  expect scores(later) == ["0 of 0", "0 of 0"]
+  expect scored(later) == ["0 of 0", "0 of 0"]
 }
 
 test "a kept B can be made A, seen perfectly, and brought back by Undo" {
@@ -67,7 +62,7 @@ test "a kept B can be made A, seen perfectly, and brought back by Undo" {
   tab.reload()
   tab.click("Compare")
   tab.click("A, seen perfectly")
-  expect tab.texts(css("tbody tr > :nth-child(3)")) == ["−1.00 m", "0.00 m", "0.00 m", "−1.00 m"]
+  expect column(tab, 3) == ["−1.00 m", "0.00 m", "0.00 m", "−1.00 m"]
   tab.click("Undo")
   expect tab.value("Scene for B") == "own_half"
 }
@@ -75,7 +70,7 @@ test "a kept B can be made A, seen perfectly, and brought back by Undo" {
 test "a B that has only had a cancelled drag isn't kept, and still follows A" {
   tab = open_tab("/")
   tab.click("Compare")
-  (pitch, receiver) = (css(".setup-b .overhead > svg"), css(".setup-b [aria-label='Attacker 9']"))
+  (pitch, receiver) = (pitch_in(:b), receiver_in(:b))
   at = place_of(tab, receiver)
   tab.point_at(pitch, at.x, at.y)
   tab.pointer_down()
@@ -119,9 +114,9 @@ test "with two tabs, the latest change to each setup wins, and neither alters th
   one.click("Compare")
   one.type("Scene for B", "Own half")
   other.click("Compare")
-  expect other.value("Scene for B") == "" and scores(one) == ["0 of 1", "1 of 1"]
+  expect other.value("Scene for B") == "" and scored(one) == ["0 of 1", "1 of 1"]
   one.reload()
-  expect lesson(one) == "Two wrongs" and scores(one) == ["0 of 1", "1 of 1"]
+  expect lesson(one) == "Two wrongs" and scored(one) == ["0 of 1", "1 of 1"]
   one.click("Compare")
   expect one.value("Scene for B") == "own_half"
 }
@@ -144,7 +139,7 @@ test "if what was kept is nonsense, the page starts afresh, and says so on that 
   for key in tab.stored_keys(:local) { tab.store(:local, key, "nonsense") }
   tab.reload()
   expect tab.is_visible(unreadable)
-  expect lesson(tab) == "Miles off!" and scores(tab) == ["0 of 0", "0 of 0"]
+  expect lesson(tab) == "Miles off!" and scored(tab) == ["0 of 0", "0 of 0"]
   tab.click("Explore")
   tab.click("Own half")
   tab.reload()
@@ -164,7 +159,7 @@ test "a kept thing that the page couldn't have made is refused, and the others s
   tab.reload()
   expect tab.is_visible(unreadable)
   expect lesson(tab) == (if key == "offside-setup-a" { "Miles off!" } else { "Dead level" })
-  expect scores(tab)[0] == (if key == "offside-scores" { "0 of 0" } else { "1 of 1" })
+  expect scored(tab)[0] == (if key == "offside-scores" { "0 of 0" } else { "1 of 1" })
   tab.click("Compare")
   expect tab.value("Scene for B")
     == (if key == "offside-setup-b" { "dead_level" } else { "two_wrongs" })
@@ -185,15 +180,15 @@ test "if the browser won't save, the page says so once and goes on working" {
   tab.set_storage_full(true)
   tab.click("Quiz")
   tab.click("Onside")
-  expect scores(tab) == ["1 of 1", "0 of 1"] and not tab.screen().contains("save")
+  expect scored(tab) == ["1 of 1", "0 of 1"] and not tab.screen().contains("save")
   tab.reload()
   expect lesson(tab) == "Own half"
 }
 
 test "a reload keeps the evening's list, but not its history" {
-  tab = open_the_five()
+  tab = open_sample_evening()
   tab.reload()
-  expect listed(tab) == the_five and tab.is_disabled("Undo")
+  expect listed(tab) == sample_evening and tab.is_disabled("Undo")
 }
 
 test "with two tabs, both add to the list, and no other change touches it" {
@@ -226,7 +221,7 @@ test "if the browser won't save the list, the page says so and goes on working" 
 
 test "a reload carries on with the run as it began, and then keeps its debrief until Done" {
   set_time_limit(120s)
-  tab = open_the_five()
+  tab = open_sample_evening()
   run_the_evening(tab)
   tab.click("Onside")
   for _ in 0..2 { tab.press_in("Attacker 9", "shift+right") }
@@ -234,32 +229,32 @@ test "a reload carries on with the run as it began, and then keeps its debrief u
   tab.click("Remove: The one that got away")
   tab.reload()
   expect lesson(tab) == "Two wrongs" and copied_scene(tab).play.margin() == -50
-  expect scores(tab) == ["1 of 1", "0 of 1"] and tab.is_visible("Call 2 of 5")
+  expect scored(tab) == ["1 of 1", "0 of 1"] and tab.is_visible("Call 2 of 5")
   expect tab.has_text(css(".question h2"), "No. 7")
   tab.click("End the run")
   tab.reload()
-  expect listed(tab).size == 4 and scores(tab) == ["1 of 1", "0 of 1"]
-  expect tab.texts(css(".debrief .name")) == the_five
+  expect listed(tab).size == 4 and scored(tab) == ["1 of 1", "0 of 1"]
+  expect tab.texts(css(".debrief .name")) == sample_evening
   expect tab.texts(css(".mark")) == ["Onside, right", "Skipped", "Skipped", "Skipped", "Skipped"]
   expect tab.has_text(css("tbody tr:first-child"), "−0.40 m")
   tab.click("Done")
   tab.reload()
-  expect scores(tab) == ["0 of 0", "0 of 0"] and tab.is_visible("Call 1")
+  expect scored(tab) == ["0 of 0", "0 of 0"] and tab.is_visible("Call 1")
 }
 
 test "with two tabs, the latest change to the run wins, apart from any to the list" {
-  one = open_the_five()
+  one = open_sample_evening()
   run_the_evening(one)
   other = open_tab("/")
   one.click("Offside")
   other.click("Quiz")
   other.click("Onside")
-  expect scores(one) == ["0 of 1", "0 of 1"]
+  expect scored(one) == ["0 of 1", "0 of 1"]
   one.click("Evening")
   one.click("Remove: Dead level")
   other.click("End the run")
   one.reload()
-  expect scores(one) == ["1 of 1", "0 of 1"] and listed(one).size == 4
+  expect scored(one) == ["1 of 1", "0 of 1"] and listed(one).size == 4
 }
 
 test "a run with more replies than calls is dropped by itself, and is warned of once" {
@@ -277,7 +272,7 @@ test "a run with more replies than calls is dropped by itself, and is warned of 
 }
 
 test "if the browser won't save the run, the page says so and goes on working" {
-  tab = open_the_five()
+  tab = open_sample_evening()
   tab.set_storage_full(true)
   run_the_evening(tab)
   tab.click("Skip")
@@ -351,15 +346,15 @@ test "work that an earlier version kept still opens" {
   light(tab, :truth)
   expect tab.is_visible("At the kick, the goalkeeper is second-last, and sets the line.")
   tab.click("Compare")
-  expect tab.texts(css("tbody tr > :nth-child(3)")) == working
+  expect column(tab, 3) == working
   expect listed(tab) == ["Keeper out"]
   tab.click("Quiz")
-  expect tab.texts(css(".debrief tbody tr")) == [
+  expect debrief_rows(tab) == [
     "Keeper out Onside, right −1.0 m Wrongly flagged Either would do",
     "Keeper out Skipped −1.0 m Wrongly flagged Either would do",
   ]
   tab.click("Done")
-  expect scores(tab) == ["2 of 3", "1 of 3"]
+  expect scored(tab) == ["2 of 3", "1 of 3"]
 }
 
 test "if the kept list and scores are spoiled under an open page, it goes on from its own" {
@@ -373,5 +368,5 @@ test "if the kept list and scores are spoiled under an open page, it goes on fro
   click_each(tab, ["Quiz", "Onside"])
   tab.reload()
   expect not tab.is_visible(unreadable) and listed(tab) == ["Miles off!", "Dead level", "Own half"]
-  expect scores(tab) == ["2 of 2", "1 of 2"]
+  expect scored(tab) == ["2 of 2", "1 of 2"]
 }

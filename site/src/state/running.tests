@@ -1,6 +1,6 @@
 import test_tabs { css, open_tab, wait }
 import ../helpers {
-  add_calls, amounts, click_each, copied_scene, link_to_evening, listed, open_the_five,
+  add_calls, amounts, click_each, copied_scene, link_to_evening, listed, open_sample_evening,
   run_the_evening, shown_scores, walk_to,
 }
 import ../rules/calls { Call }
@@ -15,14 +15,14 @@ test "an empty evening can't be run" {
 }
 
 test "a run has its own scores, and Done goes back to the ordinary quiz as it was" {
-  tab = open_the_five()
+  tab = open_sample_evening()
   tab.click("Quiz")
   tab.click("Offside")
   if each(true, false) { tab.click("Next call") }
   (ordinary, figures) = (copied_scene(tab), amounts(tab))
   tab.click("Run the evening")
   expect shown_scores(tab) == ["0 of 0", "0 of 0"]
-  for control in ["Onside", "Next call", "Skip", "Onside", "End the run"] { tab.click(control) }
+  click_each(tab, ["Onside", "Next call", "Skip", "Onside", "End the run"])
   expect shown_scores(tab) == ["2 of 2", "0 of 2"] and tab.is_disabled("Copy link")
   tab.click("Done")
   expect shown_scores(tab) == ["0 of 1", "1 of 1"] and tab.is_focused(css("#quiz-heading"))
@@ -30,15 +30,13 @@ test "a run has its own scores, and Done goes back to the ordinary quiz as it wa
 }
 
 test "returning to Quiz carries on, whatever has happened to A and the list" {
-  tab = open_the_five()
+  tab = open_sample_evening()
   run_the_evening(tab)
   asked = tab.screen()
-  for control in ["Explore", "Own half", "Kick", "Evening", "Remove: Miles off!", "Quiz"] {
-    tab.click(control)
-  }
+  click_each(tab, ["Explore", "Own half", "Kick", "Evening", "Remove: Miles off!", "Quiz"])
 
   expect tab.screen() == asked and copied_scene(tab) == Lesson.miles_off.scene()
-  for control in ["Onside", "Explore", "Dead level", "Quiz"] { tab.click(control) }
+  click_each(tab, ["Onside", "Explore", "Dead level", "Quiz"])
   tab.press_in("Attacker 9", "shift+right")
   expect amounts(tab)[0] == "+0.60 m" and tab.is_visible("Call 1 of 5: Miles off!")
   expect tab.is_visible("The room is right! He was 0.40 m onside.")

@@ -1,7 +1,7 @@
 import test_tabs { BrowserTab, css, open_blank_tab, open_tab }
 import ../helpers {
-  add_calls, amounts, click_each, copied_scene, link_to, link_to_evening, listed, make_the_four,
-  open_scene, open_the_five, the_four,
+  add_calls, amounts, click_each, copied_scene, edit_sample_evening, edited_evening, link_to,
+  link_to_evening, listed, open_sample_evening, open_scene, shown_calls,
 }
 import ../rules/calls { Call, Calls }
 import ../rules/lessons { Lesson }
@@ -110,8 +110,8 @@ fn link_to_own_half() -> Text { link_to_evening([Call(Lesson.own_half.scene())])
 
 test "an evening's link replaces only the list, as one step, and a cut one changes nothing" {
   set_time_limit(120s)
-  sender = open_the_five()
-  make_the_four(sender)
+  sender = open_sample_evening()
+  edit_sample_evening(sender)
   address = copied_evening(sender)
   tab = open_tab("/", browser: "another")
   add_calls(tab, ["Behind the ball"])
@@ -119,7 +119,7 @@ test "an evening's link replaces only the list, as one step, and a cut one chang
   tab.close()
 
   opened = open_tab(address, browser: "another")
-  expect opened.texts(css(".entry .name")) == the_four and opened.address() == "/"
+  expect shown_calls(opened) == edited_evening and opened.address() == "/"
   expect (calls_in(copied_evening(opened)) else []).map(it => it.scene)
     == [Lesson.got_away, :dead_level, :late_glance, :two_wrongs].map(it => it.scene())
   opened.click("Explore")
@@ -159,7 +159,7 @@ test "an evening's link opens when it's pasted into an open page, and twice is o
   tab = open_tab("/")
   add_calls(tab, ["Dead level"])
   for _ in 0..2 { tab.visit(link_to_own_half()) }
-  expect tab.texts(css(".entry .name")) == ["Own half"] and tab.address() == "/"
+  expect shown_calls(tab) == ["Own half"] and tab.address() == "/"
   tab.click("Undo")
 
   // There's still the first step to undo, so the page wasn't reloaded.
@@ -178,7 +178,7 @@ test "a reload doesn't open an evening that's only there to be copied"
     with Copier = RefusingCopier {} {
   tab = open_tab("/")
   add_calls(tab, ["Own half"])
-  for control in ["Copy link", "Evening", "Copy link", "Remove: Own half"] { tab.click(control) }
+  click_each(tab, ["Copy link", "Evening", "Copy link", "Remove: Own half"])
   expect tab.address() == link_to_own_half()
   tab.reload()
   expect listed(tab) == [] and tab.address() == "/"
@@ -188,7 +188,7 @@ test "Back to an evening that was only there to be copied leaves the list as it 
     with Copier = RefusingCopier {} {
   tab = open_tab("/")
   add_calls(tab, ["Dead level"])
-  for control in ["Evening", "Copy link"] { tab.click(control) }
+  click_each(tab, ["Evening", "Copy link"])
   tab.visit(each(link_to(Lesson.two_wrongs.scene()), link_to_own_half()))
   tab.click("Explore")
   add_calls(tab, ["Miles off!"])
@@ -201,7 +201,7 @@ test "an evening that was there to be copied still opens when it's pasted in aft
     with Copier = RefusingCopier {} {
   tab = open_tab("/")
   add_calls(tab, ["Dead level"])
-  for control in ["Evening", "Copy link"] { tab.click(control) }
+  click_each(tab, ["Evening", "Copy link"])
   offered = tab.address()
   tab.visit(link_to_own_half())
   tab.visit(offered)

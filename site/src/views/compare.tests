@@ -1,5 +1,5 @@
 import test_tabs { css, open_tab }
-import ../helpers { amounts }
+import ../helpers { amounts, receiver_in }
 
 with test_tabs
 
@@ -26,7 +26,7 @@ test "each setup is changed by itself, and B is kept once it has been changed" {
   tab.click("The wrong angle")
   tab.click("Compare")
   tab.type(css(".vary-b [aria-label='Assistant is']"), "-100")
-  tab.press_in(css(".setup-a [aria-label='Attacker 9']"), "right")
+  tab.press_in(receiver_in(:a), "right")
   expect tab.texts(css("tbody tr"))[..2]
     == ["True margin −0.90 m −1.00 m −0.10 m", "Out of line +3.00 m −1.00 m −4.00 m"]
   tab.click("Explore")
@@ -57,13 +57,13 @@ test "B and its past are kept, even when it looks just as it was first suggested
   tab = open_tab("/")
   tab.click("Dead level")
   tab.click("Compare")
-  tab.press_in(css(".setup-b [aria-label='Attacker 9']"), "right")
+  tab.press_in(receiver_in(:b), "right")
   tab.click("Copy from A")
   tab.click("Explore")
   tab.click("Own half")
   tab.click("Compare")
   expect tab.value("Scene for B") == "dead_level"
-  tab.press_in(css(".setup-b [aria-label='Attacker 9']"), "enter")
+  tab.press_in(receiver_in(:b), "enter")
   tab.click("Undo")
   expect tab.texts(css("tbody tr"))[0] == "True margin −1.00 m +0.10 m +1.10 m"
 }

@@ -1,11 +1,11 @@
 import test_tabs { BrowserTab, css, open_tab }
-import ../helpers { amounts, link_to_evening, open_the_five, run_the_evening, shown_scores }
+import ../helpers {
+  amounts, debrief_rows, link_to_evening, open_sample_evening, run_the_evening, shown_scores,
+}
 import ../rules/calls { Call }
 import ../rules/lessons { Lesson }
 
 with test_tabs
-
-fn rows(tab: BrowserTab) -> List<Text> { tab.texts(css(".debrief tbody tr")) }
 
 fn reply(tab: BrowserTab, replies: [Str]) {
   for index, control in replies {
@@ -15,17 +15,17 @@ fn reply(tab: BrowserTab, replies: [Str]) {
   }
 }
 
-fn debrief_the_five() -> BrowserTab {
-  tab = open_the_five()
+fn debrief_sample_evening() -> BrowserTab {
+  tab = open_sample_evening()
   run_the_evening(tab)
   reply(tab, ["Offside", "Offside", "Skip", "Onside", "Offside"])
   tab
 }
 
 test "the debrief has both scores and a row for each call" {
-  tab = debrief_the_five()
+  tab = debrief_sample_evening()
   expect shown_scores(tab) == ["2 of 4", "2 of 4"]
-  expect rows(tab) == [
+  expect debrief_rows(tab) == [
     "Miles off! Offside, wrong −0.40 m Wrongly flagged Needs both",
     "The one that got away Offside, right +0.80 m Offside missed Get in line",
     "A blink late Skipped −1.00 m Wrongly flagged Look on time",
@@ -37,14 +37,14 @@ test "the debrief has both scores and a row for each call" {
 }
 
 test "only an answer gets a call's red or green, and a skipped one is neutral" {
-  tab = debrief_the_five()
+  tab = debrief_sample_evening()
   expect tab.texts(css(".mark.call:not(.right)")) == ["Offside, wrong", "Offside, wrong"]
   expect tab.texts(css(".mark.call.right")) == ["Offside, right", "Onside, right"]
   expect tab.texts(css(".mark.skipped")) == ["Skipped"]
 }
 
 test "the missed ones are asked again, in order and unnamed, until none is left" {
-  tab = debrief_the_five()
+  tab = debrief_sample_evening()
   tab.click("Ask the missed ones")
   expect tab.is_visible("Call 1 of 3") and not tab.screen().contains("Miles off!")
   reply(tab, ["Onside", "Onside", "Onside"])
@@ -64,7 +64,7 @@ test "either cure will do for two small errors that only add up to a wrong call"
   run_the_evening(tab)
   tab.click("End the run")
   expect shown_scores(tab) == ["0 of 0", "0 of 0"]
-  expect rows(tab) == ["My setup Skipped −1.00 m Wrongly flagged Either would do"]
+  expect debrief_rows(tab) == ["My setup Skipped −1.00 m Wrongly flagged Either would do"]
 }
 
 test "the longest run, with the widest names, fits a phone and has all of its rows" {
@@ -77,7 +77,7 @@ test "the longest run, with the widest names, fits a phone and has all of its ro
     expect not tab.overflows_horizontally(css("html, .answer, .debrief > *, .debrief td"))
   }
 
-  expect rows(tab).size == 20
+  expect debrief_rows(tab).size == 20
 
   // That button is several screens down, and what it leads to has to be in view.
   tab.click("Ask the missed ones")

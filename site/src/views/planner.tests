@@ -1,6 +1,7 @@
 import test_tabs { css, open_tab, role, wait }
 import ../helpers {
-  add_calls, copied_scene, listed, make_the_four, the_four, open_the_five, the_five, walk_to,
+  add_calls, copied_scene, edit_sample_evening, edited_evening, listed, open_sample_evening,
+  sample_evening, walk_to,
 }
 import ../rules/lessons { Lesson }
 
@@ -12,10 +13,10 @@ test "an empty evening says how to begin" {
 }
 
 test "the calls are listed in order, with their outcomes, and changing A changes none of them" {
-  tab = open_the_five()
+  tab = open_sample_evening()
   tab.press_in("Attacker 9", "shift+right")
   tab.click("Add to evening")
-  expect listed(tab) == the_five + ["My setup"]
+  expect listed(tab) == sample_evening + ["My setup"]
   expect tab.texts(css(".entry .call")) == [
     "Wrongly flagged", "Offside missed", "Wrongly flagged", "Rightly played on",
     "Rightly played on", "Rightly flagged",
@@ -46,19 +47,19 @@ test "a full list refuses another call, and says so" {
 }
 
 test "a rename, a move and a removal are a step each, and Undo here leaves A alone" {
-  tab = open_the_five()
-  make_the_four(tab)
-  expect listed(tab) == the_four
+  tab = open_sample_evening()
+  edit_sample_evening(tab)
+  expect listed(tab) == edited_evening
   for _ in 0..3 {
-    expect listed(tab) != the_five
+    expect listed(tab) != sample_evening
     tab.click("Undo")
     tab.click("Explore")
     expect copied_scene(tab) == Lesson.two_wrongs.scene()
   }
 
-  expect listed(tab) == the_five
+  expect listed(tab) == sample_evening
   for _ in 0..3 { tab.press("ctrl+shift+z") }
-  expect listed(tab) == the_four and tab.is_disabled("Redo")
+  expect listed(tab) == edited_evening and tab.is_disabled("Redo")
   for _ in 0..8 { tab.press("ctrl+z") }
   expect listed(tab) == [] and tab.is_disabled("Undo")
 }
@@ -83,12 +84,12 @@ test "a blank name or a long one is refused, and neither that nor the same name 
 }
 
 test "a call opens as A, which Undo in Explore takes back without touching the list" {
-  tab = open_the_five()
+  tab = open_sample_evening()
   tab.click("Evening")
   tab.click("Open as A: A blink late")
   expect tab.is_visible("From above") and copied_scene(tab) == Lesson.late_glance.scene()
   tab.click("Undo")
-  expect copied_scene(tab) == Lesson.two_wrongs.scene() and listed(tab) == the_five
+  expect copied_scene(tab) == Lesson.two_wrongs.scene() and listed(tab) == sample_evening
 }
 
 test "by keyboard, one of two like calls takes A's setup and keeps its name, and the other goes" {
@@ -106,17 +107,17 @@ test "by keyboard, one of two like calls takes A's setup and keeps its name, and
 }
 
 test "a drag past several calls is one step" {
-  tab = open_the_five()
+  tab = open_sample_evening()
   tab.click("Evening")
   tab.drag("Move Miles off!", "Move Two wrongs")
-  expect listed(tab) == the_five[1..] + ["Miles off!"]
+  expect listed(tab) == sample_evening[1..] + ["Miles off!"]
   tab.click("Undo")
-  expect listed(tab) == the_five
+  expect listed(tab) == sample_evening
 }
 
 test "the list fits a phone, and a call from its foot opens at the top of Explore" {
   set_time_limit(120s)
-  tab = open_the_five()
+  tab = open_sample_evening()
   tab.resize(360, 740)
   wait(1m)
   tab.click("Evening")

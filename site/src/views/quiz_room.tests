@@ -1,13 +1,12 @@
 import test_tabs { BrowserTab, css, open_tab, role, wait }
 import ../drawing/points { Point }
 import ../helpers {
-  amounts, open_scene, open_the_five, place_of, points_of, run_the_evening, the_five,
+  amounts, light, open_sample_evening, open_scene, place_of, points_of, run_the_evening,
+  sample_evening, shown_scores,
 }
 import ../rules/lessons { Lesson }
 
 with test_tabs
-
-fn score(tab: BrowserTab) -> List<Text> { tab.texts(css(".score span")) }
 
 test "the coach's setup is asked with its answer hidden, and then shown" {
   tab = open_tab("/")
@@ -19,8 +18,8 @@ test "the coach's setup is asked with its answer hidden, and then shown" {
   expect tab.is_visible("The assistant was 1.50 m goal-side, and looked 0.20 s late.")
   tab.click("Onside")
   expect tab.is_visible("The room is right! He was 0.40 m onside.")
-  expect score(tab) == ["The room 1 of 1", "The assistant 0 of 1"]
-  tab.click(css(".working .step-angle > button"))
+  expect shown_scores(tab) == ["1 of 1", "0 of 1"]
+  light(tab, :angle)
   expect giveaways.all(it => tab.count(css(it)) > 0)
 }
 
@@ -35,7 +34,7 @@ test "changing an answered scene changes neither the score nor the coach's setup
   expect amounts(tab)[0] == "0.00 m"
   tab.click("Quiz")
   expect tab.is_visible("Not this time. He was level, so onside.")
-  expect score(tab) == ["The room 0 of 1", "The assistant 1 of 1"]
+  expect shown_scores(tab) == ["0 of 1", "1 of 1"]
 }
 
 test "new calls are scored by their working, and skipped ones aren't scored" {
@@ -51,11 +50,11 @@ test "new calls are scored by their working, and skipped ones aren't scored" {
     tab.click("Next call")
   }
 
-  expect score(tab) == ["The room {room} of 8", "The assistant {assistant} of 8"]
+  expect shown_scores(tab) == ["{room} of 8", "{assistant} of 8"]
   tab.click("Start again")
   tab.click("Ask my setup")
   tab.click("Offside")
-  expect amounts(tab)[3] == "+2.90 m" and score(tab) == ["The room 0 of 1", "The assistant 0 of 1"]
+  expect amounts(tab)[3] == "+2.90 m" and shown_scores(tab) == ["0 of 1", "0 of 1"]
 }
 
 // Every part of the page that tells the truth, or helps to work it out.
@@ -229,7 +228,7 @@ test "whatever is pressed, a hidden picture only ever stands still at the glance
 
 // It looks in what's written for a screen reader too, and in any notice that's still showing.
 fn names_shown(tab: BrowserTab) -> List<Text> {
-  the_five.filter(
+  sample_evening.filter(
     name => tab.screen().contains(name)
       or tab.count(css("[aria-label*='{name}'], [aria-description*='{name}'], [title*='{name}']"))
         > 0
@@ -238,7 +237,7 @@ fn names_shown(tab: BrowserTab) -> List<Text> {
 
 test "a run hides each call's answer and name until it's answered" {
   set_time_limit(120s)
-  tab = open_the_five()
+  tab = open_sample_evening()
   tab.click("Where to stand")
 
   // A move is announced by name.
@@ -246,7 +245,7 @@ test "a run hides each call's answer and name until it's answered" {
   tab.press_in("Move Miles off!", "enter")
   tab.press("enter")
   run_the_evening(tab)
-  for index, name in the_five {
+  for index, name in sample_evening {
     expect tab.is_visible("Call {index + 1} of 5") and names_shown(tab) == []
     expect_hidden_after_each_key(tab)
     if index % 2 == 0 {

@@ -1,5 +1,5 @@
 import test_tabs { css, open_tab }
-import ../helpers { amounts, click_each, light, open_scene }
+import ../helpers { amounts, click_each, light, open_scene, read_length }
 import ../rules/samples { many_scenes }
 
 with test_tabs
@@ -40,17 +40,13 @@ test "the bars run end to end, and finish where the apparent margin does" {
   expect (glance.x + glance.width).is_near(apparent.x + apparent.width, 0.1)
 }
 
-fn centimetres(figure: Str) -> Int {
-  figure.replace("−", "-").replace(".", "").replace(" m", "").to_int() else panic("not a length")
-}
-
 test "the figures and the verdict on the page are the working's, on generated scenes" {
   set_time_limit(120s)
   scenes = many_scenes(count: 40)
   expect Set.of(scenes.map(it => work_out(it).outcome())).size == 4
   for scene in scenes {
     tab = open_scene(scene)
-    [truth, angle, glance, apparent] = amounts(tab).map(centimetres) else panic("expected four")
+    [truth, angle, glance, apparent] = amounts(tab).map(read_length) else panic("expected four")
     expect Working { truth, angle, glance, apparent } == work_out(scene)
     verdict = match (truth > 0, apparent > 0) {
       (false, false) => "Rightly played on."

@@ -87,7 +87,7 @@ test "a scroll from any slider on any screen changes nothing" {
   // It's tall enough to show every slider. A has a step to undo and one to redo, and B has neither.
   tab = open_phone()
   tab.resize(390, 3000)
-  for control in ["A blink late", "Two wrongs", "Undo"] + controls { tab.click(control) }
+  click_each(tab, ["A blink late", "Two wrongs", "Undo"] + controls)
   before = everything(tab)
   var dice = random.new(5)
   for box in tab.bounding_boxes(css("input[type='range']")) {
@@ -108,9 +108,9 @@ test "a scroll from any slider on any screen changes nothing" {
   }
 
   // A B that had been changed would no longer follow A.
-  for control in ["Explore", "Redo"] { tab.click(control) }
+  click_each(tab, ["Explore", "Redo"])
   expect copied_scene(tab) == Lesson.two_wrongs.scene()
-  for control in ["Dead level", "Compare"] { tab.click(control) }
+  click_each(tab, ["Dead level", "Compare"])
   expect tab.value("Scene for B") == "dead_level"
 }
 
