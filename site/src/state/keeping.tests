@@ -1,15 +1,14 @@
+// What one page keeps from visit to visit. other_pages.tests has the tests of two tabs and of Back.
 import test_tabs { BrowserTab, css, open_tab, wait }
 import ../helpers {
   add_calls, amounts, carry, click_each, column, copied_scene, debrief_rows, light, link_to, listed,
   open_sample_evening, pitch_in, place_of, receiver_in, run_the_evening, sample_evening, scored,
+  shown_lesson,
 }
 import ../rules/samples { many_scenes }
 import ../words
 
 with test_tabs
-
-// The teaching scene that Explore is showing, if any.
-fn lesson(tab: BrowserTab) -> Text? { tab.texts(css(".lessons [aria-pressed='true']")).first() }
 
 test "a reload opens on Explore, with both setups and both scores but no history or question" {
   tab = open_tab("/")
@@ -101,26 +100,6 @@ test "a drag is kept as soon as it's let go, even if that's far from its slider"
   expect tab.value("Assistant is") == "-800"
 }
 
-test "with two tabs, the latest change to each setup wins, and neither alters the other's" {
-  (one, other) = (open_tab("/"), open_tab("/"))
-  one.click("Dead level")
-  other.click("Two wrongs")
-  expect lesson(one) == "Dead level"
-  other.click("Quiz")
-  other.click("Offside")
-  carry(one, "Attacker 9", 40.0, 19.0)
-  one.press("escape")
-  one.pointer_up()
-  one.click("Compare")
-  one.type("Scene for B", "Own half")
-  other.click("Compare")
-  expect other.value("Scene for B") == "" and scored(one) == ["0 of 1", "1 of 1"]
-  one.reload()
-  expect lesson(one) == "Two wrongs" and scored(one) == ["0 of 1", "1 of 1"]
-  one.click("Compare")
-  expect one.value("Scene for B") == "own_half"
-}
-
 const unreadable = "Your kept work couldn’t be read, so whatever was lost starts afresh."
 const unsaved = "This browser won’t save your work, so use Copy link to keep a setup."
 
@@ -139,11 +118,11 @@ test "if what was kept is nonsense, the page starts afresh, and says so on that 
   for key in tab.stored_keys(:local) { tab.store(:local, key, "nonsense") }
   tab.reload()
   expect tab.is_visible(unreadable)
-  expect lesson(tab) == "Miles off!" and scored(tab) == ["0 of 0", "0 of 0"]
+  expect shown_lesson(tab) == "Miles off!" and scored(tab) == ["0 of 0", "0 of 0"]
   tab.click("Explore")
   tab.click("Own half")
   tab.reload()
-  expect lesson(tab) == "Own half" and not tab.is_visible(unreadable)
+  expect shown_lesson(tab) == "Own half" and not tab.is_visible(unreadable)
 }
 
 test "a kept thing that the page couldn't have made is refused, and the others still come back" {
@@ -158,7 +137,7 @@ test "a kept thing that the page couldn't have made is refused, and the others s
   tab.store(:local, key, text.replace(from, to))
   tab.reload()
   expect tab.is_visible(unreadable)
-  expect lesson(tab) == (if key == "offside-setup-a" { "Miles off!" } else { "Dead level" })
+  expect shown_lesson(tab) == (if key == "offside-setup-a" { "Miles off!" } else { "Dead level" })
   expect scored(tab)[0] == (if key == "offside-scores" { "0 of 0" } else { "1 of 1" })
   tab.click("Compare")
   expect tab.value("Scene for B")
@@ -182,7 +161,7 @@ test "if the browser won't save, the page says so once and goes on working" {
   tab.click("Onside")
   expect scored(tab) == ["1 of 1", "0 of 1"] and not tab.screen().contains("save")
   tab.reload()
-  expect lesson(tab) == "Own half"
+  expect shown_lesson(tab) == "Own half"
 }
 
 test "a reload keeps the evening's list, but not its history" {
@@ -191,23 +170,13 @@ test "a reload keeps the evening's list, but not its history" {
   expect listed(tab) == sample_evening and tab.is_disabled("Undo")
 }
 
-test "with two tabs, both add to the list, and no other change touches it" {
-  (one, other) = (open_tab("/"), open_tab("/"))
-  add_calls(one, ["Dead level"])
-  add_calls(other, ["Own half"])
-  one.click("Two wrongs")
-  expect listed(one) == ["Dead level", "Own half"] and listed(other) == listed(one)
-  one.reload()
-  expect lesson(one) == "Two wrongs" and listed(one) == ["Dead level", "Own half"]
-}
-
 test "a list that can't be read starts afresh by itself, and is warned of once" {
   tab = open_tab("/")
   add_calls(tab, ["Dead level"])
   text = tab.stored(:local, "offside-evening") else panic("it wasn't kept")
   tab.store(:local, "offside-evening", text.replace("Dead level", ""))
   tab.reload()
-  expect tab.is_visible(unreadable) and lesson(tab) == "Dead level" and listed(tab) == []
+  expect tab.is_visible(unreadable) and shown_lesson(tab) == "Dead level" and listed(tab) == []
   tab.reload()
   expect not tab.is_visible(unreadable)
 }
@@ -228,7 +197,7 @@ test "a reload carries on with the run as it began, and then keeps its debrief u
   tab.click("Evening")
   tab.click("Remove: The one that got away")
   tab.reload()
-  expect lesson(tab) == "Two wrongs" and copied_scene(tab).play.margin() == -50
+  expect shown_lesson(tab) == "Two wrongs" and copied_scene(tab).play.margin() == -50
   expect scored(tab) == ["1 of 1", "0 of 1"] and tab.is_visible("Call 2 of 5")
   expect tab.has_text(css(".question h2"), "No. 7")
   tab.click("End the run")
@@ -240,21 +209,6 @@ test "a reload carries on with the run as it began, and then keeps its debrief u
   tab.click("Done")
   tab.reload()
   expect scored(tab) == ["0 of 0", "0 of 0"] and tab.is_visible("Call 1")
-}
-
-test "with two tabs, the latest change to the run wins, apart from any to the list" {
-  one = open_sample_evening()
-  run_the_evening(one)
-  other = open_tab("/")
-  one.click("Offside")
-  other.click("Quiz")
-  other.click("Onside")
-  expect scored(one) == ["0 of 1", "0 of 1"]
-  one.click("Evening")
-  one.click("Remove: Dead level")
-  other.click("End the run")
-  one.reload()
-  expect scored(one) == ["1 of 1", "0 of 1"] and listed(one).size == 4
 }
 
 test "a run with more replies than calls is dropped by itself, and is warned of once" {
@@ -290,23 +244,10 @@ test "Round figures is kept through a reload and a link, whether it's on or off"
   tab.visit(address)
   expect tab.is_checked("Round figures") and amounts(tab) == ["−1.0 m", "0.0 m", "+2.4 m", "+1.4 m"]
   tab.click("Undo")
-  expect tab.is_checked("Round figures") and lesson(tab) == "Dead level"
+  expect tab.is_checked("Round figures") and shown_lesson(tab) == "Dead level"
   tab.press("r")
   tab.reload()
   expect not tab.is_checked("Round figures")
-}
-
-test "with two tabs, the latest change to the switch wins, and no other change touches it" {
-  (one, other) = (open_tab("/"), open_tab("/"))
-  one.press("r")
-  other.click("Own half")
-  expect not other.is_checked("Round figures")
-  one.reload()
-  expect one.is_checked("Round figures") and lesson(one) == "Own half"
-  for _ in 0..2 { other.press("r") }
-  expect one.is_checked("Round figures")
-  one.reload()
-  expect not one.is_checked("Round figures")
 }
 
 test "a switch that can't be read starts off by itself, and is warned of once" {
@@ -315,7 +256,7 @@ test "a switch that can't be read starts off by itself, and is warned of once" {
   tab.press("r")
   tab.store(:local, "offside-round-figures", each("nonsense", "1", "null"))
   tab.reload()
-  expect tab.is_visible(unreadable) and lesson(tab) == "Dead level"
+  expect tab.is_visible(unreadable) and shown_lesson(tab) == "Dead level"
   expect not tab.is_checked("Round figures")
   tab.reload()
   expect not tab.is_visible(unreadable)

@@ -1,9 +1,10 @@
-// A page has to work on what's kept, whatever other pages have done since it opened.
+// Two tabs, and Back. A page has to work on what's kept, whatever other pages have done since it
+// opened.
 import random
 import test_tabs { BrowserTab, css, open_blank_tab, open_tab }
 import ../helpers {
-  add_calls, amounts, click_each, copied_scene, link_to_evening, listed, open_sample_evening,
-  run_the_evening, scored, shown_calls, shown_scores,
+  add_calls, amounts, carry, click_each, copied_scene, link_to_evening, listed, open_sample_evening,
+  run_the_evening, scored, shown_calls, shown_lesson, shown_scores,
 }
 import ../rules/calls { Call }
 import ../rules/lessons { Lesson }
@@ -186,6 +187,54 @@ test "if the browser won't save, Back leaves the page its own list, scores and r
   expect shown_scores(tab)[0] == "1 of 1" and listed(tab) == ["Dead level", "Own half"]
 }
 
+test "with two tabs, the latest change to each setup wins, and neither alters the other's" {
+  (one, other) = (open_tab("/"), open_tab("/"))
+  one.click("Dead level")
+  other.click("Two wrongs")
+  expect shown_lesson(one) == "Dead level"
+  other.click("Quiz")
+  other.click("Offside")
+  carry(one, "Attacker 9", 40.0, 19.0)
+  one.press("escape")
+  one.pointer_up()
+  one.click("Compare")
+  one.type("Scene for B", "Own half")
+  other.click("Compare")
+  expect other.value("Scene for B") == "" and scored(one) == ["0 of 1", "1 of 1"]
+  one.reload()
+  expect shown_lesson(one) == "Two wrongs" and scored(one) == ["0 of 1", "1 of 1"]
+  one.click("Compare")
+  expect one.value("Scene for B") == "own_half"
+}
+
+test "with two tabs, the latest change to the run wins, apart from any to the list" {
+  one = open_sample_evening()
+  run_the_evening(one)
+  other = open_tab("/")
+  one.click("Offside")
+  other.click("Quiz")
+  other.click("Onside")
+  expect scored(one) == ["0 of 1", "0 of 1"]
+  one.click("Evening")
+  one.click("Remove: Dead level")
+  other.click("End the run")
+  one.reload()
+  expect scored(one) == ["1 of 1", "0 of 1"] and listed(one).size == 4
+}
+
+test "with two tabs, the latest change to the switch wins, and no other change touches it" {
+  (one, other) = (open_tab("/"), open_tab("/"))
+  one.press("r")
+  other.click("Own half")
+  expect not other.is_checked("Round figures")
+  one.reload()
+  expect one.is_checked("Round figures") and shown_lesson(one) == "Own half"
+  for _ in 0..2 { other.press("r") }
+  expect one.is_checked("Round figures")
+  one.reload()
+  expect not one.is_checked("Round figures")
+}
+
 const three_wrong_flags: List<Text> = ["Miles off!", "The wrong angle", "A blink late"]
 
 test "two tabs add to one list, and only the one that last changed it can undo" {
@@ -202,6 +251,14 @@ test "two tabs add to one list, and only the one that last changed it can undo" 
   expect second.is_disabled("Undo")
   first.click("Explore")
   expect copied_scene(first) == Lesson.late_glance.scene()
+
+  // A change to A doesn't put back this tab's older list.
+  second.click("Redo")
+  first.click("Two wrongs")
+  both = three_wrong_flags + ["Own half"]
+  expect listed(first) == both and listed(second) == both
+  first.reload()
+  expect shown_lesson(first) == "Two wrongs" and listed(first) == both
 }
 
 test "two tabs count their answers together, and neither alters the other's question" {
