@@ -234,7 +234,7 @@ named is under site/src, and most are in rules/.
   does. It says exactly which of *Get in line* and *Look on time* would do alone, and the two
   together always do (dials.stet).
 - A setup, the scores, a list and a run each read back exactly from the text that they're kept as,
-  and so does a list from the text of its link (link.stet, score.stet, calls.stet, run.stet). That
+  and so does a list from the text of its link (sound_scene.stet, score.stet, calls.stet, run.stet). That
   doesn't prove that work is never lost. When it's saved and restored, and copying and opening a
   link, are only tested.
 - When a tab's unsaved work is merged with another's, every kept call stays, and so does each call

@@ -79,7 +79,9 @@ pub fn carry(tab: BrowserTab, piece: Str, x: F64, y: F64) {
 }
 
 // The teaching scene that Explore is showing, if any.
-pub fn shown_lesson(tab: BrowserTab) -> Text? { tab.texts(css(".lessons [aria-pressed='true']")).first() }
+pub fn shown_lesson(tab: BrowserTab) -> Text? {
+  tab.texts(css(".lessons [aria-pressed='true']")).first()
+}
 
 // The four figures of the working.
 pub fn amounts(tab: BrowserTab) -> List<Text> { tab.texts(css(".working .amount")) }

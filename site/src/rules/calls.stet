@@ -3,7 +3,7 @@ import codec
 import json { Json }
 import unicode
 import ./lessons { lesson_of }
-import ./link { SoundScene }
+import ./sound_scene { SoundScene }
 
 pub const most_calls = 20
 pub const longest_name = 40

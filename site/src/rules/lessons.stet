@@ -4,8 +4,8 @@ import ./scene { Assistant, Eye, Play, Player, Scene, Shirt }
 
 pub table Lesson | title: Str              | story: Str {
   miles_off      | "Miles off!"            | "No. 9 is onside. A stride out of line and a blink of delay put him nearly three metres off. Drag the yellow assistant, and watch."
-  out_of_line    | "The wrong angle"       | "The timing is perfect. But from the goal side of the line, a far attacker looks further on."
-  late_glance    | "A blink late"          | "The position is perfect. But the defence steps up as No. 9 bursts through, and the eyes are late."
+  wrong_angle    | "The wrong angle"       | "The timing is perfect. But from the goal side of the line, a far attacker looks further on."
+  blink_late     | "A blink late"          | "The position is perfect. But the defence steps up as No. 9 bursts through, and the eyes are late."
   got_away       | "The one that got away" | "It cuts both ways. Standing goal-side of the line hides an offside on the near wing."
   dead_level     | "Dead level"            | "Level is onside, with nothing to spare. Nudge the assistant towards the goal, and the flag goes up."
   two_wrongs     | "Two wrongs"            | "Trailing the line takes off what a late glance adds. The call is right, but only by luck."
@@ -16,8 +16,8 @@ pub table Lesson | title: Str              | story: Str {
 pub fn Lesson.scene(self) -> Scene {
   match self {
     :miles_off => watched(through_ball(3160, line_speed: -100), 3350, delay: 200)
-    :out_of_line => watched(through_ball(3100, line_speed: 0), 3500)
-    :late_glance => watched(through_ball(3100, line_speed: -300), 3200, speed: -300, delay: 300)
+    :wrong_angle => watched(through_ball(3100, line_speed: 0), 3500)
+    :blink_late => watched(through_ball(3100, line_speed: -300), 3200, speed: -300, delay: 300)
     :got_away => watched(near_wing(), 3400)
     :dead_level => watched(through_ball(3200, line_speed: 0), 3200)
     :two_wrongs => watched(through_ball(3150, line_speed: 0), 2990, delay: 300)

@@ -3,8 +3,8 @@ import ./working { Outcome, work_out }
 // Worked out by hand: the true margin, the angle, the glance, and what comes of them.
 table expected(lesson: Lesson) -> (Int, Int, Int, Outcome) {
   :miles_off   => (-40, 150, 180, :wrong_flag)
-  :out_of_line => (-100, 300, 0, :wrong_flag)
-  :late_glance => (-100, 0, 300, :wrong_flag)
+  :wrong_angle => (-100, 300, 0, :wrong_flag)
+  :blink_late  => (-100, 0, 300, :wrong_flag)
   :got_away    => (80, -136, 0, :missed_offside)
   :dead_level  => (0, 0, 0, :play_on)
   :two_wrongs  => (-50, -210, 210, :play_on)

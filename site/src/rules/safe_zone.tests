@@ -28,7 +28,7 @@ test "a defender on the far side gives a second lucky stretch" {
 }
 
 test "good places end at 2 m from the line, or at the first wrong call" {
-  expect lane(Lesson.out_of_line.scene()) == (some((300, 330)), [(44, 299), (437, 525)])
+  expect lane(Lesson.wrong_angle.scene()) == (some((300, 330)), [(44, 299), (437, 525)])
 }
 
 test "if the call from in line is wrong, even a right one from within 2 m is lucky" {

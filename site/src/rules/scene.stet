@@ -58,14 +58,15 @@ pub fn Player.at(self, time: Time) -> Spot {
 }
 
 pub fn Assistant.at(self, time: Time) -> Eye {
-  claim is_run(@eye.x, distance_run(@speed, time), result.x, 0, goal_line)
+  claim is_assistants_run(@eye.x, distance_run(@speed, time), result.x, 0, goal_line)
   claim result.back == @eye.back
 
   Eye { x: (@eye.x + distance_run(@speed, time)).clamp(0, goal_line), back: @eye.back }
 }
 
-// A run covers its whole distance, or else ends at the edge that it would have crossed.
-spec fn is_run(from: Int, distance: Int, to: Int, low: Int, high: Int) -> Bool {
+// The assistant covers the whole distance, or else stops at the end of the patrol. A player's run
+// is in stopping.stet.
+spec fn is_assistants_run(from: Int, distance: Int, to: Int, low: Int, high: Int) -> Bool {
   to == from + distance or from + distance < to == low or from + distance > to == high
 }
 

@@ -9,9 +9,9 @@ import ./quiz
 import ./running
 import ./screens
 import ../rules/calls { Calls }
-import ../rules/link { SoundScene }
 import ../rules/run { Run }
 import ../rules/score { Score, no_score }
+import ../rules/sound_scene { SoundScene }
 
 // Setup A.
 const a_key = "offside-setup-a"

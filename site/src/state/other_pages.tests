@@ -250,7 +250,7 @@ test "two tabs add to one list, and only the one that last changed it can undo" 
   expect shown_calls(first) == three_wrong_flags and shown_calls(second) == three_wrong_flags
   expect second.is_disabled("Undo")
   first.click("Explore")
-  expect copied_scene(first) == Lesson.late_glance.scene()
+  expect copied_scene(first) == Lesson.blink_late.scene()
 
   // A change to A doesn't put back this tab's older list.
   second.click("Redo")

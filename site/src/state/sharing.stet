@@ -28,12 +28,10 @@ fn offered_key() -> Text {
   "offside-offered-link/{entry else ""}"
 }
 
-// Whether this link was only there to be copied, which it's asked once.
-fn was_offered(text: Str) -> Bool {
-  if Storage.get(:session, offered_key()) != text { return false }
-  _ = Storage.set(:session, offered_key(), none)
-  true
-}
+fn was_offered(text: Str) -> Bool { Storage.get(:session, offered_key()) == text }
+
+// A note holds a link back only once.
+fn erase_offer() { _ = Storage.set(:session, offered_key(), none) }
 
 pub action copy_link() {
   skip if running
@@ -78,11 +76,11 @@ pub action open_link() {
   restart if running
 
   if linked_evening() is some(text) {
-    if not was_offered(text) { show_evening(text) }
+    if was_offered(text) { erase_offer() } else { show_evening(text) }
     await until keeping.is_list_saved
   } else {
     text = router.query("setup") else return
-    if not was_offered(text) { show_setup(text) }
+    if was_offered(text) { erase_offer() } else { show_setup(text) }
     await until keeping.is_a_saved
   }
 

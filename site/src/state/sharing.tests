@@ -27,12 +27,12 @@ test "a damaged link is explained" {
 
 test "a link opens over the kept A as one step, and a reload keeps a later change" {
   open_tab("/").click("Dead level")
-  tab = open_scene(Lesson.out_of_line.scene())
-  expect copied_scene(tab) == Lesson.out_of_line.scene()
+  tab = open_scene(Lesson.wrong_angle.scene())
+  expect copied_scene(tab) == Lesson.wrong_angle.scene()
   tab.click("Undo")
   expect copied_scene(tab) == Lesson.dead_level.scene() and tab.is_disabled("Undo")
   tab.click("Redo")
-  expect copied_scene(tab) == Lesson.out_of_line.scene()
+  expect copied_scene(tab) == Lesson.wrong_angle.scene()
   tab.press_in("Attacker 9", "right")
   tab.reload()
   expect amounts(tab) == ["−0.90 m", "+3.00 m", "0.00 m", "+2.10 m"]
@@ -121,7 +121,7 @@ test "an evening's link replaces only the list, as one step, and a cut one chang
   opened = open_tab(address, browser: "another")
   expect shown_calls(opened) == edited_evening and opened.address() == "/"
   expect (calls_in(copied_evening(opened)) else []).map(it => it.scene)
-    == [Lesson.got_away, :dead_level, :late_glance, :two_wrongs].map(it => it.scene())
+    == [Lesson.got_away, :dead_level, :blink_late, :two_wrongs].map(it => it.scene())
   opened.click("Explore")
   expect copied_scene(opened) == Lesson.own_half.scene() and opened.is_disabled("Undo")
   opened.click("Evening")

@@ -87,7 +87,7 @@ test "a call opens as A, which Undo in Explore takes back without touching the l
   tab = open_sample_evening()
   tab.click("Evening")
   tab.click("Open as A: A blink late")
-  expect tab.is_visible("From above") and copied_scene(tab) == Lesson.late_glance.scene()
+  expect tab.is_visible("From above") and copied_scene(tab) == Lesson.blink_late.scene()
   tab.click("Undo")
   expect copied_scene(tab) == Lesson.two_wrongs.scene() and listed(tab) == sample_evening
 }

@@ -12,7 +12,7 @@ import ../state/figures
 import ../words
 
 // Each place is shaded halfway to its neighbours.
-fn patch(from_x: Int, to_x: Int, inner_lane: Int, outer_lane: Int) -> List<Point> {
+fn strip(from_x: Int, to_x: Int, inner_lane: Int, outer_lane: Int) -> List<Point> {
   rectangle(
     from_x - grid / 2,
     -outer_lane - lane_width / 2,
@@ -21,31 +21,31 @@ fn patch(from_x: Int, to_x: Int, inner_lane: Int, outer_lane: Int) -> List<Point
   )
 }
 
-fn patches_of(stretches_in: fn(Setback) -> List<Stretch>) -> List<List<Point>> {
-  var patches = List<List<Point>>()
+fn strips_of(stretches_in: fn(Setback) -> List<Stretch>) -> List<List<Point>> {
+  var strips = List<List<Point>>()
   for back in lane_width..=last_lane by lane_width {
     for stretch in stretches_in(back) {
-      patches.push(patch(stretch.first * grid, stretch.last * grid, back, back))
+      strips.push(strip(stretch.first * grid, stretch.last * grid, back, back))
     }
   }
 
-  patches
+  strips
 }
 
-// Moves a patch along its lanes, and cuts off whatever passes their ends.
+// Moves a strip along its lanes, and cuts off whatever passes their ends.
 fn slide(corners: [Point], run: Int) -> List<Point> {
   corners.map(it => vec2((it.x + F64(run)).clamp(F64(-grid / 2), F64(goal_line + grid / 2)), it.y))
 }
 
-fn outline(patches: [List<Point>], run: Int, plan: Plan) -> Text {
-  patches.map(it => Camera.overhead(plan).area(slide(it, run))).join("")
+fn outline(strips: [List<Point>], run: Int, plan: Plan) -> Text {
+  strips.map(it => Camera.overhead(plan).area(slide(it, run))).join("")
 }
 
 // The slot gives each picture's stripes an id of their own.
 pub view Shading(slot: Slot, scene: Scene, time: Time, plan: Plan) {
-  live lanes = [patch(0, goal_line, lane_width, last_lane)]
-  live lucky = patches_of(back => lucky_stretches(scene, back))
-  live good = patches_of(back => if good_stretch(scene, back) is some(it) { [it] } else { [] })
+  live lanes = [strip(0, goal_line, lane_width, last_lane)]
+  live lucky = strips_of(back => lucky_stretches(scene, back))
+  live good = strips_of(back => if good_stretch(scene, back) is some(it) { [it] } else { [] })
 
   // The places are those at the kick, so they have to keep up with an assistant who's running.
   live run = scene.assistant.at(time).x - scene.assistant.eye.x
