@@ -1,5 +1,5 @@
 import test_tabs { css, open_tab, role }
-import ./helpers { amounts, open_scene }
+import ./helpers { amounts, light, open_scene }
 import ./rules/lessons { Lesson }
 import ./rules/pitch { Spot }
 import ./rules/scene { Eye }
@@ -99,4 +99,19 @@ test "moving the focus changes nothing, on any screen" {
       }
     }
   }
+}
+
+test "the example in README.md runs as it's shown" {
+  tab = open_tab("/")
+  tab.click("Miles off!")
+  expect amounts(tab) == ["−0.40 m", "+1.50 m", "+1.80 m", "+2.90 m"]
+  expect tab.texts(css(".outcome"))
+    == ["Wrongly flagged. No. 9 is 0.40 m onside, but looks 2.90 m offside."]
+  tab.click("Get in line")
+  expect amounts(tab) == ["−0.40 m", "0.00 m", "+1.80 m", "+1.40 m"]
+  expect tab.texts(css(".outcome strong")) == ["Wrongly flagged."]
+  light(tab, :glance)
+  tab.click("Look on time")
+  expect amounts(tab) == ["−0.40 m", "0.00 m", "0.00 m", "−0.40 m"]
+  expect tab.texts(css(".outcome strong")) == ["Rightly played on."]
 }
