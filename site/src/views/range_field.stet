@@ -2,7 +2,18 @@
 //
 // The browser moves the thumb as soon as a finger lands, and only then finds that it's scrolling.
 // So `on.scroll` has to put back whatever the touch has changed. A sideways drag is never a scroll.
-pub view RangeField(at: Int, on.slide: Int, on.scroll, can_put_back: Bool = true, ...input) {
+pub view RangeField(
+  label: Str,
+  reading: Str,
+  limits: (Int, Int),
+  at: Int,
+  on.slide: Int,
+  on.press: PointerEvent,
+  on.release,
+  on.blur,
+  on.scroll,
+  can_put_back: Bool = true,
+) {
   var scrolls = 0
 
   fn put_back() {
@@ -16,11 +27,18 @@ pub view RangeField(at: Int, on.slide: Int, on.scroll, can_put_back: Bool = true
   <input
     key={@scrolls}
     type="range"
-    style.touch-action="pan-y"
+    aria-label={label}
+    aria-valuetext={reading}
+    min={limits.0}
+    max={limits.1}
     step="10"
-    ...
     value={at}
+    style.touch-action="pan-y"
     on.input={on.slide(value)}
+    on.pointerdown={on.press(event)}
+    on.pointerup={on.release()}
+    on.pointerleave={on.release()}
+    on.blur={on.blur()}
     on.pointercancel={if can_put_back { put_back() }}
   />
 }

@@ -7,7 +7,7 @@
   white-space: nowrap;
 }
 
-.range { --primary-text: var(--step, var(--ink)); width: 100%; margin: 0; accent-color: var(--primary-text); }
+.slider :global(input) { --primary-text: var(--step, var(--ink)); width: 100%; margin: 0; accent-color: var(--primary-text); }
 .reading { padding-left: 0.2rem; font-variant-numeric: tabular-nums; }
 .zeroes { display: flex; gap: 0.4rem; }
 .zeroes button:enabled { background: var(--step); color: white; }

@@ -1,6 +1,5 @@
 import ./range_field { RangeField }
 import ../dials { Dial, dials_for, zero_label }
-import ../rules/scene { Scene }
 import ../rules/working { Step }
 import ../state/board { Slot }
 import ../state/figures
@@ -12,7 +11,7 @@ pub view Slider(slot: Slot, dial: Dial) {
   var grip = Grip.loose
   live scene = board.scene_in(slot)
   live gesture = board.one_gesture(slot, @grip == :pointer)
-  live scale = steady_scale(dial, @scene, @grip != :loose)
+  live scale = steady_scale(slot, dial, @grip != :loose)
 
   fn slide(to: Int) {
     if @grip == :loose { @grip = :keys }
@@ -34,18 +33,15 @@ pub view Slider(slot: Slot, dial: Dial) {
   <div class="slider">
     <span>{dial.label(@scene)}</span>
     <RangeField
-      class="range"
-      aria-label={dial.label(@scene)}
-      aria-valuetext={reading}
-      min={@scale.limits.0}
-      max={@scale.limits.1}
+      label={dial.label(@scene)}
+      reading={reading}
+      limits={@scale.limits}
       at={dial.value(@scene)}
       can_put_back={@grip == :pointer}
       on.slide={slide(value)}
       on.scroll={put_back()}
-      on.pointerdown={@grip = if event.button == 0 { :pointer } else { :loose }}
-      on.pointerup={let_go(:pointer)}
-      on.pointerleave={let_go(:pointer)}
+      on.press={@grip = if value.button == 0 { :pointer } else { :loose }}
+      on.release={let_go(:pointer)}
       on.blur={let_go(:keys)}
     />
     <b class="reading">{reading}</b>
@@ -54,20 +50,21 @@ pub view Slider(slot: Slot, dial: Dial) {
 
 // A slider's range, which stretches to reach its value. Once it's held, it stays the same while the
 // slider is in use. After that it lasts only while the value is where it was left, and needs it.
-helper steady_scale(dial: Dial, scene: Scene, is_in_use: Bool) {
+helper steady_scale(slot: Slot, dial: Dial, is_in_use: Bool) {
   var held: (Int, Int)? = none
-  pub live limits = dial.limits(scene, @held)
+  live scene = board.scene_in(slot)
+  pub live limits = dial.limits(@scene, @held)
 
   pub fn hold() { @held = @limits }
 
   task release_if_not_needed {
     restart on is_in_use
 
-    if not is_in_use and dial.is_in_usual_range(scene) { @held = none }
+    if not is_in_use and dial.is_in_usual_range(@scene) { @held = none }
   }
 
   task release_if_set_elsewhere {
-    restart on dial.value(scene)
+    restart on dial.value(@scene)
 
     if not is_in_use { @held = none }
   }

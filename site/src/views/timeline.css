@@ -1,7 +1,7 @@
 .timeline { display: flex; flex-wrap: wrap; align-items: center; gap: 0.3rem 0.9rem; }
 .play { width: 6rem; border-radius: 2rem; }
 .track { flex: 100 1 12rem; }
-.range { display: block; width: 100%; margin: 0; }
+.track :global(input) { display: block; width: 100%; margin: 0; }
 .moment { flex: 1 0 9.5rem; font-weight: 600; font-variant-numeric: tabular-nums; }
 
 /* The margin is half a thumb, so that the marks line up with the slider. */

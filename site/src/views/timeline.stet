@@ -49,14 +49,12 @@ pub view Timeline(scenes: [Scene]) {
           </button>
         </div>
         <RangeField
-          class="range"
-          aria-label="Scrub through the pass"
-          aria-valuetext={@moment}
-          min={first_time}
-          max={last_time}
+          label="Scrub through the pass"
+          reading={@moment}
+          limits={(first_time, last_time)}
           at={@time}
           on.slide={playback.go_to(:at(value))}
-          on.pointerdown={@before_press = playback.playhead}
+          on.press={@before_press = playback.playhead}
           on.scroll={if not playback.is_playing { playback.go_to(@before_press) }}
         />
       </div>
